@@ -1,0 +1,122 @@
+// Halves the sample rate, any number of times, with a half-band filter. Every other tap of such a
+// filter is zero and the rest are symmetric, so this is the cheapest way to lose a lot of rate.
+//
+// The filter passes the lowest sixth of its input rate, and takes 110 dB off all that would alias
+// into that band. So a rate may be halved if the half is at least 1.5 times the final rate.
+
+import ./lowpass { Lowpass }
+
+// The most samples that are filtered at once.
+pub const block_size = 512
+
+// The taps on one side that aren't zero. The center's tap is a half.
+const pairs = 12
+
+// How many input samples each stage has to remember.
+pub const stage_history = 4 * pairs - 2
+
+// A stage's output is late by this many of its own samples.
+const stage_delay = pairs - 1
+
+// The outputs that are worked out side by side.
+const lanes = 32
+
+const taps: [F32; pairs] = design_taps()
+
+// Returns the taps from the outermost inward.
+fn design_taps() -> [F32; pairs] {
+  radius = F64(2 * pairs - 1)
+  var side = [F32(0); 2 * pairs]
+  Lowpass { cutoff: 0.25, radius, beta: 12.0 }.sample(-radius, edit side)
+
+  var result = [F32(0); pairs]
+  for i in 0..pairs { result[i] = side[2 * i] }
+  result
+}
+
+// Rates have 32 bits, so no more halvings than this can be of use.
+pub type Count = Int where 0 <= it <= 31
+
+// A chain of stages, each of which gives an output for every second sample that it gets.
+pub type Cascade {
+  pub readonly stages: Count,
+  // The input samples since the chain's last output. It's a binary counter, with a bit for each
+  // stage that says whether it has had the first sample of a pair.
+  pub readonly pending: Int,
+} where 0 <= pending < 1 << stages
+
+// The stages' delays add up to a fraction of an output sample short of `2 * stage_delay`. Starting
+// as if this many samples of silence had already gone in makes the total a whole number.
+const lead_in = 2 * stage_delay
+
+// The history has to start as silence.
+pub fn Cascade.new(stages: Count) -> Cascade {
+  Cascade { stages, pending: lead_in % (1 << stages) }
+}
+
+// Returns how many outputs come before the one that's at the instant of the first input.
+pub fn delay(stages: Count) -> Int { lead_in - lead_in / (1 << stages) }
+
+// Replaces the start of `block` with the chain's outputs, and returns how many there are.
+pub fn Cascade.run(edit self, edit history: [F32], edit block: [F32]) -> Size {
+  require history.size >= @stages * stage_history, block.size <= block_size
+
+  var size = block.size, counter = @pending
+  @pending = (@pending + size) % (1 << @stages)
+
+  // The first stage's history is the last, so that `end_first_stage` needn't move the others.
+  for stage in reverse 0..@stages {
+    at = stage * stage_history
+    size = halve(edit history[at..at + stage_history], counter % 2, edit block[..size])
+    counter /= 2
+  }
+
+  size
+}
+
+// Ends the input of the first stage, and takes it off the chain, whose input is then at half the
+// rate. Puts what the stage still held at the start of `block`, and returns how much that is.
+pub fn Cascade.end_first_stage(edit self, edit history: [F32], edit block: [F32]) -> Size {
+  require @stages > 0, history.size >= @stages * stage_history, block.size == block_size
+
+  at = (@stages - 1) * stage_history
+  block[..stage_history].fill(0.0)
+  size = halve(edit history[at..at + stage_history], @pending % 2, edit block[..stage_history])
+  self = Cascade { stages: @stages - 1, pending: @pending / 2 }
+  size
+}
+
+// Runs one stage in place. `odd` is 1 if it has already had the first sample of a pair.
+simd fn halve(edit history: [F32], odd: Int, edit block: [F32]) -> Size {
+  require history.size == stage_history, 0 <= odd <= 1, block.size <= block_size
+  claim result == (block.size + odd) / 2
+
+  var joined = [F32(0); stage_history + block_size + 2]
+  joined[..stage_history].copy_from(history)
+  joined[stage_history..stage_history + block.size].copy_from(block)
+  history.copy_from(joined[block.size..block.size + stage_history])
+
+  // These are the filter's two phases. One meets all the pairs of taps, and one just the center.
+  size = (block.size + odd) / 2
+  var sides = [F32(0); 2 * pairs + block_size / 2], centers = [F32(0); 2 * pairs + block_size / 2]
+  for i in 0..size + 2 * pairs - 1 {
+    sides[i] = joined[2 * i + 1 - odd]
+    centers[i] = joined[2 * i + 2 - odd]
+  }
+
+  // The last row may run past `size`, so that every output is worked out by the same code.
+  for row in 0..size.ceil_div(lanes) {
+    at = row * lanes
+    var sums = [F32(0); lanes]
+    for t in 0..pairs {
+      for k in 0..lanes {
+        sums[k] += taps[t] * (sides[at + t + k] + sides[at + 2 * pairs - 1 - t + k])
+      }
+    }
+
+    for k in 0..lanes { joined[at + k] = sums[k] + 0.5 * centers[at + pairs - 1 + k] }
+  }
+
+  block[..size].copy_from(joined[..size])
+  size
+}
