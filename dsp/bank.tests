@@ -1,0 +1,45 @@
+import ./quality { Quality, recipe }
+import ./tones { below, tone, tone_at }
+
+// What each level promises: the decibels that it removes, and the share of the band that it keeps.
+table promise(quality: Quality) -> (Int, F64) {
+  :low    => (60, 0.80)
+  :medium => (80, 0.85)
+  :high   => (100, 0.90)
+}
+
+// Tries tones across the input's band, at several phases. One that's kept has to match the ideal
+// tone at that instant, and one that the lower rate can't carry has to vanish.
+fn expect_as_promised(bank: Bank, quality: Quality) {
+  var table = List.filled(bank.table_size(), F32(0))
+  bank.design(recipe(quality), edit table)
+
+  (decibels, kept) = promise(quality)
+  band = 0.5 * min(1.0, F64(bank.up) / F64(bank.down))
+  for step in 0..=20 {
+    wanted = band * kept * F64(step) / 20.0
+    unwanted = band + (0.5 - band) * (F64(step) / 20.0).powi(2)
+    (wanted_window, unwanted_window) = (tone(wanted, bank.taps), tone(unwanted, bank.taps))
+    for seventh in 0..=7 {
+      phase = (bank.up - 1) * seventh / 7
+      ideal = tone_at(wanted, F64(bank.center()) + F64(phase) / F64(bank.up))
+      expect F64(bank.value_at(table, wanted_window, phase)).is_near(ideal, below(decibels))
+      if bank.down > bank.up {
+        expect F64(bank.value_at(table, unwanted_window, phase)).abs() < below(decibels)
+      }
+    }
+  }
+}
+
+test "a bank keeps and removes what its level promises" {
+  quality = each(Quality.all)
+  (up, down) = each((2, 1), (6, 1), (1, 2), (2, 3), (10, 29), (19, 20), (20, 19))
+  expect_as_promised(Bank.exact(up, down, recipe(quality)), quality)
+}
+
+test "rows are longer in proportion as the rate goes down" {
+  expect Bank.exact(6, 1, recipe(:medium)).taps == 80
+  expect Bank.exact(1, 2, recipe(:medium)).taps == 160
+  expect Bank.exact(160, 441, recipe(:medium)).taps == 224
+  expect Bank.exact(1000, 2999, recipe(:high)).taps == 432
+}
