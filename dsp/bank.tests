@@ -31,10 +31,29 @@ fn expect_as_promised(bank: Bank, quality: Quality) {
   }
 }
 
-test "a bank keeps and removes what its level promises" {
+test "an exact bank keeps and removes what its level promises" {
   quality = each(Quality.all)
   (up, down) = each((2, 1), (6, 1), (1, 2), (2, 3), (10, 29), (19, 20), (20, 19))
   expect_as_promised(Bank.exact(up, down, recipe(quality)), quality)
+}
+
+test "an interpolated bank keeps and removes the same, whatever its ratio" {
+  quality = each(Quality.all)
+  (up, down) = each(
+    (8001, 8000),
+    (8000, 8001),
+    (160, 441),
+    (1001, 3002),
+    (4_294_967_295, 1),
+    (4_294_967_294, 4_294_967_295),
+  )
+  expect_as_promised(Bank.interpolated(up, down, recipe(quality)), quality)
+}
+
+test "an interpolated table is small, however many phases there are" {
+  expect Bank.exact(8001, 8000, recipe(:high)).table_size() == 8001 * 144
+  expect Bank.interpolated(8001, 8000, recipe(:high)).table_size() == 35 * 144
+  expect Bank.interpolated(8001, 16_000, recipe(:high)).table_size() == 20 * 288
 }
 
 test "rows are longer in proportion as the rate goes down" {
