@@ -1,0 +1,80 @@
+// Chooses the stages of a conversion, and designs their filters in the caller's workspace.
+
+import ./dsp/bank { Bank, Term }
+import ./dsp/chain { Route }
+import ./dsp/halving
+import ./dsp/quality { Quality, recipe }
+
+// No plan is refused a workspace of this many floats.
+export const enough_workspace = 7168
+
+// No plan uses more floats of workspace than this. A larger table would be slow to design, and
+// would fall out of the processor's cache, so the phases are interpolated instead.
+export const ample_workspace = 131_072
+
+// No plan needs more floats of history than this.
+export const enough_history = 2370
+
+// Why a call did nothing. A buffer that's too small comes with the fewest floats that would do.
+pub type Refusal = zero_rate | workspace_too_small(Size) | history_too_small(Size)
+
+// How to convert between two rates. It goes with the workspace that it was made in, and neither
+// changes afterward, so any number of streams can share them.
+pub type Plan {
+  pub readonly input_rate: Term,
+  pub readonly output_rate: Term,
+  // This is none if the rates are equal, and the samples are just copied.
+  pub readonly route: Route?,
+}
+
+// Plans a conversion, and designs its filters in `workspace`. The rates are in hertz. A larger
+// workspace may allow a faster plan, of the same quality.
+export fn Plan.new(
+  input_rate: u32,
+  output_rate: u32,
+  quality: Quality,
+  edit workspace: [F32],
+) -> Plan fails Refusal {
+  if input_rate == 0 or output_rate == 0 { fail :zero_rate }
+  if input_rate == output_rate { return Plan { input_rate, output_rate, route: none } }
+
+  route = choose_route(input_rate, output_rate, quality, workspace.size)
+  size = route.bank.table_size()
+  if size > workspace.size { fail :workspace_too_small(size) }
+
+  route.bank.design(recipe(quality), edit workspace[..size])
+  Plan { input_rate, output_rate, route }
+}
+
+// Returns how many floats at the start of the workspace the plan uses. The rest is the caller's.
+export fn Plan.workspace_size(self) -> Size {
+  if @route is some(route) { route.bank.table_size() } else { 0 }
+}
+
+// Returns how many floats of history each stream needs.
+export fn Plan.history_size(self) -> Size {
+  if @route is some(route) { route.history_size() } else { 0 }
+}
+
+// Returns the fastest route whose table fits in `room`, or if none does, the smallest.
+fn choose_route(input_rate: Term, output_rate: Term, quality: Quality, room: Size) -> Route {
+  halvings = count_halvings(input_rate, output_rate)
+
+  // Doubling the output rate in place of halving the input's keeps the ratio whole for odd rates.
+  doubled = output_rate << halvings
+  common = input_rate.gcd(doubled)
+  (up, down) = (doubled / common, input_rate / common)
+
+  exact = Bank.exact(up, down, recipe(quality))
+  interpolated = Bank.interpolated(up, down, recipe(quality))
+  is_exact = exact.table_size() <= max(min(room, ample_workspace), interpolated.table_size())
+  Route { halvings, bank: if is_exact { exact } else { interpolated } }
+}
+
+// A halving saves the bank more work than it costs, so this is as many as the halving filter
+// allows.
+fn count_halvings(input_rate: Term, output_rate: Term) -> halving.Count {
+  var count = 0
+  while input_rate >= 3 * (output_rate << count) { count += 1 }
+  count
+}
