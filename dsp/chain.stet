@@ -1,10 +1,89 @@
 // Joins the stages of a conversion: any number of halvings, and then one polyphase stage.
+//
+// Input goes through all the halvings at once, a block at a time, and waits in the polyphase
+// stage's line until there's room for its output. A block is only taken when that stage has run
+// dry.
 
 import ./bank { Bank }
-import ./halving { stage_history }
-import ./polyphase
+import ./halving { Cascade, block_size, stage_history }
+import ./pcm
+import ./polyphase { Stage, line_size }
 
 pub data Route { halvings: halving.Count, bank: Bank }
 
 // The history is the polyphase stage's line, followed by what the halvings remember.
-pub fn Route.history_size(self) -> Size { polyphase.line_size(@bank) + @halvings * stage_history }
+pub fn Route.history_size(self) -> Size { line_size(@bank) + @halvings * stage_history }
+
+// Counts of samples.
+pub data Progress {
+  // Read from the input.
+  consumed: Size = 0,
+  // Written to the output.
+  produced: Size = 0,
+  // Written as the highest or lowest value because they were beyond it.
+  clamped: Size = 0,
+}
+
+pub type Chain { cascade: Cascade, stage: Stage }
+
+pub fn Chain.new(route: Route, edit history: [F32]) -> Chain {
+  require history.size >= route.history_size()
+
+  history[..route.history_size()].fill(0.0)
+  Chain {
+    cascade: Cascade.new(route.halvings),
+    stage: Stage.new(route.bank, halving.delay(route.halvings)),
+  }
+}
+
+fn Chain.history_size(self) -> Size { line_size(@stage.bank) + @cascade.stages * stage_history }
+
+// Converts until it needs more input or more room for output.
+pub fn Chain.convert(
+  edit self,
+  workspace: [F32],
+  edit history: [F32],
+  input: [i16],
+  edit output: [i16],
+) -> Progress {
+  require workspace.size >= @stage.bank.table_size(), history.size >= @history_size()
+
+  var progress = Progress {}, block = [F32(0); block_size]
+  loop {
+    if @stage.needs_input() {
+      size = min(input.size - progress.consumed, block_size)
+      if size == 0 { return progress }
+      pcm.to_floats(input[progress.consumed..progress.consumed + size], edit block[..size])
+      @push(edit history, edit block[..size])
+      progress.consumed += size
+    } else {
+      if progress.produced == output.size { return progress }
+      @pull(workspace, history, edit block, edit output, edit progress)
+    }
+  }
+}
+
+// Sends a block through the halvings and into the line.
+fn Chain.push(edit self, edit history: [F32], edit block: [F32]) {
+  line = line_size(@stage.bank)
+  size = @cascade.run(edit history[line..], edit block)
+  @stage.push(edit history[..line], block[..size])
+}
+
+// Writes up to a block more of the output, using `block` as scratch space.
+fn Chain.pull(
+  edit self,
+  workspace: [F32],
+  history: [F32],
+  edit block: [F32],
+  edit output: [i16],
+  edit progress: Progress,
+) {
+  at = progress.produced
+  first = @stage.made
+  room = min(output.size - at, block.size)
+  table = workspace[..@stage.bank.table_size()]
+  size = @stage.run(table, history[..line_size(@stage.bank)], edit block[..room])
+  progress.clamped += pcm.to_samples(block[..size], first, edit output[at..at + size])
+  progress.produced += size
+}

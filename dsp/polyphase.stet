@@ -15,6 +15,8 @@ pub type Stage {
   start: Size = 0,
   // The next output is `phase / up` of a sample after that window's center.
   phase: Size = 0,
+  // How many outputs there have been.
+  pub readonly made: Size = 0,
 } where start <= filled <= line_size(bank) and phase < bank.up
 
 // Starts a stage whose first output is at the instant of input number `delay`. The line has to
@@ -57,6 +59,6 @@ pub simd fn Stage.run(edit self, table: [F32], line: [F32], edit output: [F32]) 
     phase = phase + phase_step - carry * bank.up
   }
 
-  self = Stage { ..self, start, phase }
+  self = Stage { ..self, start, phase, made: @made + made }
   made
 }

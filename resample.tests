@@ -1,0 +1,147 @@
+import ./dsp/quality { Quality }
+import ./dsp/tones { noise, tone_at }
+import ./plan { enough_history, enough_workspace }
+
+// Between them, these take every kind of route.
+const rate_pairs: List<(u32, u32)> = [
+  (8000, 8000),
+  (16_000, 8000),
+  (48_000, 8000),
+  (44_100, 8000),
+  (192_000, 8000),
+  (8000, 48_000),
+  (11_025, 16_000),
+  (8001, 8000),
+  (23_999, 8000),
+  (24_001, 8000),
+  (7, 3),
+]
+
+type Pair = Int where 0 <= it < 11
+type Cut = Int where 0 <= it <= 700
+
+// A stream with its buffers, as a daemon would keep them.
+type Call { workspace: List<F32>, history: List<F32>, stream: Stream, heard: List<i16> = [] }
+
+fn Call.new(rates: (u32, u32), quality: Quality = :low) -> Call {
+  // Neither buffer has to be cleared first.
+  var workspace = List.filled(enough_workspace, F32.nan())
+  var history = List.filled(enough_history, F32.nan())
+  plan = Plan.new(rates.0, rates.1, quality, edit workspace)
+  workspace.truncate(plan.workspace_size())
+  history.truncate(plan.history_size())
+  stream = Stream.new(plan, edit history)
+  Call { workspace, history, stream }
+}
+
+fn Call.offer(edit self, input: [i16], room: Size) -> Progress {
+  var output = List.filled(room, i16(0))
+  progress = @stream.convert(@workspace, edit @history, input, edit output)
+  @heard.extend(output[..progress.produced])
+  progress
+}
+
+// Converts all of the input, in the way that `convert` asks for.
+fn Call.play(edit self, input: [i16]) {
+  var at = 0
+  loop {
+    progress = @offer(input[at..], 1000)
+    at += progress.consumed
+    if progress.produced < 1000 { break }
+  }
+
+  expect at == input.size
+}
+
+fn loud_noise(seed: Int, size: Size) -> List<i16> {
+  noise(seed, size).map(value => i16((32_767.0 * value).to_int_clamped()))
+}
+
+fn sine(hertz: F64, rate: u32, size: Size) -> List<i16> {
+  List.filled_by(
+    size,
+    i => i16((30_000.0 * tone_at(hertz / F64(rate), F64(i))).round().to_int_clamped()),
+  )
+}
+
+test "each output is the input's tone at exactly its own instant" {
+  rates = each(rate_pairs)
+  hertz = 0.4 * F64(min(rates.0, rates.1))
+  var call = Call(rates, :high)
+  call.play(sine(hertz, rates.0, 300 * max(1, Int(rates.0).ceil_div(rates.1))))
+
+  // The tone's sudden start rings for half a filter's length.
+  settled = 90 * Int(rates.1).ceil_div(rates.0)
+  expect call.heard.size > settled + 30
+  for i in settled..call.heard.size {
+    ideal = 30_000.0 * tone_at(hertz / F64(rates.1), F64(i))
+    expect F64(call.heard[i]).is_near(ideal, 2.5)
+  }
+}
+
+test "a tone that the lower rate can't carry leaves only the dither" {
+  rate = each(u32(16_000), 44_100, 48_000, 192_000)
+  hertz = each(4001.0, 5000.0, 7900.0, 0.49 * F64(rate))
+  var call = Call((rate, 8000), :high)
+  call.play(sine(hertz, rate, rate / 32))
+  expect call.heard[90..].all(sample => -2 <= sample <= 2)
+}
+
+test "cutting the input and the output changes nothing" (pair: Pair, cuts: List<(Cut, Cut)>) {
+  input = loud_noise(pair, 1500)
+  var whole = Call(rate_pairs[pair])
+  var pieces = copy whole, at = 0
+  whole.play(input)
+
+  for (size, room) in cuts {
+    at += pieces.offer(input[at..].first_items(size), room).consumed
+  }
+
+  pieces.play(input[at..])
+
+  expect pieces.heard == whole.heard
+  expect pieces.stream.totals() == whole.stream.totals()
+}
+
+test "equal rates copy every sample unchanged" (input: List<i16>) {
+  var call = Call((8000, 8000))
+  call.play(input)
+  expect call.heard == input
+  expect call.stream.totals() == Progress { consumed: input.size, produced: input.size, clamped: 0 }
+}
+
+test "a full-scale square wave overshoots, and is clamped and counted without wrapping" {
+  var call = Call((8000, 48_000), :medium)
+  call.play(List.filled_by(400, i => if i / 20 % 2 == 0 { i16(32_767) } else { -32_768 }))
+
+  // The edges are halfway between two inputs, which is at output 117, 237 and so on.
+  for i, sample in call.heard {
+    if 2 <= (i + 3) % 120 <= 118 { expect (sample > 0) == ((i + 3) / 120 % 2 == 0) }
+  }
+
+  at_the_limit = call.heard.count(sample => sample == 32_767 or sample == -32_768)
+  expect at_the_limit * 9 / 10 < call.stream.totals().clamped <= at_the_limit
+}
+
+test "a buffer that's too small is refused, and the stream is as it was" {
+  var call = Call((48_000, 8000)), output = [i16(0); 100]
+  var untouched = copy call
+  input = loud_noise(1, 600)
+  expect Stream.new(call.stream.plan, edit call.history[1..]) fails :history_too_small(684)
+  expect call.stream.convert(
+    call.workspace,
+    edit call.history[1..],
+    input,
+    edit output,
+  ) fails :history_too_small(684)
+  expect call.stream.convert(
+    call.workspace[1..],
+    edit call.history,
+    input,
+    edit output,
+  ) fails :workspace_too_small(160)
+
+  call.play(input)
+  untouched.play(input)
+  expect call.heard == untouched.heard
+}
