@@ -16,7 +16,7 @@ export const ample_workspace = 131_072
 export const enough_history = 2370
 
 // Why a call did nothing. A buffer that's too small comes with the fewest floats that would do.
-pub type Refusal = zero_rate | workspace_too_small(Size) | history_too_small(Size)
+pub type Refusal = zero_rate | workspace_too_small(Size) | history_too_small(Size) | already_ended
 
 // How to convert between two rates. It goes with the workspace that it was made in, and neither
 // changes afterward, so any number of streams can share them.

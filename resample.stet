@@ -11,6 +11,7 @@ pub type Stream {
   // This is none if the plan just copies.
   chain: Chain?,
   totals: Progress = Progress {},
+  has_ended: Bool = false,
 }
 
 // Starts a recording. The history needn't be cleared, and is the stream's until its last call.
@@ -30,6 +31,7 @@ export fn Stream.convert(
   input: [i16],
   edit output: [i16],
 ) -> Progress fails Refusal {
+  if @has_ended { fail :already_ended }
   check_buffers(@plan, workspace, history)
 
   progress = if edit @chain is some(chain) {
@@ -40,6 +42,31 @@ export fn Stream.convert(
 
   @count(progress)
   progress
+}
+
+// Ends the recording, and writes the samples that the filters were still holding. If the output
+// comes back full, call again. In all, n samples in give n * output_rate / input_rate out, rounded
+// up.
+export fn Stream.finish(
+  edit self,
+  workspace: [F32],
+  edit history: [F32],
+  edit output: [i16],
+) -> Progress fails Refusal {
+  check_buffers(@plan, workspace, history)
+
+  @has_ended = true
+  size = Int(min(@owed(), output.size))
+  edit chain = @chain else return Progress {}
+  progress = chain.drain(workspace, edit history, edit output[..size])
+  @count(progress)
+  progress
+}
+
+// Returns how many more outputs it takes to last as long as the input so far.
+fn Stream.owed(self) -> i128 {
+  scaled = i128(@totals.consumed) * @plan.output_rate
+  (scaled + @plan.input_rate - 1) / @plan.input_rate - @totals.produced
 }
 
 // Returns the counts of all the stream's calls so far, added up.

@@ -17,6 +17,7 @@ const rate_pairs: List<(u32, u32)> = [
   (7, 3),
 ]
 
+type Rate = u32 where it > 0
 type Pair = Int where 0 <= it < 11
 type Cut = Int where 0 <= it <= 700
 
@@ -51,6 +52,16 @@ fn Call.play(edit self, input: [i16]) {
   }
 
   expect at == input.size
+}
+
+// Ends the recording, with room for a few samples at a time.
+fn Call.hang_up(edit self, room: Size = 1000) {
+  var output = List.filled(room, i16(0))
+  loop {
+    progress = @stream.finish(@workspace, edit @history, edit output)
+    @heard.extend(output[..progress.produced])
+    if progress.produced < room { return }
+  }
 }
 
 fn loud_noise(seed: Int, size: Size) -> List<i16> {
@@ -92,12 +103,14 @@ test "cutting the input and the output changes nothing" (pair: Pair, cuts: List<
   var whole = Call(rate_pairs[pair])
   var pieces = copy whole, at = 0
   whole.play(input)
+  whole.hang_up()
 
   for (size, room) in cuts {
     at += pieces.offer(input[at..].first_items(size), room).consumed
   }
 
   pieces.play(input[at..])
+  pieces.hang_up(1 + cuts.size)
 
   expect pieces.heard == whole.heard
   expect pieces.stream.totals() == whole.stream.totals()
@@ -144,4 +157,65 @@ test "a buffer that's too small is refused, and the stream is as it was" {
   call.play(input)
   untouched.play(input)
   expect call.heard == untouched.heard
+}
+
+test "the count is the input's times the ratio, rounded up" (pair: Pair, size: Cut) {
+  (input_rate, output_rate) = rate_pairs[pair]
+  var call = Call((input_rate, output_rate))
+  call.play(loud_noise(size, size))
+  call.hang_up()
+  expect call.heard.size == (size * Int(output_rate)).ceil_div(input_rate)
+  expect call.stream.totals().consumed == size and call.stream.totals().produced == call.heard.size
+}
+
+test "the count is right from any rate down to any other, and ending takes no time" (
+  a: Rate,
+  b: Rate,
+  size: Cut,
+) {
+  (input_rate, output_rate) = (max(a, b), min(a, b))
+  var call = Call((input_rate, output_rate))
+  call.play(loud_noise(size, size))
+  call.hang_up()
+  expect call.heard.size == (size * Int(output_rate)).ceil_div(input_rate)
+}
+
+test "the highest ratio holds one sample for as long as it's asked to" {
+  var call = Call((1, 4_294_967_295), :high), output = [i16(0); 100]
+  call.play([10_000])
+  expect call.stream.finish(call.workspace, edit call.history, edit output).produced == 100
+  expect call.stream.owed() == 4_294_967_195
+
+  // A lone sample's peak is lowered by the part of the band that's removed.
+  expect output.all(sample => 9498 <= sample <= 9502)
+}
+
+test "ending gives the samples that silence would have" (pair: Pair, size: Cut) {
+  input = loud_noise(size, size)
+  var ended = Call(rate_pairs[pair])
+  var padded = copy ended
+  ended.play(input)
+  ended.hang_up()
+  padded.play(input + List.filled(1500, i16(0)))
+  expect ended.heard == padded.heard[..ended.heard.size]
+}
+
+test "ending while output is still waiting loses none of it" {
+  input = loud_noise(1, 300)
+  var patient = Call((8000, 48_000))
+  var hasty = copy patient
+  patient.play(input)
+  patient.hang_up()
+  expect hasty.offer(input, 10)
+    == Progress { consumed: 300, produced: 10, clamped: hasty.stream.totals().clamped }
+  hasty.hang_up()
+  expect hasty.heard == patient.heard
+}
+
+test "a stream that has ended takes no more input, and gives no more output" {
+  var call = Call(each(rate_pairs)), output = [i16(0); 10]
+  call.play(loud_noise(1, 50))
+  call.hang_up()
+  expect call.offer([1], 10) fails :already_ended
+  expect call.stream.finish(call.workspace, edit call.history, edit output) == Progress {}
 }

@@ -63,6 +63,33 @@ pub fn Chain.convert(
   }
 }
 
+// Fills the output, as if the input went on as silence. It can't be given real input afterward.
+pub fn Chain.drain(
+  edit self,
+  workspace: [F32],
+  edit history: [F32],
+  edit output: [i16],
+) -> Progress {
+  require workspace.size >= @stage.bank.table_size(), history.size >= @history_size()
+
+  var progress = Progress {}, block = [F32(0); block_size]
+  while progress.produced < output.size {
+    if not @stage.needs_input() {
+      @pull(workspace, history, edit block, edit output, edit progress)
+    } else if @cascade.stages > 0 {
+      // Silence for the first stage would take twice as long with each halving, so the stages are
+      // ended one by one.
+      size = @cascade.end_first_stage(edit history[line_size(@stage.bank)..], edit block)
+      @push(edit history, edit block[..size])
+    } else {
+      block.fill(0.0)
+      @push(edit history, edit block)
+    }
+  }
+
+  progress
+}
+
 // Sends a block through the halvings and into the line.
 fn Chain.push(edit self, edit history: [F32], edit block: [F32]) {
   line = line_size(@stage.bank)
