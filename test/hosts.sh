@@ -1,0 +1,12 @@
+#!/bin/sh
+# Builds the library for C, and runs the tests that call it from there.
+set -eu
+
+stet build --lib c resample.stet -o dist/c
+
+compile() {
+  cc -O2 -Wall -Wextra -Werror -iquote dist/c "hosts/c/$1.c" dist/c/libresample.a -pthread -lm -o "dist/$1"
+}
+
+compile convert
+sh hosts/c/convert_test.sh dist/convert
