@@ -10,3 +10,6 @@ compile() {
 
 compile convert
 sh hosts/c/convert_test.sh dist/convert
+
+compile tones_test
+dist/tones_test
