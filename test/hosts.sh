@@ -13,3 +13,6 @@ sh hosts/c/convert_test.sh dist/convert
 
 compile tones_test
 dist/tones_test
+
+compile streams_test
+dist/streams_test

@@ -1,0 +1,137 @@
+// Tests what only the built library shows: long recordings, the extreme rates, the edges of real
+// buffers, and calls on several threads.
+#include "harness.h"
+#include <math.h>
+#include <pthread.h>
+#include <string.h>
+
+static int16_t *loud_noise(uint64_t seed, size_t size) {
+  int16_t *samples = allocate(size * sizeof *samples);
+  for (size_t i = 0; i < size; i++) samples[i] = (int16_t)((int)draw(&seed, 1 << 16) - 32768);
+  return samples;
+}
+
+// Returns a size that's often tiny or zero, and sometimes several of the library's blocks.
+static size_t draw_size(uint64_t *seed, size_t most) {
+  size_t size = draw(seed, 1u << draw(seed, 13));
+  return size < most ? size : most;
+}
+
+typedef struct {
+  const Conversion *conversion;
+  const int16_t *input, *expected;
+  size_t size;
+  uint64_t seed;
+} Job;
+
+// Converts a recording in pieces of random sizes, and compares it with the whole.
+static void *convert_in_pieces(void *argument) {
+  Job *job = argument;
+  enum { most = 4096, untouched = 12345 };
+  int16_t output[most + 1];
+  Call call = start_call(job->conversion);
+  size_t taken = 0, made = 0, total = output_size(job->conversion, job->size);
+  while (taken < job->size || made < total) {
+    size_t room = draw_size(&job->seed, most);
+    output[room] = untouched;
+    resample_Progress step =
+        taken < job->size ? convert(&call, job->input + taken, draw_size(&job->seed, job->size - taken), output, room)
+                          : finish(&call, output, room);
+    size_t produced = (size_t)step.produced;
+    CHECK(output[room] == untouched && made + produced <= total, "wrote too much");
+    CHECK(memcmp(output, job->expected + made, produced * sizeof *output) == 0, "%u to %u, near sample %zu",
+          job->conversion->from, job->conversion->to, made);
+    taken += (size_t)step.consumed;
+    made += produced;
+  }
+
+  CHECK(finish(&call, output, most).produced == 0, "wrote too much");
+  free(call.history.data);
+  return NULL;
+}
+
+// Four calls share a plan at the same time, and each cuts the recording in its own way.
+static void test_cuts(uint32_t from, uint32_t to, resample_Quality quality, size_t room) {
+  Conversion conversion = plan_conversion(from, to, quality, room);
+  size_t size = to > from ? 1 + (size_t)(40000.0 * from / to) : 40000;
+  int16_t *input = loud_noise(from, size), *expected = convert_whole(&conversion, input, size);
+
+  pthread_t threads[4];
+  Job jobs[COUNT(threads)];
+  for (size_t i = 0; i < COUNT(threads); i++) {
+    jobs[i] = (Job){&conversion, input, expected, size, to + i};
+    CHECK(pthread_create(&threads[i], NULL, convert_in_pieces, &jobs[i]) == 0, "no thread");
+  }
+  for (size_t i = 0; i < COUNT(threads); i++) pthread_join(threads[i], NULL);
+
+  free(input);
+  free(expected);
+  free(conversion.workspace);
+}
+
+// Plays a 1 kHz tone a second at a time. Its last second has to be in step with the ideal tone, to
+// within the dither. A slip of a thousandth of a sample at 8 kHz would be 23 steps off.
+static void test_no_drift(uint32_t from, uint32_t to, int seconds) {
+  Conversion conversion = plan_conversion(from, to, resample_Quality_high, resample_ample_workspace);
+  Call call = start_call(&conversion);
+  int16_t *input = allocate(from * sizeof *input), *output = allocate((to + 1) * sizeof *output);
+  for (uint32_t i = 0; i < from; i++) input[i] = (int16_t)lrint(30000 * sin(2 * M_PI * 1000 * i / from));
+
+  int64_t made = 0, produced = 0;
+  for (int second = 0; second < seconds; second++) {
+    resample_Progress step = convert(&call, input, from, output, to + 1);
+    CHECK(step.consumed == from, "in second %d", second);
+    made += produced = step.produced;
+  }
+  for (int64_t i = 0; i < produced; i++) {
+    double ideal = 30000 * sin(2 * M_PI * 1000 * (double)((made - produced + i) % to) / to);
+    CHECK(fabs(output[i] - ideal) < 3, "%u to %u, at sample %lld", from, to, (long long)i);
+  }
+
+  made += finish(&call, output, to + 1).produced;
+  resample_Progress totals = resample_Stream_totals(&call.stream);
+  CHECK(made == (int64_t)seconds * to && totals.produced == made && totals.consumed == (int64_t)seconds * from,
+        "%u to %u gave %lld", from, to, (long long)made);
+  free(input);
+  free(output);
+  free(call.history.data);
+  free(conversion.workspace);
+}
+
+// Whatever floats the buffers are overwritten with, the calls return and keep their counts.
+static void test_damaged_buffers(void) {
+  Conversion conversion = plan_conversion(48001, 8000, resample_Quality_low, resample_enough_workspace);
+  Call call = start_call(&conversion);
+  memset(conversion.workspace, 0xff, conversion.workspace_size * sizeof(float));
+  memset(call.history.data, 0x7f, call.history.size * sizeof(float));
+
+  int16_t *input = loud_noise(1, 48001), output[8001];
+  convert(&call, input, 48001, output, COUNT(output));
+  finish(&call, output, COUNT(output));
+  resample_Progress totals = resample_Stream_totals(&call.stream);
+  CHECK(totals.produced == 8000 && totals.clamped == 8000, "clamped %lld", (long long)totals.clamped);
+  free(input);
+  free(call.history.data);
+  free(conversion.workspace);
+}
+
+int main(void) {
+  const uint32_t rates[] = {8000, 11025, 16000, 22050, 44100, 48000, 192000};
+  for (size_t from = 0; from < COUNT(rates); from++)
+    for (size_t to = 0; to < COUNT(rates); to++)
+      test_cuts(rates[from], rates[to], (resample_Quality)((from + to) % 3), resample_ample_workspace);
+
+  uint64_t seed = 1;
+  for (int i = 0; i < 300; i++) {
+    uint32_t from = 1 + draw(&seed, UINT32_MAX >> draw(&seed, 32));
+    uint32_t to = 1 + draw(&seed, from < 1 << 16 ? from << 16 >> draw(&seed, 17) : UINT32_MAX >> draw(&seed, 32));
+    test_cuts(from, to, (resample_Quality)(i % 3), resample_enough_workspace);
+  }
+  test_cuts(UINT32_MAX, 1, resample_Quality_high, resample_enough_workspace);
+  test_cuts(UINT32_MAX, UINT32_MAX - 1, resample_Quality_high, resample_enough_workspace);
+
+  test_no_drift(44100, 8000, 3600);
+  test_no_drift(48001, 8000, 3600);
+  test_no_drift(8000, 44101, 600);
+  test_damaged_buffers();
+}
