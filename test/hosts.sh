@@ -16,3 +16,6 @@ dist/tones_test
 
 compile streams_test
 dist/streams_test
+
+# The benchmark is only built here. Run dist/bench on a quiet machine.
+compile bench
