@@ -10,16 +10,38 @@ pub simd fn to_floats(samples: [i16], edit floats: [F32]) {
   for i, sample in samples { floats[i] = F32(sample) }
 }
 
+// Dither and rounding move a value by at most 1.5, so these are out of range whatever the dither.
+spec fn is_too_high(value: F32) -> Bool { value >= 32_769.0 }
+spec fn is_too_low(value: F32) -> Bool { value <= -32_770.0 }
+
+// And these are in range whatever the dither.
+spec fn is_safe(value: F32) -> Bool { -32_766.0 <= value <= 32_765.0 }
+
+// A sample that had wrapped around would be some 65,536 from its value.
+spec fn is_faithful(sample: Int, value: F32) -> Bool {
+  (if is_too_high(value) { sample == 32_767 })
+    and (if is_too_low(value) { sample == -32_768 })
+    and (if -32_770.0 < value < 32_769.0 { (F64(sample) - F64(value)).abs() <= 3.0 })
+}
+
 // Dithers and rounds each float, and returns how many had to be clamped. `first` is the position of
 // the first one in the whole output.
 pub simd fn to_samples(floats: [F32], first: Int, edit samples: [i16]) -> Size {
   require samples.size == floats.size
+  claim every i in 0..floats.size { is_faithful(samples[i], floats[i]) }
+  claim result >= floats.count(value => is_too_high(value) or is_too_low(value))
+  claim result <= floats.count(value => not is_safe(value))
+  claim result <= floats.size
 
   // The dither repeats after 2^32 samples, which is six days at 8 kHz.
   start = u32.wrap(first)
   var clamped: Size = 0
   for i, value in floats {
-    level = rounded(value + dither(start +% u32.wrap(i)))
+    invariant every done in 0..i { is_faithful(samples[done], floats[done]) }
+    invariant clamped >= floats[..i].count(each => is_too_high(each) or is_too_low(each))
+    invariant clamped <= floats[..i].count(each => not is_safe(each))
+
+    level = dithered(value, start +% u32.wrap(i))
     samples[i] = i16(level.clamp(lowest, highest))
     clamped += Int(level < lowest or level > highest)
   }
@@ -27,15 +49,22 @@ pub simd fn to_samples(floats: [F32], first: Int, edit samples: [i16]) -> Size {
   clamped
 }
 
-// Rounds to the nearest level. All that are out of range become the first level past their end of
-// it, which is enough to tell that they have to be clamped.
-inline fn rounded(value: F32) -> i32 {
-  i32(value.round_half_even().to_int_clamped(lowest - 1, highest + 1))
+// Dithers a value, and rounds it to the nearest level. All that are out of range become the first
+// level past their end of it, which is enough to tell that they have to be clamped.
+inline fn dithered(value: F32, position: u32) -> i32 {
+  claim if is_too_high(value) { result > highest }
+  claim if is_too_low(value) { result < lowest }
+  claim if is_safe(value) { lowest <= result <= highest }
+  claim is_faithful(Int(result).clamp(lowest, highest), value)
+
+  i32((value + dither(position)).round_half_even().to_int_clamped(lowest - 1, highest + 1))
 }
 
 // Returns triangular noise between -1 and 1, as the difference of two uniform numbers. It's a hash
 // of the sample's position and has no state, so it can't depend on how the output is cut up.
 inline fn dither(position: u32) -> F32 {
+  claim -1.0 <= result <= 1.0
+
   var hash = (position +% 1) *% 0x9e37_79b1
   hash = (hash ^ (hash >> 16)) *% 0x85eb_ca6b
   hash = (hash ^ (hash >> 13)) *% 0xc2b2_ae35
