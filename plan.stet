@@ -6,7 +6,7 @@ import ./dsp/halving
 import ./dsp/quality { Quality, recipe }
 
 // No plan is refused a workspace of this many floats.
-export const enough_workspace = 7168
+export const enough_workspace = bank.max_interpolated_size
 
 // No plan uses more floats of workspace than this. A larger table would be slow to design, and
 // would fall out of the processor's cache, so the phases are interpolated instead.
@@ -26,6 +26,16 @@ pub type Plan {
   // This is none if the rates are equal, and the samples are just copied.
   pub readonly route: Route?,
 }
+  claim (@route is none) == (@input_rate == @output_rate)
+  claim if @route is some(route) { converts(route, @input_rate, @output_rate) }
+
+// The stages' ratios multiply to exactly that of the rates, and no halving goes below 1.5 times the
+// output rate, where its filter would let tones alias into the output's band.
+pub spec fn converts(route: Route, input_rate: Int, output_rate: Int) -> Bool {
+  factor = 1 << route.halvings
+  route.bank.up * input_rate == route.bank.down * factor * output_rate
+    and (route.halvings == 0 or 2 * input_rate >= 3 * factor * output_rate)
+}
 
 // Plans a conversion, and designs its filters in `workspace`. The rates are in hertz. A larger
 // workspace may allow a faster plan, of the same quality.
@@ -35,6 +45,24 @@ export fn Plan.new(
   quality: Quality,
   edit workspace: [F32],
 ) -> Plan fails Refusal {
+  // The plan is for these rates, it fits, and nothing past its part of the workspace is written.
+  claim if succeeds {
+    result.input_rate == input_rate
+      and result.output_rate == output_rate
+      and result.workspace_size() <= min(workspace.size, ample_workspace)
+      and result.history_size() <= enough_history
+      and identical(
+        workspace[result.workspace_size()..],
+        (old workspace)[result.workspace_size()..],
+      )
+  }
+
+  // A refusal has a true reason, and writes nothing.
+  claim (fails :zero_rate) == (input_rate == 0 or output_rate == 0)
+  claim if fails :workspace_too_small(least) { workspace.size < least <= enough_workspace }
+  claim if input_rate > 0 and output_rate > 0 and workspace.size >= enough_workspace { succeeds }
+  claim if fails { identical(workspace, old workspace) }
+
   if input_rate == 0 or output_rate == 0 { fail :zero_rate }
   if input_rate == output_rate { return Plan { input_rate, output_rate, route: none } }
 
@@ -58,12 +86,14 @@ export fn Plan.history_size(self) -> Size {
 
 // Returns the fastest route whose table fits in `room`, or if none does, the smallest.
 fn choose_route(input_rate: Term, output_rate: Term, quality: Quality, room: Size) -> Route {
+  claim converts(result, input_rate, output_rate)
+  claim result.bank.table_size() <= max(min(room, ample_workspace), enough_workspace)
+
   halvings = count_halvings(input_rate, output_rate)
 
   // Doubling the output rate in place of halving the input's keeps the ratio whole for odd rates.
   doubled = output_rate << halvings
-  common = input_rate.gcd(doubled)
-  (up, down) = (doubled / common, input_rate / common)
+  (up, down) = lowest_terms(doubled, input_rate)
 
   exact = Bank.exact(up, down, recipe(quality))
   interpolated = Bank.interpolated(up, down, recipe(quality))
@@ -71,10 +101,27 @@ fn choose_route(input_rate: Term, output_rate: Term, quality: Quality, room: Siz
   Route { halvings, bank: if is_exact { exact } else { interpolated } }
 }
 
+fn lowest_terms(top: Term, bottom: Term) -> (Term, Term) {
+  claim result.0 * bottom == result.1 * top
+  claim if bottom < 3 * top { result.1 < 3 * result.0 }
+
+  common = top.gcd(bottom)
+  (top / common, bottom / common)
+}
+
 // A halving saves the bank more work than it costs, so this is as many as the halving filter
 // allows.
 fn count_halvings(input_rate: Term, output_rate: Term) -> halving.Count {
+  claim input_rate < 3 * (output_rate << result)
+  claim result == 0 or 2 * input_rate >= 3 * (output_rate << result)
+
   var count = 0
-  while input_rate >= 3 * (output_rate << count) { count += 1 }
+  while input_rate >= 3 * (output_rate << count) {
+    invariant 0 <= count <= 31 and (count == 0 or 2 * input_rate >= 3 * (output_rate << count))
+    decreases 31 - count
+
+    count += 1
+  }
+
   count
 }

@@ -19,6 +19,9 @@ const lanes = 16
 
 pub type Taps = Int where 48 <= it <= 144 * ratio_limit and it % lanes == 0
 
+// The most floats that an interpolated bank's table takes.
+pub const max_interpolated_size = 7168
+
 pub type Phases = exact | interpolated(Segments)
 
 pub type Bank {
@@ -30,6 +33,7 @@ pub type Bank {
 
 pub fn Bank.exact(up: Term, down: Term, recipe: Recipe) -> Bank {
   require down < ratio_limit * up
+  claim result.up == up and result.down == down
 
   // The span is in samples of the lower rate, and the taps are at the input's.
   taps = (recipe.span * max(up, down)).ceil_div(up).round_up(lanes)
@@ -38,9 +42,16 @@ pub fn Bank.exact(up: Term, down: Term, recipe: Recipe) -> Bank {
 
 pub fn Bank.interpolated(up: Term, down: Term, recipe: Recipe) -> Bank {
   require down < ratio_limit * up
+  claim result.up == up and result.down == down
+  claim result.table_size() <= max_interpolated_size
 
+  // As the rate goes down the filter gets longer and smoother, so it needs fewer segments.
   segments = (recipe.segments * min(up, down)).ceil_div(down)
-  Bank { ..Bank.exact(up, down, recipe), phases: :interpolated(segments) }
+  exact = Bank.exact(up, down, recipe)
+  prove (segments - 1) * down <= 32 * min(up, down)
+  prove (exact.taps - lanes) * up <= 144 * max(up, down)
+  prove (segments - 1) * (exact.taps - lanes) <= 32 * 144 by { cases segments }
+  Bank { ..exact, phases: :interpolated(segments) }
 }
 
 fn Bank.rows(self) -> Term {
