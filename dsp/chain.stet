@@ -5,7 +5,7 @@
 // dry.
 
 import ./bank { Bank }
-import ./halving { Cascade, block_size, stage_history }
+import ./halving { Cascade, block_size, lead_in, stage_history }
 import ./pcm
 import ./polyphase { Stage, line_size }
 
@@ -24,10 +24,18 @@ pub data Progress {
   clamped: Size = 0,
 }
 
-pub type Chain { cascade: Cascade, stage: Stage }
+pub type Chain { pub readonly cascade: Cascade, pub readonly stage: Stage }
+
+// How much input the positions of all the stages account for, in `up`ths of an input sample.
+pub spec fn Chain.reach(self) -> Int {
+  up = @stage.bank.up
+  (@stage.reach() + lead_in * up) * (1 << @cascade.stages) + (@cascade.pending - lead_in) * up
+}
 
 pub fn Chain.new(route: Route, edit history: [F32]) -> Chain {
   require history.size >= route.history_size()
+  claim result.stage.bank == route.bank and result.cascade.stages == route.halvings
+  claim result.stage.made == 0 and result.reach() == 0
 
   history[..route.history_size()].fill(0.0)
   Chain {
@@ -47,9 +55,21 @@ pub fn Chain.convert(
   edit output: [i16],
 ) -> Progress {
   require workspace.size >= @stage.bank.table_size(), history.size >= @history_size()
+  claim @stage.bank == old @stage.bank and @cascade.stages == old @cascade.stages
+  claim result.consumed <= input.size and result.clamped <= result.produced <= output.size
+  claim result.produced == output.size or (result.consumed == input.size and @stage.needs_input())
+  claim @stage.made == old @stage.made + result.produced
+  claim @reach() == (old self).reach() + result.consumed * @stage.bank.up
 
   var progress = Progress {}, block = [F32(0); block_size]
   loop {
+    invariant @stage.bank == old @stage.bank and @cascade.stages == old @cascade.stages
+    invariant progress.consumed <= input.size
+      and progress.clamped <= progress.produced <= output.size
+    invariant @stage.made == old @stage.made + progress.produced
+    invariant @reach() == (old self).reach() + progress.consumed * @stage.bank.up
+    decreases input.size - progress.consumed + output.size - progress.produced
+
     if @stage.needs_input() {
       size = min(input.size - progress.consumed, block_size)
       if size == 0 { return progress }
@@ -71,9 +91,15 @@ pub fn Chain.drain(
   edit output: [i16],
 ) -> Progress {
   require workspace.size >= @stage.bank.table_size(), history.size >= @history_size()
+  claim @stage.bank == old @stage.bank and @cascade.stages <= old @cascade.stages
+  claim result.consumed == 0 and result.clamped <= result.produced == output.size
 
   var progress = Progress {}, block = [F32(0); block_size]
   while progress.produced < output.size {
+    invariant @stage.bank == old @stage.bank and @cascade.stages <= old @cascade.stages
+    invariant progress.consumed == 0 and progress.clamped <= progress.produced <= output.size
+    decreases (output.size - progress.produced, @cascade.stages, Int(@stage.needs_input()))
+
     if not @stage.needs_input() {
       @pull(workspace, history, edit block, edit output, edit progress)
     } else if @cascade.stages > 0 {
@@ -92,6 +118,12 @@ pub fn Chain.drain(
 
 // Sends a block through the halvings and into the line.
 fn Chain.push(edit self, edit history: [F32], edit block: [F32]) {
+  require @stage.needs_input(), history.size >= @history_size(), block.size <= block_size
+  claim @stage.bank == old @stage.bank and @cascade.stages == old @cascade.stages
+  claim @stage.made == old @stage.made
+  claim @reach() == (old self).reach() + block.size * @stage.bank.up
+  claim if @cascade.stages == 0 and block.size == block_size { not @stage.needs_input() }
+
   line = line_size(@stage.bank)
   size = @cascade.run(edit history[line..], edit block)
   @stage.push(edit history[..line], block[..size])
@@ -106,6 +138,15 @@ fn Chain.pull(
   edit output: [i16],
   edit progress: Progress,
 ) {
+  require workspace.size >= @stage.bank.table_size(), history.size >= @history_size()
+  require not @stage.needs_input(), progress.produced < output.size, block.size == block_size
+  require progress.clamped <= progress.produced
+  claim @stage.bank == old @stage.bank and @cascade == old @cascade
+  claim @stage.reach() == (old @stage).reach()
+  claim progress.consumed == old progress.consumed and progress.clamped <= progress.produced
+  claim old progress.produced < progress.produced <= output.size
+  claim @stage.made - old @stage.made == progress.produced - old progress.produced
+
   at = progress.produced
   first = @stage.made
   room = min(output.size - at, block.size)

@@ -47,7 +47,7 @@ pub type Cascade {
 
 // The stages' delays add up to a fraction of an output sample short of `2 * stage_delay`. Starting
 // as if this many samples of silence had already gone in makes the total a whole number.
-const lead_in = 2 * stage_delay
+pub const lead_in = 2 * stage_delay
 
 // The history has to start as silence.
 pub fn Cascade.new(stages: Count) -> Cascade {
@@ -60,15 +60,26 @@ pub fn delay(stages: Count) -> Int { lead_in - lead_in / (1 << stages) }
 // Replaces the start of `block` with the chain's outputs, and returns how many there are.
 pub fn Cascade.run(edit self, edit history: [F32], edit block: [F32]) -> Size {
   require history.size >= @stages * stage_history, block.size <= block_size
+  claim @stages == old @stages and result <= block.size
+
+  // Every input is either part of an output or still pending.
+  claim result * (1 << @stages) + @pending == old @pending + block.size
 
   var size = block.size, counter = @pending
   @pending = (@pending + size) % (1 << @stages)
 
+  spec var factor = 1
+
   // The first stage's history is the last, so that `end_first_stage` needn't move the others.
   for stage in reverse 0..@stages {
+    invariant size <= block.size and counter >= 0 and factor == 1 << (@stages - stage)
+    invariant counter == old @pending / factor
+    invariant counter + size == (old @pending + block.size) / factor
+
     at = stage * stage_history
     size = halve(edit history[at..at + stage_history], counter % 2, edit block[..size])
     counter /= 2
+    spec factor *= 2
   }
 
   size
@@ -78,6 +89,7 @@ pub fn Cascade.run(edit self, edit history: [F32], edit block: [F32]) -> Size {
 // rate. Puts what the stage still held at the start of `block`, and returns how much that is.
 pub fn Cascade.end_first_stage(edit self, edit history: [F32], edit block: [F32]) -> Size {
   require @stages > 0, history.size >= @stages * stage_history, block.size == block_size
+  claim @stages == old @stages - 1 and result <= block_size
 
   at = (@stages - 1) * stage_history
   block[..stage_history].fill(0.0)

@@ -18,11 +18,21 @@ pub type Stage {
   // How many outputs there have been.
   pub readonly made: Size = 0,
 } where start <= filled <= line_size(bank) and phase < bank.up
+  // Output never gets ahead of input.
+  claim @made == 0 or @lead() >= 0
+
+// How far the end of the input is past the next output's instant, in `up`ths of an input sample.
+pub spec fn Stage.lead(self) -> Int { (@filled - @start - @bank.center()) * @bank.up - @phase }
+
+// Where the input ends, in `up`ths of a sample after the first output's instant, if each output so
+// far has moved the position on by exactly down/up. So only input may change this.
+pub spec fn Stage.reach(self) -> Int { @made * @bank.down + @lead() }
 
 // Starts a stage whose first output is at the instant of input number `delay`. The line has to
 // start as silence.
 pub fn Stage.new(bank: Bank, delay: Size) -> Stage {
   require delay <= bank.center()
+  claim result.bank == bank and result.made == 0 and result.reach() == -delay * bank.up
 
   Stage { bank, filled: bank.center() - delay }
 }
@@ -32,6 +42,9 @@ pub fn Stage.needs_input(self) -> Bool { @filled - @start < @bank.taps }
 
 pub fn Stage.push(edit self, edit line: [F32], input: [F32]) {
   require @needs_input(), line.size == line_size(@bank), input.size <= block_size
+  claim @bank == old @bank and @made == old @made
+  claim @reach() == (old self).reach() + input.size * @bank.up
+  claim if input.size == block_size { not @needs_input() }
 
   if @filled + input.size > line.size {
     line.copy_items(@start, 0, @filled - @start)
@@ -45,12 +58,24 @@ pub fn Stage.push(edit self, edit line: [F32], input: [F32]) {
 // Writes outputs until there's no more room or it needs input, and returns how many it wrote.
 pub simd fn Stage.run(edit self, table: [F32], line: [F32], edit output: [F32]) -> Size {
   require table.size == @bank.table_size(), line.size == line_size(@bank)
+  claim @bank == old @bank and @made == old @made + result
+  claim result <= output.size and (result == output.size or @needs_input())
+  claim if output.size > 0 and not (old self).needs_input() { result > 0 }
+  claim @reach() == (old self).reach()
 
   bank = @bank
   whole_step = bank.down / bank.up
   phase_step = bank.down % bank.up
   var start = @start, phase = @phase, made: Size = 0
   while made < output.size and start + bank.taps <= @filled {
+    invariant made <= output.size and phase < bank.up and start <= @filled
+    invariant start * bank.up + phase == @start * bank.up + @phase + made * bank.down
+    invariant if made == 0 {
+      start == @start and phase == @phase
+    } else {
+      start + bank.center() < @filled
+    }
+
     output[made] = bank.value_at(table, line[start..start + bank.taps], phase)
     made += 1
 
