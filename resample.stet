@@ -1,7 +1,7 @@
 // Converts 16-bit mono audio between any two whole-number sample rates, in buffers that the caller
 // provides. Make a Plan for a pair of rates, and then a Stream for each recording.
 
-import ./dsp/chain { Chain, Progress }
+import ./dsp/chain { Chain, Progress, Route }
 import ./plan { Plan, Refusal }
 
 // One recording on its way through a plan. Pass each call the plan's workspace, and the history
@@ -13,9 +13,41 @@ pub type Stream {
   totals: Progress = Progress {},
   has_ended: Bool = false,
 }
+  // The output never lasts longer than the input, rounded up to a whole sample.
+  claim @totals.produced <= @due()
+
+  // The chain is the plan's, and until the end, its position is exactly what the totals call for.
+  claim if @chain is some(chain) {
+    @plan.route is some(route)
+      and chain.stage.bank == route.bank
+      and chain.cascade.stages <= route.halvings
+      and (@has_ended or chain.is_at(route, @totals))
+  } else {
+    @plan.route is none and @totals.produced == @totals.consumed
+  }
+
+// How many outputs the input so far calls for.
+spec fn Stream.due(self) -> Int {
+  (@totals.consumed * @plan.output_rate).ceil_div(@plan.input_rate)
+}
+
+spec fn Stream.has_room(self, workspace: [F32], history: [F32]) -> Bool {
+  workspace.size >= @plan.workspace_size() and history.size >= @plan.history_size()
+}
+
+spec fn is_sum(total: Progress, before: Progress, step: Progress) -> Bool {
+  total.consumed == before.consumed + step.consumed
+    and total.produced == before.produced + step.produced
+    and total.clamped == before.clamped + step.clamped
+}
 
 // Starts a recording. The history needn't be cleared, and is the stream's until its last call.
 export fn Stream.new(plan: Plan, edit history: [F32]) -> Stream fails Refusal {
+  claim succeeds == (history.size >= plan.history_size())
+  claim if succeeds {
+    result.plan == plan and result.totals == Progress {} and not result.has_ended
+  }
+
   if history.size < plan.history_size() { fail :history_too_small(plan.history_size()) }
 
   route = plan.route else return Stream { plan, chain: none }
@@ -31,6 +63,25 @@ export fn Stream.convert(
   input: [i16],
   edit output: [i16],
 ) -> Progress fails Refusal {
+  claim succeeds == (not old @has_ended and (old self).has_room(workspace, history))
+  claim @plan == old @plan and @has_ended == old @has_ended
+  claim if fails {
+    self == old self and identical(history, old history) and output == old output
+  }
+
+  claim if succeeds {
+    is_sum(@totals, old @totals, result)
+      and result.consumed <= input.size
+      and result.produced <= output.size
+  }
+
+  // Given room, it takes all the input, and holds back less than 256 samples of the lower rate.
+  claim if succeeds and result.produced < output.size {
+    result.consumed == input.size
+      and @totals.consumed * @plan.output_rate - @totals.produced * @plan.input_rate
+        < 256 * max(@plan.input_rate, @plan.output_rate)
+  }
+
   if @has_ended { fail :already_ended }
   check_buffers(@plan, workspace, history)
 
@@ -40,7 +91,11 @@ export fn Stream.convert(
     pass_through(input, edit output)
   }
 
-  @count(progress)
+  @totals.add(progress)
+  proof if @plan.route is some(route) and @chain is some(chain) {
+    backlog_is_bounded(@plan, route, chain, @totals)
+  }
+
   progress
 }
 
@@ -53,18 +108,33 @@ export fn Stream.finish(
   edit history: [F32],
   edit output: [i16],
 ) -> Progress fails Refusal {
+  claim succeeds == (old self).has_room(workspace, history)
+  claim @plan == old @plan
+  claim if fails {
+    self == old self and identical(history, old history) and output == old output
+  }
+
+  claim if succeeds {
+    is_sum(@totals, old @totals, result) and result.consumed == 0 and result.produced <= output.size
+  }
+
+  // Given room, it ends on exactly the count that the input calls for.
+  claim if succeeds and result.produced < output.size { @totals.produced == @due() }
+
   check_buffers(@plan, workspace, history)
 
   @has_ended = true
   size = Int(min(@owed(), output.size))
   edit chain = @chain else return Progress {}
   progress = chain.drain(workspace, edit history, edit output[..size])
-  @count(progress)
+  @totals.add(progress)
   progress
 }
 
 // Returns how many more outputs it takes to last as long as the input so far.
 fn Stream.owed(self) -> i128 {
+  claim result == @due() - @totals.produced
+
   scaled = i128(@totals.consumed) * @plan.output_rate
   (scaled + @plan.input_rate - 1) / @plan.input_rate - @totals.produced
 }
@@ -84,8 +154,22 @@ fn pass_through(input: [i16], edit output: [i16]) -> Progress {
   Progress { consumed: size, produced: size }
 }
 
-fn Stream.count(edit self, progress: Progress) {
-  @totals.consumed += progress.consumed
-  @totals.produced += progress.produced
-  @totals.clamped += progress.clamped
+// Carries a chain's position over from the ratios of its stages to the two rates.
+proof fn backlog_is_bounded(plan: Plan, route: Route, chain: Chain, totals: Progress) {
+  require plan.route == route, chain.is_at(route, totals)
+
+  spec backlog = totals.consumed * plan.output_rate - totals.produced * plan.input_rate
+  claim backlog >= 0
+  claim if chain.stage.needs_input() { backlog < 256 * max(plan.input_rate, plan.output_rate) }
+
+  up = route.bank.up
+  factor = 1 << route.halvings
+  held = totals.consumed * up - totals.produced * route.bank.down * factor
+  prove backlog * up == held * plan.output_rate
+  prove held >= 0
+  if chain.stage.needs_input() {
+    prove chain.stage.lead() <= 216 * up
+    prove held < 256 * up * factor
+    prove backlog < 256 * factor * plan.output_rate
+  }
 }

@@ -24,12 +24,26 @@ pub data Progress {
   clamped: Size = 0,
 }
 
+pub fn Progress.add(edit self, step: Progress) {
+  @consumed += step.consumed
+  @produced += step.produced
+  @clamped += step.clamped
+}
+
 pub type Chain { pub readonly cascade: Cascade, pub readonly stage: Stage }
 
 // How much input the positions of all the stages account for, in `up`ths of an input sample.
 pub spec fn Chain.reach(self) -> Int {
   up = @stage.bank.up
   (@stage.reach() + lead_in * up) * (1 << @cascade.stages) + (@cascade.pending - lead_in) * up
+}
+
+// Says that a chain on this route has taken and given exactly these totals.
+pub spec fn Chain.is_at(self, route: Route, totals: Progress) -> Bool {
+  @stage.bank == route.bank
+    and @cascade.stages == route.halvings
+    and @stage.made == totals.produced
+    and @reach() == totals.consumed * route.bank.up
 }
 
 pub fn Chain.new(route: Route, edit history: [F32]) -> Chain {
