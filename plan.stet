@@ -45,6 +45,9 @@ export fn Plan.new(
   quality: Quality,
   edit workspace: [F32],
 ) -> Plan fails Refusal {
+  claim never allocates
+  claim never panics
+
   // The plan is for these rates, it fits, and nothing past its part of the workspace is written.
   claim if succeeds {
     result.input_rate == input_rate

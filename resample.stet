@@ -1,7 +1,12 @@
 // Converts 16-bit mono audio between any two whole-number sample rates, in buffers that the caller
 // provides. Make a Plan for a pair of rates, and then a Stream for each recording.
 
+// A panic would abort the daemon, so every index, size and product has to be proved safe.
+must only panic explicitly
+must terminate
+
 import ./dsp/chain { Chain, Progress, Route }
+import ./dsp/tally
 import ./plan { Plan, Refusal }
 
 // One recording on its way through a plan. Pass each call the plan's workspace, and the history
@@ -43,6 +48,8 @@ spec fn is_sum(total: Progress, before: Progress, step: Progress) -> Bool {
 
 // Starts a recording. The history needn't be cleared, and is the stream's until its last call.
 export fn Stream.new(plan: Plan, edit history: [F32]) -> Stream fails Refusal {
+  claim never allocates
+  claim never panics
   claim succeeds == (history.size >= plan.history_size())
   claim if succeeds {
     result.plan == plan and result.totals == Progress {} and not result.has_ended
@@ -63,6 +70,8 @@ export fn Stream.convert(
   input: [i16],
   edit output: [i16],
 ) -> Progress fails Refusal {
+  claim never allocates
+  claim never panics except [tally.add]
   claim succeeds == (not old @has_ended and (old self).has_room(workspace, history))
   claim @plan == old @plan and @has_ended == old @has_ended
   claim if fails {
@@ -108,6 +117,8 @@ export fn Stream.finish(
   edit history: [F32],
   edit output: [i16],
 ) -> Progress fails Refusal {
+  claim never allocates
+  claim never panics except [tally.add]
   claim succeeds == (old self).has_room(workspace, history)
   claim @plan == old @plan
   claim if fails {

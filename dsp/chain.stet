@@ -8,6 +8,7 @@ import ./bank { Bank }
 import ./halving { Cascade, block_size, lead_in, stage_history }
 import ./pcm
 import ./polyphase { Stage, line_size }
+import ./tally { Tally }
 
 pub data Route { halvings: halving.Count, bank: Bank }
 
@@ -17,17 +18,17 @@ pub fn Route.history_size(self) -> Size { line_size(@bank) + @halvings * stage_h
 // Counts of samples.
 pub data Progress {
   // Read from the input.
-  consumed: Size = 0,
+  consumed: Tally = 0,
   // Written to the output.
-  produced: Size = 0,
+  produced: Tally = 0,
   // Written as the highest or lowest value because they were beyond it.
-  clamped: Size = 0,
+  clamped: Tally = 0,
 }
 
 pub fn Progress.add(edit self, step: Progress) {
-  @consumed += step.consumed
-  @produced += step.produced
-  @clamped += step.clamped
+  @consumed = tally.add(@consumed, step.consumed)
+  @produced = tally.add(@produced, step.produced)
+  @clamped = tally.add(@clamped, step.clamped)
 }
 
 pub type Chain { pub readonly cascade: Cascade, pub readonly stage: Stage }

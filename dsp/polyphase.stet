@@ -3,6 +3,7 @@
 
 import ./bank { Bank }
 import ./halving { block_size }
+import ./tally { Tally }
 
 // Returns how many floats a stage needs for its line, which is the input that it's still using.
 pub fn line_size(bank: Bank) -> Size { bank.taps + block_size }
@@ -16,7 +17,7 @@ pub type Stage {
   // The next output is `phase / up` of a sample after that window's center.
   phase: Size = 0,
   // How many outputs there have been.
-  pub readonly made: Size = 0,
+  pub readonly made: Tally = 0,
 } where start <= filled <= line_size(bank) and phase < bank.up
   // Output never gets ahead of input.
   claim @made == 0 or @lead() >= 0
@@ -84,6 +85,6 @@ pub simd fn Stage.run(edit self, table: [F32], line: [F32], edit output: [F32]) 
     phase = phase + phase_step - carry * bank.up
   }
 
-  self = Stage { ..self, start, phase, made: @made + made }
+  self = Stage { ..self, start, phase, made: tally.add(@made, made) }
   made
 }

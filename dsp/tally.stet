@@ -1,0 +1,10 @@
+// Counts of samples over a stream's whole life.
+
+pub type Tally = Int where it >= 0
+
+// This is the library's only panic. At 192 kHz, it's over a million years of audio away.
+pub fn add(tally: Tally, more: Tally) -> Tally {
+  claim result == tally + more
+
+  tally.checked_add(more) else panic("a stream has fewer than 2^63 samples")
+}
