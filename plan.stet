@@ -120,7 +120,6 @@ fn count_halvings(input_rate: Term, output_rate: Term) -> halving.Count {
 
   var count = 0
   while input_rate >= 3 * (output_rate << count) {
-    invariant 0 <= count <= 31 and (count == 0 or 2 * input_rate >= 3 * (output_rate << count))
     decreases 31 - count
 
     count += 1

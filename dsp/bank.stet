@@ -50,7 +50,7 @@ pub fn Bank.interpolated(up: Term, down: Term, recipe: Recipe) -> Bank {
   exact = Bank.exact(up, down, recipe)
   prove (segments - 1) * down <= 32 * min(up, down)
   prove (exact.taps - lanes) * up <= 144 * max(up, down)
-  prove (segments - 1) * (exact.taps - lanes) <= 32 * 144 by { cases segments }
+  prove (segments - 1) * (exact.taps - lanes) <= 32 * 144
   Bank { ..exact, phases: :interpolated(segments) }
 }
 

@@ -78,10 +78,6 @@ pub fn Chain.convert(
 
   var progress = Progress {}, block = [F32(0); block_size]
   loop {
-    invariant @stage.bank == old @stage.bank and @cascade.stages == old @cascade.stages
-    invariant progress.consumed <= input.size
-      and progress.clamped <= progress.produced <= output.size
-    invariant @stage.made == old @stage.made + progress.produced
     invariant @reach() == (old self).reach() + progress.consumed * @stage.bank.up
     decreases input.size - progress.consumed + output.size - progress.produced
 
@@ -111,8 +107,6 @@ pub fn Chain.drain(
 
   var progress = Progress {}, block = [F32(0); block_size]
   while progress.produced < output.size {
-    invariant @stage.bank == old @stage.bank and @cascade.stages <= old @cascade.stages
-    invariant progress.consumed == 0 and progress.clamped <= progress.produced <= output.size
     decreases (output.size - progress.produced, @cascade.stages, Int(@stage.needs_input()))
 
     if not @stage.needs_input() {

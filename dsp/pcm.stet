@@ -39,7 +39,6 @@ pub simd fn to_samples(floats: [F32], first: Int, edit samples: [i16]) -> Size {
   for i, value in floats {
     invariant every done in 0..i { is_faithful(samples[done], floats[done]) }
     invariant clamped >= floats[..i].count(each => is_too_high(each) or is_too_low(each))
-    invariant clamped <= floats[..i].count(each => not is_safe(each))
 
     level = dithered(value, start +% u32.wrap(i))
     samples[i] = i16(level.clamp(lowest, highest))

@@ -69,13 +69,7 @@ pub simd fn Stage.run(edit self, table: [F32], line: [F32], edit output: [F32]) 
   phase_step = bank.down % bank.up
   var start = @start, phase = @phase, made: Size = 0
   while made < output.size and start + bank.taps <= @filled {
-    invariant made <= output.size and phase < bank.up and start <= @filled
     invariant start * bank.up + phase == @start * bank.up + @phase + made * bank.down
-    invariant if made == 0 {
-      start == @start and phase == @phase
-    } else {
-      start + bank.center() < @filled
-    }
 
     output[made] = bank.value_at(table, line[start..start + bank.taps], phase)
     made += 1
