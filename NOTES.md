@@ -17,3 +17,16 @@
 4. A loud peak is clamped and counted, and never wraps around.
 5. Tones that the lower rate can't carry are removed, and speech comes through at its own level.
 6. A call never crashes or hangs my daemon, and never allocates.
+
+## Other rules
+- A rate is any `uint32_t` but zero.
+- If the two rates are equal, samples are copied unchanged, with no dither, workspace or history.
+- Otherwise even silence is dithered, so it comes out as -1, 0 and 1. The dither is the same on every
+  run. A sample that only the dither pushed out of range counts as clamped.
+- The filters' delay is taken out: the first output is at the instant of the first input. A recording
+  is taken to have silence before and after it, and its ringing outside its own length is dropped.
+- `convert` may consume input whose output doesn't fit yet. That output comes from the next call.
+- After `finish`, `convert` is refused as `already_ended`. Start a new stream, which may reuse the
+  history.
+- The workspace's size can change which table is chosen, and so the samples, within the quality's
+  margin. The same rates, quality and size always give the same samples.
