@@ -103,6 +103,9 @@ simd fn halve(edit history: [F32], odd: Int, edit block: [F32]) -> Size {
   require history.size == stage_history, 0 <= odd <= 1, block.size <= block_size
   claim result == (block.size + odd) / 2
 
+  // Most blocks have dwindled to nothing before the end of a long chain.
+  if block.is_empty() { return 0 }
+
   var joined = [F32(0); stage_history + block_size + 2]
   joined[..stage_history].copy_from(history)
   joined[stage_history..stage_history + block.size].copy_from(block)

@@ -98,6 +98,29 @@ static void test_no_drift(uint32_t from, uint32_t to, int seconds) {
   free(conversion.workspace);
 }
 
+// A step that's filtered without delay is at half its height at its own instant, and the filter is
+// over within 72 outputs. That checks the timing and the gain of a chain of 19 halvings.
+static void test_long_chain(void) {
+  enum { from = 1000003, seconds = 150, height = 20000 };
+  Conversion conversion = plan_conversion(from, 1, resample_Quality_high, resample_enough_workspace);
+  Call call = start_call(&conversion);
+  int16_t *input = allocate(from * sizeof *input), output[seconds + 1];
+  for (size_t i = 0; i < from; i++) input[i] = height;
+
+  size_t made = 0;
+  for (int second = 0; second < seconds; second++)
+    made += (size_t)convert(&call, input, from, output + made, COUNT(output) - made).produced;
+  made += (size_t)finish(&call, output + made, COUNT(output) - made).produced;
+  CHECK(made == seconds, "gave %zu", made);
+  CHECK(abs(output[0] - height / 2) <= 1 && abs(output[75] - height) <= 1, "%d, %d", output[0], output[75]);
+
+  // The step down at the end mirrors the step up.
+  for (size_t i = 1; i < seconds; i++) CHECK(abs(output[i] - output[seconds - i]) <= 2, "at sample %zu", i);
+  free(input);
+  free(call.history.data);
+  free(conversion.workspace);
+}
+
 // Whatever floats the buffers are overwritten with, the calls return and keep their counts.
 static void test_damaged_buffers(void) {
   Conversion conversion = plan_conversion(48001, 8000, resample_Quality_low, resample_enough_workspace);
@@ -133,5 +156,6 @@ int main(void) {
   test_no_drift(44100, 8000, 3600);
   test_no_drift(48001, 8000, 3600);
   test_no_drift(8000, 44101, 600);
+  test_long_chain();
   test_damaged_buffers();
 }
