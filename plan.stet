@@ -61,6 +61,7 @@ export fn Plan.new(
   }
 
   // A refusal has a true reason, and writes nothing.
+  claim succeeds or fails :zero_rate or fails :workspace_too_small(_)
   claim (fails :zero_rate) == (input_rate == 0 or output_rate == 0)
   claim if fails :workspace_too_small(least) { workspace.size < least <= enough_workspace }
   claim if input_rate > 0 and output_rate > 0 and workspace.size >= enough_workspace { succeeds }

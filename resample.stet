@@ -40,6 +40,15 @@ spec fn Stream.has_room(self, workspace: [F32], history: [F32]) -> Bool {
   workspace.size >= @plan.workspace_size() and history.size >= @plan.history_size()
 }
 
+// Says that the refusal names a buffer that really is too small, and the size that it has to be.
+spec fn names_short_buffer(refusal: Refusal, plan: Plan, workspace: [F32], history: [F32]) -> Bool {
+  match refusal {
+    :workspace_too_small(least) => workspace.size < least and least == plan.workspace_size()
+    :history_too_small(least) => history.size < least and least == plan.history_size()
+    :zero_rate | :already_ended => false
+  }
+}
+
 spec fn is_sum(total: Progress, before: Progress, step: Progress) -> Bool {
   total.consumed == before.consumed + step.consumed
     and total.produced == before.produced + step.produced
@@ -51,6 +60,10 @@ export fn Stream.new(plan: Plan, edit history: [F32]) -> Stream fails Refusal {
   claim never allocates
   claim never panics
   claim succeeds == (history.size >= plan.history_size())
+  claim if fails {
+    fails :history_too_small(least) and least == plan.history_size()
+  }
+
   claim if succeeds {
     result.plan == plan and result.totals == Progress {} and not result.has_ended
   }
@@ -73,6 +86,11 @@ export fn Stream.convert(
   claim never allocates
   claim never panics except [tally.add]
   claim succeeds == (not old @has_ended and (old self).has_room(workspace, history))
+  claim if old @has_ended { fails :already_ended }
+  claim if fails refusal {
+    old @has_ended or names_short_buffer(refusal, @plan, workspace, history)
+  }
+
   claim @plan == old @plan and @has_ended == old @has_ended
   claim if fails {
     self == old self and identical(history, old history) and output == old output
@@ -120,7 +138,8 @@ export fn Stream.finish(
   claim never allocates
   claim never panics except [tally.add]
   claim succeeds == (old self).has_room(workspace, history)
-  claim @plan == old @plan
+  claim if fails refusal { names_short_buffer(refusal, @plan, workspace, history) }
+  claim @plan == old @plan and (fails or @has_ended)
   claim if fails {
     self == old self and identical(history, old history) and output == old output
   }

@@ -159,6 +159,31 @@ test "a buffer that's too small is refused, and the stream is as it was" {
   expect call.heard == untouched.heard
 }
 
+test "finish names the buffer that's too small, even after the end, and can be tried again" {
+  var call = Call((48_000, 8000)), output = [i16(0); 100]
+  call.play(loud_noise(1, 600))
+  if each(false, true) {
+    _ = call.stream.finish(call.workspace, edit call.history, edit output[..3])
+  }
+
+  var untouched = copy call
+  expect call.stream.finish(
+    call.workspace,
+    edit call.history[1..],
+    edit output,
+  ) fails :history_too_small(684)
+  expect call.stream.finish(
+    call.workspace[1..],
+    edit call.history,
+    edit output,
+  ) fails :workspace_too_small(160)
+  expect call.stream == untouched.stream
+
+  call.hang_up()
+  untouched.hang_up()
+  expect call.heard == untouched.heard
+}
+
 test "the count is the input's times the ratio, rounded up" (pair: Pair, size: Cut) {
   (input_rate, output_rate) = rate_pairs[pair]
   var call = Call((input_rate, output_rate))
