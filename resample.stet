@@ -49,6 +49,11 @@ spec fn names_short_buffer(refusal: Refusal, plan: Plan, workspace: [F32], histo
   }
 }
 
+// Says that a buffer is as it was from `used` on.
+spec fn is_kept_past<T: Exact>(used: Int, buffer: [T], before: [T]) -> Bool {
+  0 <= used <= buffer.size == before.size and identical(buffer[used..], before[used..])
+}
+
 spec fn is_sum(total: Progress, before: Progress, step: Progress) -> Bool {
   total.consumed == before.consumed + step.consumed
     and total.produced == before.produced + step.produced
@@ -60,6 +65,7 @@ export fn Stream.new(plan: Plan, edit history: [F32]) -> Stream fails Refusal {
   claim never allocates
   claim never panics
   claim succeeds == (history.size >= plan.history_size())
+  claim is_kept_past(if succeeds { plan.history_size() } else { 0 }, history, old history)
   claim if fails {
     fails :history_too_small(least) and least == plan.history_size()
   }
@@ -100,6 +106,11 @@ export fn Stream.convert(
     is_sum(@totals, old @totals, result)
       and result.consumed <= input.size
       and result.produced <= output.size
+  }
+
+  claim if succeeds {
+    is_kept_past(result.produced, output, old output)
+      and is_kept_past(@plan.history_size(), history, old history)
   }
 
   // Given room, it takes all the input, and holds back less than 256 samples of the lower rate.
@@ -146,6 +157,11 @@ export fn Stream.finish(
 
   claim if succeeds {
     is_sum(@totals, old @totals, result) and result.consumed == 0 and result.produced <= output.size
+  }
+
+  claim if succeeds {
+    is_kept_past(result.produced, output, old output)
+      and is_kept_past(@plan.history_size(), history, old history)
   }
 
   // Given room, it ends on exactly the count that the input calls for.

@@ -21,6 +21,9 @@ type Rate = u32 where it > 0
 type Pair = Int where 0 <= it < 11
 type Cut = Int where 0 <= it <= 700
 
+// What the output holds before each call. A call has to leave it past what it produces.
+const unwritten: i16 = 12_345
+
 // A stream with its buffers, as a daemon would keep them.
 type Call { workspace: List<F32>, history: List<F32>, stream: Stream, heard: List<i16> = [] }
 
@@ -36,10 +39,15 @@ fn Call.new(rates: (u32, u32), quality: Quality = :low) -> Call {
 }
 
 fn Call.offer(edit self, input: [i16], room: Size) -> Progress {
-  var output = List.filled(room, i16(0))
+  var output = List.filled(room, unwritten)
   progress = @stream.convert(@workspace, edit @history, input, edit output)
-  @heard.extend(output[..progress.produced])
+  @hear(output, progress)
   progress
+}
+
+fn Call.hear(edit self, output: [i16], progress: Progress) {
+  @heard.extend(output[..progress.produced])
+  expect output[progress.produced..].all(sample => sample == unwritten)
 }
 
 // Converts all of the input, in the way that `convert` asks for.
@@ -56,10 +64,10 @@ fn Call.play(edit self, input: [i16]) {
 
 // Ends the recording, with room for a few samples at a time.
 fn Call.hang_up(edit self, room: Size = 1000) {
-  var output = List.filled(room, i16(0))
   loop {
+    var output = List.filled(room, unwritten)
     progress = @stream.finish(@workspace, edit @history, edit output)
-    @heard.extend(output[..progress.produced])
+    @hear(output, progress)
     if progress.produced < room { return }
   }
 }
@@ -182,6 +190,16 @@ test "finish names the buffer that's too small, even after the end, and can be t
   call.hang_up()
   untouched.hang_up()
   expect call.heard == untouched.heard
+}
+
+test "the history past the plan's part is left alone" {
+  var call = Call(each(rate_pairs))
+  used = call.history.size
+  call.history.grow_by(600, 7.0)
+  call.stream = Stream.new(call.stream.plan, edit call.history)
+  call.play(loud_noise(1, 1500))
+  call.hang_up()
+  expect call.history[used..].all(value => value == 7.0)
 }
 
 test "the count is the input's times the ratio, rounded up" (pair: Pair, size: Cut) {

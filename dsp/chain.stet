@@ -51,6 +51,7 @@ pub fn Chain.new(route: Route, edit history: [F32]) -> Chain {
   require history.size >= route.history_size()
   claim result.stage.bank == route.bank and result.cascade.stages == route.halvings
   claim result.stage.made == 0 and result.reach() == 0
+  claim identical(history[route.history_size()..], (old history)[route.history_size()..])
 
   history[..route.history_size()].fill(0.0)
   Chain {
@@ -75,6 +76,8 @@ pub fn Chain.convert(
   claim result.produced == output.size or (result.consumed == input.size and @stage.needs_input())
   claim @stage.made == old @stage.made + result.produced
   claim @reach() == (old self).reach() + result.consumed * @stage.bank.up
+  claim output[result.produced..] == (old output)[result.produced..]
+  claim identical(history[@history_size()..], (old history)[@history_size()..])
 
   var progress = Progress {}, block = [F32(0); block_size]
   loop {
@@ -104,6 +107,7 @@ pub fn Chain.drain(
   require workspace.size >= @stage.bank.table_size(), history.size >= @history_size()
   claim @stage.bank == old @stage.bank and @cascade.stages <= old @cascade.stages
   claim result.consumed == 0 and result.clamped <= result.produced == output.size
+  claim identical(history[(old self).history_size()..], (old history)[(old self).history_size()..])
 
   var progress = Progress {}, block = [F32(0); block_size]
   while progress.produced < output.size {
@@ -132,6 +136,7 @@ fn Chain.push(edit self, edit history: [F32], edit block: [F32]) {
   claim @stage.made == old @stage.made
   claim @reach() == (old self).reach() + block.size * @stage.bank.up
   claim if @cascade.stages == 0 and block.size == block_size { not @stage.needs_input() }
+  claim identical(history[@history_size()..], (old history)[@history_size()..])
 
   line = line_size(@stage.bank)
   size = @cascade.run(edit history[line..], edit block)
@@ -155,6 +160,7 @@ fn Chain.pull(
   claim progress.consumed == old progress.consumed and progress.clamped <= progress.produced
   claim old progress.produced < progress.produced <= output.size
   claim @stage.made - old @stage.made == progress.produced - old progress.produced
+  claim output[progress.produced..] == (old output)[progress.produced..]
 
   at = progress.produced
   first = @stage.made

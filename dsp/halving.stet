@@ -61,6 +61,7 @@ pub fn delay(stages: Count) -> Int { lead_in - lead_in / (1 << stages) }
 pub fn Cascade.run(edit self, edit history: [F32], edit block: [F32]) -> Size {
   require history.size >= @stages * stage_history, block.size <= block_size
   claim @stages == old @stages and result <= block.size
+  claim identical(history[@stages * stage_history..], (old history)[@stages * stage_history..])
 
   // Every input is either part of an output or still pending.
   claim result * (1 << @stages) + @pending == old @pending + block.size
@@ -90,6 +91,10 @@ pub fn Cascade.run(edit self, edit history: [F32], edit block: [F32]) -> Size {
 pub fn Cascade.end_first_stage(edit self, edit history: [F32], edit block: [F32]) -> Size {
   require @stages > 0, history.size >= @stages * stage_history, block.size == block_size
   claim @stages == old @stages - 1 and result <= block_size
+  claim identical(
+    history[old @stages * stage_history..],
+    (old history)[old @stages * stage_history..],
+  )
 
   at = (@stages - 1) * stage_history
   block[..stage_history].fill(0.0)
