@@ -76,6 +76,20 @@ fn loud_noise(seed: Int, size: Size) -> List<i16> {
   noise(seed, size).map(value => i16((32_767.0 * value).to_int_clamped()))
 }
 
+// A stretch of a recording. Real prompts have long runs of digital silence, which noise never does.
+type Stretch = silence | speech | held(i16)
+
+fn prompt(stretches: [Stretch], each_size: Size) -> List<i16> {
+  stretches.flat_map(stretch => match stretch {
+    :silence => List.filled(each_size, i16(0))
+    :speech => loud_noise(each_size, each_size)
+    :held(level) => List.filled(each_size, level)
+  })
+}
+
+// Returns how many inputs it takes to give this many outputs.
+fn lasting(outputs: Size, rates: (u32, u32)) -> Size { (outputs * rates.0).ceil_div(rates.1) }
+
 fn sine(hertz: F64, rate: u32, size: Size) -> List<i16> {
   List.filled_by(
     size,
@@ -106,9 +120,9 @@ test "a tone that the lower rate can't carry leaves only the dither" {
   expect call.heard[90..].all(sample => -2 <= sample <= 2)
 }
 
-test "cutting the input and the output changes nothing" (pair: Pair, cuts: List<(Cut, Cut)>) {
-  input = loud_noise(pair, 1500)
-  var whole = Call(rate_pairs[pair])
+// Converts the input whole, and in pieces whose sizes are those of the input and the output.
+fn expect_cuts_change_nothing(rates: (u32, u32), input: [i16], cuts: [(Cut, Cut)]) {
+  var whole = Call(rates)
   var pieces = copy whole, at = 0
   whole.play(input)
   whole.hang_up()
@@ -122,6 +136,36 @@ test "cutting the input and the output changes nothing" (pair: Pair, cuts: List<
 
   expect pieces.heard == whole.heard
   expect pieces.stream.totals() == whole.stream.totals()
+}
+
+test "cutting the input and the output changes nothing" (pair: Pair, cuts: List<(Cut, Cut)>) {
+  expect_cuts_change_nothing(rate_pairs[pair], loud_noise(pair, 1500), cuts)
+}
+
+test "nor does cutting a prompt with pauses and held levels" (
+  pair: Pair,
+  stretches: [Stretch; 3],
+  cuts: List<(Cut, Cut)>,
+) {
+  rates = rate_pairs[pair]
+  expect_cuts_change_nothing(rates, prompt(stretches, lasting(400, rates)), cuts)
+}
+
+test "a pause of several blocks is the same in small frames as in one piece" {
+  rates = each(rate_pairs)
+  input = prompt([:silence, :speech, :silence], lasting(1200, rates))
+  expect_cuts_change_nothing(rates, input, List.filled(600, (160, 160)))
+}
+
+test "silence is dithered from its first sample to its last" {
+  rates = each(rate_pairs[1..])
+  var call = Call(rates)
+  call.play(prompt([:silence], lasting(2000, rates)))
+  call.hang_up()
+
+  // A quarter of triangular dither rounds away from zero.
+  expect call.heard.all(sample => -1 <= sample <= 1)
+  for part in call.heard[..2000].chunks(100) { expect 10 < part.count(sample => sample != 0) < 40 }
 }
 
 test "equal rates copy every sample unchanged" (input: List<i16>) {

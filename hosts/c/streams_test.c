@@ -11,6 +11,19 @@ static int16_t *loud_noise(uint64_t seed, size_t size) {
   return samples;
 }
 
+// Returns loud noise that's broken by long runs of digital silence, as a real prompt is, and by
+// runs that are stuck at full scale.
+static int16_t *prompt(uint64_t seed, size_t size) {
+  int16_t *samples = loud_noise(seed, size);
+  const int16_t levels[] = {0, 0, INT16_MAX, INT16_MIN};
+  for (size_t at = 0; at < size; at += draw(&seed, 1 + (uint32_t)size / 8)) {
+    size_t end = at + 1 + draw(&seed, 1 + (uint32_t)size / 2);
+    int16_t level = levels[draw(&seed, COUNT(levels))];
+    for (; at < end && at < size; at++) samples[at] = level;
+  }
+  return samples;
+}
+
 // Returns a size that's often tiny or zero, and sometimes several of the library's blocks.
 static size_t draw_size(uint64_t *seed, size_t most) {
   size_t size = draw(seed, 1u << draw(seed, 13));
@@ -22,6 +35,8 @@ typedef struct {
   const int16_t *input, *expected;
   size_t size;
   uint64_t seed;
+  // This is filled in by the job.
+  int64_t clamped;
 } Job;
 
 // Converts a recording in pieces of random sizes, and compares it with the whole.
@@ -33,16 +48,18 @@ static void *convert_in_pieces(void *argument) {
   size_t taken = 0, made = 0, total = output_size(job->conversion, job->size);
   while (taken < job->size || made < total) {
     size_t room = draw_size(&job->seed, most);
-    output[room] = untouched;
+    for (size_t i = 0; i <= room; i++) output[i] = untouched;
     resample_Progress step =
         taken < job->size ? convert(&call, job->input + taken, draw_size(&job->seed, job->size - taken), output, room)
                           : finish(&call, output, room);
     size_t produced = (size_t)step.produced;
-    CHECK(output[room] == untouched && made + produced <= total, "wrote too much");
+    CHECK(produced <= room && made + produced <= total, "produced too much");
+    for (size_t i = produced; i <= room; i++) CHECK(output[i] == untouched, "wrote past what it produced");
     CHECK(memcmp(output, job->expected + made, produced * sizeof *output) == 0, "%u to %u, near sample %zu",
           job->conversion->from, job->conversion->to, made);
     taken += (size_t)step.consumed;
     made += produced;
+    job->clamped += step.clamped;
   }
 
   CHECK(finish(&call, output, most).produced == 0, "wrote too much");
@@ -51,21 +68,31 @@ static void *convert_in_pieces(void *argument) {
 }
 
 // Four calls share a plan at the same time, and each cuts the recording in its own way.
-static void test_cuts(uint32_t from, uint32_t to, resample_Quality quality, size_t room) {
-  Conversion conversion = plan_conversion(from, to, quality, room);
-  size_t size = to > from ? 1 + (size_t)(40000.0 * from / to) : 40000;
-  int16_t *input = loud_noise(from, size), *expected = convert_whole(&conversion, input, size);
+static void test_cuts_of(const Conversion *conversion, const int16_t *input, size_t size) {
+  int16_t *expected = convert_whole(conversion, input, size);
 
   pthread_t threads[4];
   Job jobs[COUNT(threads)];
   for (size_t i = 0; i < COUNT(threads); i++) {
-    jobs[i] = (Job){&conversion, input, expected, size, to + i};
+    jobs[i] = (Job){conversion, input, expected, size, conversion->to + i, 0};
     CHECK(pthread_create(&threads[i], NULL, convert_in_pieces, &jobs[i]) == 0, "no thread");
   }
-  for (size_t i = 0; i < COUNT(threads); i++) pthread_join(threads[i], NULL);
+  for (size_t i = 0; i < COUNT(threads); i++) {
+    pthread_join(threads[i], NULL);
+    CHECK(jobs[i].clamped == jobs[0].clamped, "%u to %u", conversion->from, conversion->to);
+  }
 
-  free(input);
   free(expected);
+}
+
+static void test_cuts(uint32_t from, uint32_t to, resample_Quality quality, size_t room) {
+  Conversion conversion = plan_conversion(from, to, quality, room);
+  size_t size = to > from ? 1 + (size_t)(40000.0 * from / to) : 40000;
+  int16_t *inputs[] = {loud_noise(from, size), prompt(from + to, size)};
+  for (size_t i = 0; i < COUNT(inputs); i++) {
+    test_cuts_of(&conversion, inputs[i], size);
+    free(inputs[i]);
+  }
   free(conversion.workspace);
 }
 
