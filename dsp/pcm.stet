@@ -24,6 +24,31 @@ spec fn is_faithful(sample: Int, value: F32) -> Bool {
     and (if -32_770.0 < value < 32_769.0 { (F64(sample) - F64(value)).abs() <= 3.0 })
 }
 
+// The level that output number `position` would have for this value, if samples had no limits.
+spec fn rounded(value: F32, position: u32) -> F32 { (value + dither(position)).round_half_even() }
+
+spec fn fits(level: F32) -> Bool { -32_769.0 < level < 32_768.0 }
+
+// The sample that's written for a value, as output number `position`.
+pub spec fn sample_of(value: F32, position: Int) -> Int {
+  opaque
+
+  claim is_faithful(result, value)
+
+  rounded(value, u32.wrap(position)).to_int_clamped(-32_768, 32_767)
+}
+
+// Says that this sample counts as clamped. So does one whose value is a NaN.
+pub spec fn is_clamped(value: F32, position: Int) -> Bool {
+  opaque
+
+  claim if is_too_high(value) or is_too_low(value) { result }
+  claim if is_safe(value) { not result }
+  claim if result { sample_of(value, position) is -32_768 | 32_767 }
+
+  not fits(rounded(value, u32.wrap(position)))
+}
+
 // Dithers and rounds each float, and returns how many had to be clamped. `first` is the position of
 // the first one in the whole output.
 pub simd fn to_samples(floats: [F32], first: Int, edit samples: [i16]) -> Size {
@@ -32,6 +57,8 @@ pub simd fn to_samples(floats: [F32], first: Int, edit samples: [i16]) -> Size {
   claim result >= floats.count(value => is_too_high(value) or is_too_low(value))
   claim result <= floats.count(value => not is_safe(value))
   claim result <= floats.size
+  claim every i in 0..floats.size { samples[i] == sample_of(floats[i], first + i) }
+  claim result == range_list(0, floats.size).count(i => is_clamped(floats[i], first + i))
 
   // The dither repeats after 2^32 samples, which is six days at 8 kHz.
   start = u32.wrap(first)
@@ -39,8 +66,12 @@ pub simd fn to_samples(floats: [F32], first: Int, edit samples: [i16]) -> Size {
   for i, value in floats {
     invariant every done in 0..i { is_faithful(samples[done], floats[done]) }
     invariant clamped >= floats[..i].count(each => is_too_high(each) or is_too_low(each))
+    invariant every done in 0..i { samples[done] == sample_of(floats[done], first + done) }
+    invariant clamped == range_list(0, i).count(done => is_clamped(floats[done], first + done))
 
     level = dithered(value, start +% u32.wrap(i))
+    prove start +% u32.wrap(i) == u32.wrap(first + i)
+    prove (level < lowest or level > highest) == is_clamped(value, first + i)
     samples[i] = i16(level.clamp(lowest, highest))
     clamped += Int(level < lowest or level > highest)
   }
@@ -55,6 +86,7 @@ inline fn dithered(value: F32, position: u32) -> i32 {
   claim if is_too_low(value) { result < lowest }
   claim if is_safe(value) { lowest <= result <= highest }
   claim is_faithful(Int(result).clamp(lowest, highest), value)
+  claim (lowest <= result <= highest) == fits(rounded(value, position))
 
   i32((value + dither(position)).round_half_even().to_int_clamped(lowest - 1, highest + 1))
 }
