@@ -5,6 +5,7 @@
 // into that band. So a rate may be halved if the half is at least 1.5 times the final rate.
 
 import ./lowpass { Lowpass }
+import ./model { half_band, outer_pairs }
 
 // The most samples that are filtered at once.
 pub const block_size = 512
@@ -21,7 +22,7 @@ const stage_delay = pairs - 1
 // The outputs that are worked out side by side.
 const lanes = 32
 
-const taps: [F32; pairs] = design_taps()
+pub const taps: [F32; pairs] = design_taps()
 
 // Returns the taps from the outermost inward.
 fn design_taps() -> [F32; pairs] {
@@ -103,10 +104,22 @@ pub fn Cascade.end_first_stage(edit self, edit history: [F32], edit block: [F32]
   size
 }
 
+// The samples that a stage's output is worked out from.
+spec fn window(input: [F32], odd: Int, output: Int) -> [F32] {
+  require 0 <= odd <= 1, 0 <= output < (input.size - stage_history + odd) / 2
+
+  from = 2 * output + 1 - odd
+  input[from..=from + stage_history]
+}
+
 // Runs one stage in place. `odd` is 1 if it has already had the first sample of a pair.
 simd fn halve(edit history: [F32], odd: Int, edit block: [F32]) -> Size {
   require history.size == stage_history, 0 <= odd <= 1, block.size <= block_size
+  spec input = old history + old block
+
   claim result == (block.size + odd) / 2
+  claim identical(history, input[block.size..])
+  claim every i in 0..result { identical(block[i], half_band(window(input, odd, i))) }
 
   // Most blocks have dwindled to nothing before the end of a long chain.
   if block.is_empty() { return 0 }
@@ -119,22 +132,44 @@ simd fn halve(edit history: [F32], odd: Int, edit block: [F32]) -> Size {
   // These are the filter's two phases. One meets all the pairs of taps, and one just the center.
   size = (block.size + odd) / 2
   var sides = [F32(0); 2 * pairs + block_size / 2], centers = [F32(0); 2 * pairs + block_size / 2]
+  prove identical(joined[..input.size], input)
   for i in 0..size + 2 * pairs - 1 {
+    invariant every j in 0..i { identical(sides[j], joined[2 * j + 1 - odd]) }
+    invariant every j in 0..i { identical(centers[j], joined[2 * j + 2 - odd]) }
+
     sides[i] = joined[2 * i + 1 - odd]
     centers[i] = joined[2 * i + 2 - odd]
   }
 
   // The last row may run past `size`, so that every output is worked out by the same code.
   for row in 0..size.ceil_div(lanes) {
+    invariant every i in 0..min(row * lanes, size) {
+      identical(joined[i], half_band(window(input, odd, i)))
+    }
+
     at = row * lanes
     var sums = [F32(0); lanes]
     for t in 0..pairs {
+      invariant every k in 0..min(lanes, size - at) {
+        identical(sums[k], outer_pairs(window(input, odd, at + k), t))
+      }
+
       for k in 0..lanes {
+        invariant every j in 0..min(lanes, size - at) {
+          identical(sums[j], outer_pairs(window(input, odd, at + j), t + Int(j < k)))
+        }
+
         sums[k] += taps[t] * (sides[at + t + k] + sides[at + 2 * pairs - 1 - t + k])
       }
     }
 
-    for k in 0..lanes { joined[at + k] = sums[k] + 0.5 * centers[at + pairs - 1 + k] }
+    for k in 0..lanes {
+      invariant every i in 0..min(at + k, size) {
+        identical(joined[i], half_band(window(input, odd, i)))
+      }
+
+      joined[at + k] = sums[k] + 0.5 * centers[at + pairs - 1 + k]
+    }
   }
 
   block[..size].copy_from(joined[..size])
