@@ -5,7 +5,7 @@
 // into that band. So a rate may be halved if the half is at least 1.5 times the final rate.
 
 import ./lowpass { Lowpass }
-import ./model { half_band, outer_pairs }
+import ./model { Signal, half_band, outer_pairs }
 
 // The most samples that are filtered at once.
 pub const block_size = 512
@@ -50,6 +50,39 @@ pub type Cascade {
 // as if this many samples of silence had already gone in makes the total a whole number.
 pub const lead_in = 2 * stage_delay
 
+// How far a stage has got in its input, as the number of the next sample that it will be given.
+pub spec data Place { signal: Signal, next: Int }
+
+pub spec fn Place.after(self, count: Int) -> Place { Place { ..self, next: @next + count } }
+
+// Returns how far a stage's output has got, if its input is here.
+pub spec fn Place.halved(self) -> Place {
+  Place { signal: @signal.halved(1), next: (@next - lead_in).floor_div(2) }
+}
+
+// Returns how far the output of this many stages has got.
+pub spec fn Place.down(self, stages: Int) -> Place {
+  if stages <= 0 { self } else { @down(stages - 1).halved() }
+}
+
+// Says that a stage's history is the samples just before this place.
+spec fn Place.is_after(self, history: [F32], stage: Int) -> Bool {
+  0 <= stage
+    and (stage + 1) * stage_history <= history.size
+    and @signal.has(
+      history[stage * stage_history..(stage + 1) * stage_history],
+      @next - stage_history,
+    )
+}
+
+// Says that the chain has been given a signal up to this place.
+pub spec fn Cascade.has_reached(self, place: Place, history: [F32]) -> Bool {
+  opaque
+
+  @pending == (place.next + lead_in).floor_mod(1 << @stages)
+    and every stage in 0..@stages { place.down(@stages - 1 - stage).is_after(history, stage) }
+}
+
 // The history has to start as silence.
 pub fn Cascade.new(stages: Count) -> Cascade {
   Cascade { stages, pending: lead_in % (1 << stages) }
@@ -67,6 +100,14 @@ pub fn Cascade.run(edit self, edit history: [F32], edit block: [F32]) -> Size {
   // Every input is either part of an output or still pending.
   claim result * (1 << @stages) + @pending == old @pending + block.size
 
+  claim every place: Place {
+    if (old self).has_reached(place, old history) and place.signal.has(old block, place.next) {
+      @has_reached(place.after(block.size), history)
+        and place.after(block.size).down(@stages) == place.down(@stages).after(result)
+        and place.down(@stages).signal.has(block[..result], place.down(@stages).next)
+    }
+  }
+
   var size = block.size, counter = @pending
   @pending = (@pending + size) % (1 << @stages)
 
@@ -77,6 +118,17 @@ pub fn Cascade.run(edit self, edit history: [F32], edit block: [F32]) -> Size {
     invariant size <= block.size and counter >= 0 and factor == 1 << (@stages - stage)
     invariant counter == old @pending / factor
     invariant counter + size == (old @pending + block.size) / factor
+    invariant identical(history[..stage * stage_history], (old history)[..stage * stage_history])
+    invariant every place: Place {
+      if (old self).has_reached(place, old history) and place.signal.has(old block, place.next) {
+        here = place.down(@stages - stage)
+        end = place.after(block.size)
+        counter == (here.next + lead_in).floor_mod(1 << stage)
+          and end.down(@stages - stage) == here.after(size)
+          and here.signal.has(block[..size], here.next)
+          and every done in stage..@stages { end.down(@stages - 1 - done).is_after(history, done) }
+      }
+    }
 
     at = stage * stage_history
     size = halve(edit history[at..at + stage_history], counter % 2, edit block[..size])
@@ -120,6 +172,14 @@ simd fn halve(edit history: [F32], odd: Int, edit block: [F32]) -> Size {
   claim result == (block.size + odd) / 2
   claim identical(history, input[block.size..])
   claim every i in 0..result { identical(block[i], half_band(window(input, odd, i))) }
+  claim every place: Place {
+    if place.signal.has(old history, place.next - stage_history)
+        and place.signal.has(old block, place.next)
+        and odd == place.next.floor_mod(2) {
+      place.signal.has(history, place.next + block.size - stage_history)
+        and place.halved().signal.has(block[..result], place.halved().next)
+    }
+  }
 
   // Most blocks have dwindled to nothing before the end of a long chain.
   if block.is_empty() { return 0 }

@@ -4,6 +4,30 @@
 
 import ./halving { taps }
 
+// A recording, after its rate has been halved some number of times.
+pub spec data Signal { samples: List<i16>, halvings: Int = 0 } where halvings >= 0
+
+// Returns a sample of the signal. Sample 0 is at the instant of the recording's first, and there's
+// silence before and after the recording.
+pub spec fn Signal.at(self, index: Int) -> F32 {
+  opaque
+
+  decreases @halvings
+
+  if @halvings == 0 { return F32(@samples.get(index) else 0) }
+  faster = Signal { ..self, halvings: @halvings - 1 }
+  half_band(range_list(2 * index - 23, 2 * index + 24).map(i => faster.at(i)))
+}
+
+pub spec fn Signal.halved(self, times: Size) -> Signal {
+  Signal { ..self, halvings: @halvings + times }
+}
+
+// Says that these values are the signal's, from sample `from` on.
+pub spec fn Signal.has(self, values: [F32], from: Int) -> Bool {
+  every i in 0..values.size { identical(values[i], @at(from + i)) }
+}
+
 // Returns the half-band filter's value at the center of a window, which is its sample 23.
 pub spec fn half_band(window: [F32]) -> F32 {
   opaque
