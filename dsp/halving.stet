@@ -65,6 +65,13 @@ pub spec fn Place.down(self, stages: Int) -> Place {
   if stages <= 0 { self } else { @down(stages - 1).halved() }
 }
 
+proof fn down_from_first(place: Place, stages: Int) {
+  require stages >= 0
+
+  about place.halved().down(stages)
+  claim place.halved().down(stages) == place.down(stages + 1)
+}
+
 // Says that a stage's history is the samples just before this place.
 spec fn Place.is_after(self, history: [F32], stage: Int) -> Bool {
   0 <= stage
@@ -86,6 +93,23 @@ pub spec fn Cascade.has_reached(self, place: Place, history: [F32]) -> Bool {
 // The history has to start as silence.
 pub fn Cascade.new(stages: Count) -> Cascade {
   Cascade { stages, pending: lead_in % (1 << stages) }
+}
+
+// A new chain is at the start of any recording, and its delay is exactly what `delay` says.
+pub proof fn starts_in_silence(stages: Count, history: [F32], signal: Signal) {
+  require signal.halvings == 0, history.size >= stages * stage_history
+  require every i in 0..stages * stage_history { identical(history[i], F32(0)) }
+
+  spec place = Place { signal, next: 0 }
+  claim Cascade.new(stages).has_reached(place, history)
+  claim place.down(stages) == Place { signal: signal.halved(stages), next: -delay(stages) }
+  claim signal.halved(stages).start() == -delay(stages)
+
+  prove every n in 0..=stages {
+    place.down(n) == Place { signal: signal.halved(n), next: signal.halved(n).start() }
+  }
+
+  prove every n in 0..=stages { signal.halved(n).start() == (lead_in >> n) - lead_in }
 }
 
 // Returns how many outputs come before the one that's at the instant of the first input.
@@ -149,10 +173,22 @@ pub fn Cascade.end_first_stage(edit self, edit history: [F32], edit block: [F32]
     (old history)[old @stages * stage_history..],
   )
 
+  // What it still held takes the rest of the chain to the end of its own input.
+  claim every place: Place {
+    if (old self).has_reached(place, old history) and place.next == place.signal.end() {
+      rest = place.halved()
+      @has_reached(rest, history)
+        and rest.signal.has(block[..result], rest.next)
+        and rest.next + result == rest.signal.end()
+        and rest.down(@stages) == place.down(old @stages)
+    }
+  }
+
   at = (@stages - 1) * stage_history
   block[..stage_history].fill(0.0)
   size = halve(edit history[at..at + stage_history], @pending % 2, edit block[..stage_history])
   self = Cascade { stages: @stages - 1, pending: @pending / 2 }
+  prove identical(history[..at], (old history)[..at])
   size
 }
 
