@@ -2,6 +2,7 @@
 // are no blocks, buffers or delays here, so code that's proved to match this can't depend on them.
 // None of it is built.
 
+import ./bank { Bank }
 import ./halving { taps }
 
 // A recording, after its rate has been halved some number of times.
@@ -33,6 +34,17 @@ pub spec fn Signal.halved(self, times: Size) -> Signal {
 // Says that these values are the signal's, from sample `from` on.
 pub spec fn Signal.has(self, values: [F32], from: Int) -> Bool {
   every i in 0..values.size { identical(values[i], @at(from + i)) }
+}
+
+// Returns output number `n` of a bank, which is the signal at exactly n * down / up of its samples.
+pub spec fn Signal.filtered(self, bank: Bank, table: [F32], n: Int) -> F32 {
+  opaque
+
+  require table.size == bank.table_size(), n >= 0
+
+  from = n * bank.down / bank.up - bank.center()
+  window = range_list(from, from + bank.taps).map(i => @at(i))
+  bank.value_at(table, window, n * bank.down % bank.up)
 }
 
 // Returns the half-band filter's value at the center of a window, which is its sample 23.

@@ -3,6 +3,7 @@
 
 import ./bank { Bank }
 import ./halving { block_size }
+import ./model { Signal }
 import ./tally { Tally }
 
 // Returns how many floats a stage needs for its line, which is the input that it's still using.
@@ -21,6 +22,7 @@ pub type Stage {
 } where start <= filled <= line_size(bank) and phase < bank.up
   // Output never gets ahead of input.
   claim @made == 0 or @lead() >= 0
+  claim @phase == @made * @bank.down % @bank.up
 
 // How far the end of the input is past the next output's instant, in `up`ths of an input sample.
 pub spec fn Stage.lead(self) -> Int { (@filled - @start - @bank.center()) * @bank.up - @phase }
@@ -29,13 +31,35 @@ pub spec fn Stage.lead(self) -> Int { (@filled - @start - @bank.center()) * @ban
 // far has moved the position on by exactly down/up. So only input may change this.
 pub spec fn Stage.reach(self) -> Int { @made * @bank.down + @lead() }
 
+// The number of the first sample in an output's window. The first output is at sample 0.
+spec fn window_start(bank: Bank, output: Int) -> Int {
+  output * bank.down / bank.up - bank.center()
+}
+
+// The number of the next sample that the stage will be given.
+pub spec fn Stage.next(self) -> Int { window_start(@bank, @made) + @filled - @start }
+
+// Says that the input that's waiting in the line is this signal's.
+pub spec fn Stage.is_on(self, signal: Signal, line: [F32]) -> Bool {
+  opaque
+
+  @filled <= line.size and signal.has(line[@start..@filled], window_start(@bank, @made))
+}
+
 // Starts a stage whose first output is at the instant of input number `delay`. The line has to
 // start as silence.
 pub fn Stage.new(bank: Bank, delay: Size) -> Stage {
   require delay <= bank.center()
   claim result.bank == bank and result.made == 0 and result.reach() == -delay * bank.up
+  claim result.next() == -delay
 
   Stage { bank, filled: bank.center() - delay }
+}
+
+pub proof fn starts_in_silence(stage: Stage, line: [F32], signal: Signal) {
+  require line.size == line_size(stage.bank), stage.next() <= signal.start()
+  require every value in line { identical(value, F32(0)) }
+  claim stage.is_on(signal, line)
 }
 
 // Returns true if the next output's window hasn't all arrived.
@@ -46,6 +70,12 @@ pub fn Stage.push(edit self, edit line: [F32], input: [F32]) {
   claim @bank == old @bank and @made == old @made
   claim @reach() == (old self).reach() + input.size * @bank.up
   claim if input.size == block_size { not @needs_input() }
+  claim @next() == (old self).next() + input.size
+  claim every signal: Signal {
+    if (old self).is_on(signal, old line) and signal.has(input, (old self).next()) {
+      @is_on(signal, line)
+    }
+  }
 
   if @filled + input.size > line.size {
     line.copy_items(@start, 0, @filled - @start)
@@ -62,7 +92,14 @@ pub simd fn Stage.run(edit self, table: [F32], line: [F32], edit output: [F32]) 
   claim @bank == old @bank and @made == old @made + result
   claim result <= output.size and (result == output.size or @needs_input())
   claim if output.size > 0 and not (old self).needs_input() { result > 0 }
-  claim @reach() == (old self).reach()
+  claim @reach() == (old self).reach() and @next() == (old self).next()
+  claim every signal: Signal {
+    if (old self).is_on(signal, line) {
+      @is_on(signal, line) and every i in 0..result {
+        identical(output[i], signal.filtered(@bank, table, old @made + i))
+      }
+    }
+  }
 
   bank = @bank
   whole_step = bank.down / bank.up
@@ -70,6 +107,15 @@ pub simd fn Stage.run(edit self, table: [F32], line: [F32], edit output: [F32]) 
   var start = @start, phase = @phase, made: Size = 0
   while made < output.size and start + bank.taps <= @filled {
     invariant start * bank.up + phase == @start * bank.up + @phase + made * bank.down
+    invariant phase == (@made + made) * bank.down % bank.up
+    invariant start - @start == window_start(bank, @made + made) - window_start(bank, @made)
+    invariant every signal: Signal {
+      if @is_on(signal, line) {
+        every i in 0..made {
+          identical(output[i], signal.filtered(bank, table, @made + i))
+        }
+      }
+    }
 
     output[made] = bank.value_at(table, line[start..start + bank.taps], phase)
     made += 1
