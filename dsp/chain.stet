@@ -5,7 +5,8 @@
 // dry.
 
 import ./bank { Bank }
-import ./halving { Cascade, block_size, lead_in, stage_history }
+import ./halving { Cascade, Place, block_size, lead_in, stage_history }
+import ./model { Signal }
 import ./pcm
 import ./polyphase { Stage, line_size }
 import ./tally { Tally }
@@ -47,17 +48,68 @@ pub spec fn Chain.is_at(self, route: Route, totals: Progress) -> Bool {
     and @reach() == totals.consumed * route.bank.up
 }
 
+// Says that the chain has been given a signal up to this place, and its history holds what it
+// still needs of that.
+pub spec fn Chain.has_reached(self, place: Place, history: [F32]) -> Bool {
+  opaque
+
+  line = line_size(@stage.bank)
+  halved = place.down(@cascade.stages)
+  history.size >= line
+    and @cascade.has_reached(place, history[line..])
+    and @stage.is_on(halved.signal, history[..line])
+    and @stage.next() == halved.next
+}
+
+// Says that the output so far in this call is the model's, if `signal` is the last stage's input.
+pub spec fn Chain.gave(
+  self,
+  signal: Signal,
+  workspace: [F32],
+  output: [i16],
+  progress: Progress,
+) -> Bool {
+  opaque
+
+  bank = @stage.bank
+  first = @stage.made - progress.produced
+  workspace.size >= bank.table_size()
+    and output.size >= progress.produced
+    and signal.gives(
+      bank,
+      workspace[..bank.table_size()],
+      first,
+      output[..progress.produced],
+      progress.clamped,
+    )
+}
+
 pub fn Chain.new(route: Route, edit history: [F32]) -> Chain {
   require history.size >= route.history_size()
   claim result.stage.bank == route.bank and result.cascade.stages == route.halvings
   claim result.stage.made == 0 and result.reach() == 0
   claim identical(history[route.history_size()..], (old history)[route.history_size()..])
+  claim every signal: Signal {
+    if signal.halvings == 0 { result.has_reached(Place { signal, next: 0 }, history) }
+  }
 
   history[..route.history_size()].fill(0.0)
-  Chain {
-    cascade: Cascade.new(route.halvings),
-    stage: Stage.new(route.bank, halving.delay(route.halvings)),
+  cascade = Cascade.new(route.halvings)
+  stage = Stage.new(route.bank, halving.delay(route.halvings))
+  prove every signal: Signal {
+    if signal.halvings == 0 {
+      Chain { cascade, stage }.has_reached(Place { signal, next: 0 }, history)
+    }
+  } by {
+    halving.starts_in_silence(route.halvings, history[line_size(route.bank)..], signal)
+    polyphase.starts_in_silence(
+      stage,
+      history[..line_size(route.bank)],
+      signal.halved(route.halvings),
+    )
   }
+
+  Chain { cascade, stage }
 }
 
 fn Chain.history_size(self) -> Size { line_size(@stage.bank) + @cascade.stages * stage_history }
@@ -78,16 +130,37 @@ pub fn Chain.convert(
   claim @reach() == (old self).reach() + result.consumed * @stage.bank.up
   claim output[result.produced..] == (old output)[result.produced..]
   claim identical(history[@history_size()..], (old history)[@history_size()..])
+  claim every place: Place {
+    if (old self).has_reached(place, old history) and place.is_before(input[..result.consumed]) {
+      @has_reached(place.after(result.consumed), history)
+        and @gave(place.down(@cascade.stages).signal, workspace, output, result)
+    }
+  }
 
   var progress = Progress {}, block = [F32(0); block_size]
   loop {
     invariant @reach() == (old self).reach() + progress.consumed * @stage.bank.up
+    invariant every place: Place {
+      if (old self).has_reached(place, old history)
+          and place.is_before(input[..progress.consumed]) {
+        @has_reached(place.after(progress.consumed), history)
+          and @gave(place.down(@cascade.stages).signal, workspace, output, progress)
+      }
+    }
+
     decreases input.size - progress.consumed + output.size - progress.produced
 
     if @stage.needs_input() {
       size = min(input.size - progress.consumed, block_size)
       if size == 0 { return progress }
       pcm.to_floats(input[progress.consumed..progress.consumed + size], edit block[..size])
+      prove every place: Place {
+        if place.is_before(input[..progress.consumed + size]) {
+          place.is_before(input[..progress.consumed])
+            and place.signal.has(block[..size], place.after(progress.consumed).next)
+        }
+      }
+
       @push(edit history, edit block[..size])
       progress.consumed += size
     } else {
@@ -137,6 +210,11 @@ fn Chain.push(edit self, edit history: [F32], edit block: [F32]) {
   claim @reach() == (old self).reach() + block.size * @stage.bank.up
   claim if @cascade.stages == 0 and block.size == block_size { not @stage.needs_input() }
   claim identical(history[@history_size()..], (old history)[@history_size()..])
+  claim every place: Place {
+    if (old self).has_reached(place, old history) and place.signal.has(old block, place.next) {
+      @has_reached(place.after(block.size), history)
+    }
+  }
 
   line = line_size(@stage.bank)
   size = @cascade.run(edit history[line..], edit block)
@@ -161,6 +239,19 @@ fn Chain.pull(
   claim old progress.produced < progress.produced <= output.size
   claim @stage.made - old @stage.made == progress.produced - old progress.produced
   claim output[progress.produced..] == (old output)[progress.produced..]
+  claim every place: Place {
+    if (old self).has_reached(place, history) {
+      @has_reached(place, history)
+        and if (old self).gave(
+          place.down(@cascade.stages).signal,
+          workspace,
+          old output,
+          old progress,
+        ) {
+          @gave(place.down(@cascade.stages).signal, workspace, output, progress)
+        }
+    }
+  }
 
   at = progress.produced
   first = @stage.made
@@ -168,5 +259,19 @@ fn Chain.pull(
   table = workspace[..@stage.bank.table_size()]
   size = @stage.run(table, history[..line_size(@stage.bank)], edit block[..room])
   progress.clamped += pcm.to_samples(block[..size], first, edit output[at..at + size])
+  prove every signal: Signal {
+    if (old @stage).is_on(signal, history[..line_size(@stage.bank)]) {
+      signal.gives(
+        @stage.bank,
+        table,
+        first,
+        output[at..at + size],
+        progress.clamped - old progress.clamped,
+      )
+    }
+  } by {
+    model.block_is_counted(signal, @stage.bank, table, first, block[..size], size)
+  }
+
   progress.produced += size
 }

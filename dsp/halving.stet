@@ -55,6 +55,11 @@ pub spec data Place { signal: Signal, next: Int }
 
 pub spec fn Place.after(self, count: Int) -> Place { Place { ..self, next: @next + count } }
 
+// Says that these samples come next.
+pub spec fn Place.is_before(self, samples: [i16]) -> Bool {
+  every i in 0..samples.size { identical(F32(samples[i]), @signal.at(@next + i)) }
+}
+
 // Returns how far a stage's output has got, if its input is here.
 pub spec fn Place.halved(self) -> Place {
   Place { signal: @signal.halved(1), next: (@next - lead_in).floor_div(2) }
@@ -62,6 +67,8 @@ pub spec fn Place.halved(self) -> Place {
 
 // Returns how far the output of this many stages has got.
 pub spec fn Place.down(self, stages: Int) -> Place {
+  claim result.signal == @signal.halved(max(stages, 0))
+
   if stages <= 0 { self } else { @down(stages - 1).halved() }
 }
 

@@ -4,6 +4,7 @@
 
 import ./bank { Bank }
 import ./halving { taps }
+import ./pcm
 
 // A recording, after its rate has been halved some number of times.
 pub spec data Signal { samples: List<i16>, halvings: Int = 0 } where halvings >= 0
@@ -27,7 +28,9 @@ pub spec fn Signal.doubled(self) -> Signal {
   Signal { ..self, halvings: @halvings - 1 }
 }
 
-pub spec fn Signal.halved(self, times: Size) -> Signal {
+pub spec fn Signal.halved(self, times: Int) -> Signal {
+  require times >= 0
+
   Signal { ..self, halvings: @halvings + times }
 }
 
@@ -45,6 +48,32 @@ pub spec fn Signal.filtered(self, bank: Bank, table: [F32], n: Int) -> F32 {
   from = n * bank.down / bank.up - bank.center()
   window = range_list(from, from + bank.taps).map(i => @at(i))
   bank.value_at(table, window, n * bank.down % bank.up)
+}
+
+// Returns how many of a bank's first `count` outputs are clamped.
+pub spec fn Signal.clamped(self, bank: Bank, table: [F32], count: Int) -> Int {
+  require table.size == bank.table_size()
+
+  if count <= 0 { return 0 }
+  n = count - 1
+  @clamped(bank, table, n) + Int(pcm.is_clamped(@filtered(bank, table, n), n))
+}
+
+// Says that these are a bank's samples from number `first` on, and how many of them are clamped.
+pub spec fn Signal.gives(
+  self,
+  bank: Bank,
+  table: [F32],
+  first: Int,
+  samples: [i16],
+  clamped: Int,
+) -> Bool {
+  table.size == bank.table_size()
+    and first >= 0
+    and clamped == @clamped(bank, table, first + samples.size) - @clamped(bank, table, first)
+    and every i in 0..samples.size {
+      samples[i] == pcm.sample_of(@filtered(bank, table, first + i), first + i)
+    }
 }
 
 // Returns the half-band filter's value at the center of a window, which is its sample 23.
@@ -112,4 +141,27 @@ proof fn silence_stays_silent(window: [F32]) {
   prove identical(outer_pairs(window, 12) + 0.5 * window[23], F32(0))
 
   unfold half_band(window)
+}
+
+// Counts a block's clamped samples from their values.
+pub proof fn block_is_counted(
+  signal: Signal,
+  bank: Bank,
+  table: [F32],
+  first: Int,
+  values: [F32],
+  size: Int,
+) {
+  require table.size == bank.table_size(), first >= 0, 0 <= size <= values.size
+  require every i in 0..values.size {
+    identical(values[i], signal.filtered(bank, table, first + i))
+  }
+
+  decreases size
+  claim range_list(0, size).count(i => pcm.is_clamped(values[i], first + i))
+    == signal.clamped(bank, table, first + size) - signal.clamped(bank, table, first)
+
+  if size > 0 {
+    block_is_counted(signal, bank, table, first, values, size - 1)
+  }
 }

@@ -6,6 +6,7 @@ const highest = 32_767
 
 pub simd fn to_floats(samples: [i16], edit floats: [F32]) {
   require floats.size == samples.size
+  claim every i in 0..samples.size { identical(floats[i], F32(samples[i])) }
 
   for i, sample in samples { floats[i] = F32(sample) }
 }
