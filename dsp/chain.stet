@@ -61,6 +61,20 @@ pub spec fn Chain.has_reached(self, place: Place, history: [F32]) -> Bool {
     and @stage.next() == halved.next
 }
 
+// Says that the chain has been given all of a recording, and since then only silence. `signal` is
+// the recording at the last stage's rate.
+pub spec fn Chain.has_passed(self, signal: Signal, history: [F32]) -> Bool {
+  if signal.halvings < @cascade.stages { return false }
+  place = @tail_place(signal)
+  place.next >= place.signal.end() and @has_reached(place, history)
+}
+
+// While there are halvings, the first is at the very end of its input.
+spec fn Chain.tail_place(self, signal: Signal) -> Place {
+  input = Signal { ..signal, halvings: max(signal.halvings - @cascade.stages, 0) }
+  Place { signal: input, next: if @cascade.stages > 0 { input.end() } else { @stage.next() } }
+}
+
 // Says that the output so far in this call is the model's, if `signal` is the last stage's input.
 pub spec fn Chain.gave(
   self,
@@ -181,21 +195,63 @@ pub fn Chain.drain(
   claim @stage.bank == old @stage.bank and @cascade.stages <= old @cascade.stages
   claim result.consumed == 0 and result.clamped <= result.produced == output.size
   claim identical(history[(old self).history_size()..], (old history)[(old self).history_size()..])
+  claim @stage.made == old @stage.made + result.produced
+  claim every signal: Signal {
+    if (old self).has_passed(signal, old history) {
+      @has_passed(signal, history) and @gave(signal, workspace, output, result)
+    }
+  }
 
   var progress = Progress {}, block = [F32(0); block_size]
   while progress.produced < output.size {
+    invariant every signal: Signal {
+      if (old self).has_passed(signal, old history) {
+        @has_passed(signal, history) and @gave(signal, workspace, output, progress)
+      }
+    }
+
     decreases (output.size - progress.produced, @cascade.stages, Int(@stage.needs_input()))
 
+    spec before = self
+    spec held = history
     if not @stage.needs_input() {
       @pull(workspace, history, edit block, edit output, edit progress)
+      prove every signal: Signal {
+        if before.has_passed(signal, held) {
+          @tail_place(signal) == before.tail_place(signal)
+            and @tail_place(signal).down(@cascade.stages).signal == signal
+        }
+      }
     } else if @cascade.stages > 0 {
       // Silence for the first stage would take twice as long with each halving, so the stages are
       // ended one by one.
       size = @cascade.end_first_stage(edit history[line_size(@stage.bank)..], edit block)
+      prove every signal: Signal {
+        if before.has_passed(signal, held) {
+          rest = before.tail_place(signal).halved()
+          @has_reached(rest, history)
+            and rest.signal.has(block[..size], rest.next)
+            and rest.next + size == rest.signal.end()
+        }
+      }
+
       @push(edit history, edit block[..size])
+      prove every signal: Signal {
+        if before.has_passed(signal, held) {
+          before.tail_place(signal).halved().after(size) == @tail_place(signal)
+        }
+      }
     } else {
       block.fill(0.0)
+      prove every signal: Signal {
+        if before.has_passed(signal, held) { signal.has(block, @stage.next()) }
+      }
+
       @push(edit history, edit block)
+    }
+
+    prove every signal: Signal {
+      if before.has_passed(signal, held) { @has_passed(signal, history) }
     }
   }
 
