@@ -6,8 +6,11 @@ must only panic explicitly
 must terminate
 
 import ./dsp/chain { Chain, Progress, Route }
+import ./dsp/halving { Place }
+import ./dsp/model { Signal }
 import ./dsp/tally
 import ./plan { Plan, Refusal }
+import ./recording { Recording }
 
 // One recording on its way through a plan. Pass each call the plan's workspace, and the history
 // that the stream was started with.
@@ -26,6 +29,7 @@ pub type Stream {
     @plan.route is some(route)
       and chain.stage.bank == route.bank
       and chain.cascade.stages <= route.halvings
+      and chain.stage.made == @totals.produced
       and (@has_ended or chain.is_at(route, @totals))
   } else {
     @plan.route is none and @totals.produced == @totals.consumed
@@ -38,6 +42,19 @@ spec fn Stream.due(self) -> Int {
 
 spec fn Stream.has_room(self, workspace: [F32], history: [F32]) -> Bool {
   workspace.size >= @plan.workspace_size() and history.size >= @plan.history_size()
+}
+
+// Says that the stream and its history are as they should be, if what it has consumed is the start
+// of this recording. Until the end, that's true of every recording that starts that way.
+pub spec fn Stream.is_playing(self, recording: Recording, history: [F32]) -> Bool {
+  chain = @chain else return true
+  route = @plan.route else return false
+  signal = Signal { samples: recording.samples }
+  if @has_ended {
+    chain.has_passed(signal.halved(route.halvings), history)
+  } else {
+    chain.has_reached(Place { signal, next: @totals.consumed }, history)
+  }
 }
 
 // Says that the refusal names a buffer that really is too small, and the size that it has to be.
@@ -72,6 +89,10 @@ export fn Stream.new(plan: Plan, edit history: [F32]) -> Stream fails Refusal {
 
   claim if succeeds {
     result.plan == plan and result.totals == Progress {} and not result.has_ended
+  }
+
+  claim every recording: Recording {
+    if succeeds { result.is_playing(recording, history) }
   }
 
   if history.size < plan.history_size() { fail :history_too_small(plan.history_size()) }
@@ -120,6 +141,22 @@ export fn Stream.convert(
         < 256 * max(@plan.input_rate, @plan.output_rate)
   }
 
+  // It gives the recording's next outputs, and counts the clamped ones, wherever it's cut.
+  claim every recording: Recording {
+    if succeeds
+        and (old self).is_playing(recording, old history)
+        and recording.has(old @totals.consumed, input[..result.consumed]) {
+      @is_playing(recording, history)
+        and recording.gives(
+          @plan,
+          workspace,
+          old @totals.produced,
+          output[..result.produced],
+          result.clamped,
+        )
+    }
+  }
+
   if @has_ended { fail :already_ended }
   check_buffers(@plan, workspace, history)
 
@@ -166,6 +203,22 @@ export fn Stream.finish(
 
   // Given room, it ends on exactly the count that the input calls for.
   claim if succeeds and result.produced < output.size { @totals.produced == @due() }
+
+  // It gives the recording's next outputs, and counts the clamped ones, wherever it's cut.
+  claim every recording: Recording {
+    if succeeds
+        and (old self).is_playing(recording, old history)
+        and recording.samples.size == @totals.consumed {
+      @is_playing(recording, history)
+        and recording.gives(
+          @plan,
+          workspace,
+          old @totals.produced,
+          output[..result.produced],
+          result.clamped,
+        )
+    }
+  }
 
   check_buffers(@plan, workspace, history)
 

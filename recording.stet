@@ -1,0 +1,55 @@
+// What a whole recording converts to. The claims on a Stream are in these terms. They depend on
+// just the recording, the plan and its filters, and so not on how anything is cut into buffers.
+
+import ./dsp/model { Signal }
+import ./dsp/pcm
+import ./plan { Plan }
+
+pub spec data Recording { samples: List<i16> }
+
+// Says that these are the recording's samples from number `first` on.
+pub spec fn Recording.has(self, first: Int, samples: [i16]) -> Bool {
+  0 <= first <= @samples.size - samples.size and @samples[first..first + samples.size] == samples
+}
+
+// Returns the filters' value for output number `n`, before it's dithered, rounded or clamped.
+pub spec fn Recording.value(self, plan: Plan, workspace: [F32], n: Int) -> F32 {
+  require workspace.size >= plan.workspace_size(), n >= 0
+
+  route = plan.route else return F32(@samples.get(n) else 0)
+  signal = Signal { samples: @samples, halvings: route.halvings }
+  signal.filtered(route.bank, workspace[..plan.workspace_size()], n)
+}
+
+// Returns output number `n`.
+pub spec fn Recording.output(self, plan: Plan, workspace: [F32], n: Int) -> Int {
+  require workspace.size >= plan.workspace_size(), n >= 0
+
+  if plan.route is none { return @samples.get(n) else 0 }
+  pcm.sample_of(@value(plan, workspace, n), n)
+}
+
+// Returns how many of the first `count` outputs are clamped.
+pub spec fn Recording.clamped(self, plan: Plan, workspace: [F32], count: Int) -> Int {
+  require workspace.size >= plan.workspace_size()
+
+  route = plan.route else return 0
+  signal = Signal { samples: @samples, halvings: route.halvings }
+  signal.clamped(route.bank, workspace[..plan.workspace_size()], count)
+}
+
+// Says that these are the outputs from number `first` on, and how many of them are clamped.
+pub spec fn Recording.gives(
+  self,
+  plan: Plan,
+  workspace: [F32],
+  first: Int,
+  samples: [i16],
+  clamped: Int,
+) -> Bool {
+  workspace.size >= plan.workspace_size()
+    and first >= 0
+    and clamped
+      == @clamped(plan, workspace, first + samples.size) - @clamped(plan, workspace, first)
+    and every i in 0..samples.size { samples[i] == @output(plan, workspace, first + i) }
+}
