@@ -53,3 +53,22 @@ pub spec fn Recording.gives(
       == @clamped(plan, workspace, first + samples.size) - @clamped(plan, workspace, first)
     and every i in 0..samples.size { samples[i] == @output(plan, workspace, first + i) }
 }
+
+// A loud peak never wraps around, and is always counted. Any other value keeps its level.
+pub proof fn peaks_are_clamped_and_counted(
+  recording: Recording,
+  plan: Plan,
+  workspace: [F32],
+  n: Int,
+) {
+  require workspace.size >= plan.workspace_size(), n >= 0
+
+  spec value = recording.value(plan, workspace, n)
+  spec sample = recording.output(plan, workspace, n)
+  spec counted = recording.clamped(plan, workspace, n + 1) - recording.clamped(plan, workspace, n)
+  claim if value >= 32_769.0 { sample == 32_767 and counted == 1 }
+  claim if value <= -32_770.0 { sample == -32_768 and counted == 1 }
+  claim if -32_770.0 < value < 32_769.0 { (F64(sample) - F64(value)).abs() <= 3.0 }
+  claim if -32_766.0 <= value <= 32_765.0 { counted == 0 }
+  claim counted == 0 or (counted == 1 and sample is -32_768 | 32_767)
+}

@@ -15,11 +15,11 @@ import ./recording { Recording }
 // One recording on its way through a plan. Pass each call the plan's workspace, and the history
 // that the stream was started with.
 pub type Stream {
-  plan: Plan,
+  pub readonly plan: Plan,
   // This is none if the plan just copies.
   chain: Chain?,
   totals: Progress = Progress {},
-  has_ended: Bool = false,
+  pub readonly has_ended: Bool = false,
 }
   // The output never lasts longer than the input, rounded up to a whole sample.
   claim @totals.produced <= @due()

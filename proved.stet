@@ -1,0 +1,120 @@
+// The promises that take a whole series of calls. Nothing here is in the library.
+
+import ./dsp/chain { Progress }
+import ./plan { Plan, Refusal }
+import ./recording { Recording }
+import ./resample { Stream }
+
+// How a daemon cuts up a recording.
+pub data Cuts {
+  // For each call of `convert`, the most input and the most room for output that it's given.
+  converts: List<(Size, Size)> = [],
+  // For each call of `finish`, the most room.
+  finishes: List<Size> = [],
+}
+
+// Says that the buffers are large enough, and the output has a sample to spare.
+spec fn has_room(
+  plan: Plan,
+  workspace: [F32],
+  history: [F32],
+  input: [i16],
+  output: [i16],
+) -> Bool {
+  workspace.size >= plan.workspace_size()
+    and history.size >= plan.history_size()
+    and output.size > due(plan, input)
+}
+
+spec fn due(plan: Plan, input: [i16]) -> Int {
+  (input.size * plan.output_rate).ceil_div(plan.input_rate)
+}
+
+// Converts a recording in these pieces, with one more call of each kind for whatever they leave.
+pub fn convert_in_pieces(
+  plan: Plan,
+  workspace: [F32],
+  edit history: [F32],
+  input: [i16],
+  edit output: [i16],
+  cuts: Cuts,
+) -> Progress fails Refusal {
+  proved require has_room(plan, workspace, history, input, output)
+
+  spec recording = Recording { samples: input }
+  claim succeeds and result.consumed == input.size and result.produced == due(plan, input)
+  claim succeeds and recording.gives(plan, workspace, 0, output[..result.produced], result.clamped)
+
+  var stream = Stream.new(plan, edit history)
+  for (size, room) in cuts.converts {
+    invariant stream.plan == plan
+      and not stream.has_ended
+      and stream.totals().consumed <= input.size
+    invariant stream.is_playing(recording, history)
+    invariant recording.gives(
+      plan,
+      workspace,
+      0,
+      output[..stream.totals().produced],
+      stream.totals().clamped,
+    )
+
+    done = stream.totals()
+    piece = input[done.consumed..].first_items(size)
+    end = min(done.produced + room, output.size)
+    _ = stream.convert(workspace, edit history, piece, edit output[done.produced..end])
+  }
+
+  so_far = stream.totals()
+  _ = stream.convert(
+    workspace,
+    edit history,
+    input[so_far.consumed..],
+    edit output[so_far.produced..],
+  )
+  proof less_input_is_due_less(plan, stream.totals().consumed, input)
+
+  for room in cuts.finishes {
+    invariant stream.plan == plan and stream.totals().consumed == input.size
+    invariant stream.is_playing(recording, history)
+    invariant recording.gives(
+      plan,
+      workspace,
+      0,
+      output[..stream.totals().produced],
+      stream.totals().clamped,
+    )
+
+    from = stream.totals().produced
+    _ = stream.finish(workspace, edit history, edit output[from..min(from + room, output.size)])
+  }
+
+  _ = stream.finish(workspace, edit history, edit output[stream.totals().produced..])
+  stream.totals()
+}
+
+// However a recording is cut up, and whatever its buffers held before, the samples and the counts
+// are the same as when it's converted in one piece.
+pub fn cuts_change_nothing(
+  plan: Plan,
+  workspace: [F32],
+  edit history: [F32],
+  input: [i16],
+  edit whole: [i16],
+  edit pieces: [i16],
+  cuts: Cuts,
+) -> Bool fails Refusal {
+  proved require has_room(plan, workspace, history, input, whole) and pieces.size == whole.size
+  claim succeeds and result
+
+  expected = convert_in_pieces(plan, workspace, edit history, input, edit whole, Cuts {})
+  actual = convert_in_pieces(plan, workspace, edit history, input, edit pieces, cuts)
+  actual == expected and pieces[..actual.produced] == whole[..expected.produced]
+}
+
+proof fn less_input_is_due_less(plan: Plan, consumed: Int, input: [i16]) {
+  require 0 <= consumed <= input.size
+  claim (consumed * plan.output_rate).ceil_div(plan.input_rate) <= due(plan, input)
+
+  prove consumed * plan.output_rate <= input.size * plan.output_rate
+}
