@@ -69,3 +69,18 @@ test "the workspace past the plan's part is left alone" {
   expect plan.workspace_size() == 256
   expect workspace[..256].all(value => value != 7.0) and workspace[256..].all(value => value == 7.0)
 }
+
+test "a plan's filters don't depend on what the workspace held" {
+  (input_rate, output_rate) = each((u32(44_100), u32(8000)), (48_000, 8000), (8000, 8001))
+  quality = each(Quality.all)
+  var clean = List.filled(enough_workspace, F32(0)), used = List.filled(enough_workspace, F32(7))
+  plan = Plan.new(input_rate, output_rate, quality, edit clean)
+  expect Plan.new(input_rate, output_rate, quality, edit used) == plan
+  expect used[..plan.workspace_size()] == clean[..plan.workspace_size()]
+}
+
+// The claims take their limits from these constants, so they'd still hold if one grew.
+test "the sizes that are always enough are the README's" {
+  expect 4 * enough_workspace == 28 * 1024 and 4 * ample_workspace == 512 * 1024
+  expect 4 * enough_history < 10_000
+}

@@ -112,6 +112,15 @@ test "each output is the input's tone at exactly its own instant" {
   }
 }
 
+test "at 8 kHz, each level holds back as long as the README says" {
+  rate = each(u32(16_000), 44_100, 48_000, 192_000)
+  (quality, least, most) = each((Quality.low, 3, 5), (:medium, 5, 7), (:high, 9, 11))
+  var call = Call((rate, 8000), quality)
+  call.play(loud_noise(1, rate / 50))
+  held_ms = 20 - call.heard.size / 8
+  expect least <= held_ms <= most
+}
+
 test "a tone that the lower rate can't carry leaves only the dither" {
   rate = each(u32(16_000), 44_100, 48_000, 192_000)
   hertz = each(4001.0, 5000.0, 7900.0, 0.49 * F64(rate))

@@ -68,19 +68,31 @@ static double sweep(const Conversion *conversion, double kept) {
   return worst;
 }
 
+// Returns the worst purity of a conversion, which has to be what its level promises.
+static double measure(uint32_t from, uint32_t to, resample_Quality quality, size_t room) {
+  Conversion conversion = plan_conversion(from, to, quality, room);
+  double decibels = sweep(&conversion, promises[quality].kept);
+  CHECK(decibels >= promises[quality].decibels, "%u to %u, %s, in %zu floats: %.1f dB", from, to,
+        promises[quality].name, room, decibels);
+  free(conversion.workspace);
+  return decibels;
+}
+
 int main(void) {
   const size_t rooms[] = {resample_enough_workspace, resample_ample_workspace};
+  uint64_t seed = 1;
   for (resample_Quality quality = 0; quality < COUNT(promises); quality++) {
     double worst = INFINITY;
-    for (size_t pair = 0; pair < COUNT(rate_pairs); pair++) {
-      for (size_t room = 0; room < COUNT(rooms); room++) {
-        Conversion conversion = plan_conversion(rate_pairs[pair][0], rate_pairs[pair][1], quality, rooms[room]);
-        double decibels = sweep(&conversion, promises[quality].kept);
-        CHECK(decibels >= promises[quality].decibels, "%u to %u, %s, in %zu floats: %.1f dB", conversion.from,
-              conversion.to, promises[quality].name, rooms[room], decibels);
-        worst = fmin(worst, decibels);
-        free(conversion.workspace);
-      }
+    for (size_t pair = 0; pair < COUNT(rate_pairs); pair++)
+      for (size_t room = 0; room < COUNT(rooms); room++)
+        worst = fmin(worst, measure(rate_pairs[pair][0], rate_pairs[pair][1], quality, rooms[room]));
+
+    // These rates are of any size, and up to 32 times apart. A third of them go up.
+    for (int i = 0; i < 24; i++) {
+      uint32_t lower = 1 + draw(&seed, UINT32_MAX / 32 >> draw(&seed, 27));
+      uint32_t higher = lower + 1 + draw(&seed, lower * 31 >> draw(&seed, 7));
+      bool is_up = i % 3 == 0;
+      worst = fmin(worst, measure(is_up ? lower : higher, is_up ? higher : lower, quality, rooms[i % 2]));
     }
     printf("%s: every error is at least %.1f dB down\n", promises[quality].name, worst);
   }
