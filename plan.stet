@@ -37,6 +37,15 @@ pub spec fn converts(route: Route, input_rate: Int, output_rate: Int) -> Bool {
     and (route.halvings == 0 or 2 * input_rate >= 3 * factor * output_rate)
 }
 
+// The fewest floats that a plan can use, which is the smaller of its two kinds of table.
+spec fn least_workspace(input_rate: Term, output_rate: Term, quality: Quality) -> Int {
+  if input_rate == output_rate {
+    0
+  } else {
+    choose_route(input_rate, output_rate, quality, 0).bank.table_size()
+  }
+}
+
 // Plans a conversion, and designs its filters in `workspace`. The rates are in hertz. A larger
 // workspace may allow a faster plan, of the same quality.
 export fn Plan.new(
@@ -67,6 +76,16 @@ export fn Plan.new(
   claim if input_rate > 0 and output_rate > 0 and workspace.size >= enough_workspace { succeeds }
   claim if fails { identical(workspace, old workspace) }
 
+  // One size, which a refusal names, divides the workspaces that will do from those that won't.
+  claim if input_rate > 0 and output_rate > 0 {
+    needed = least_workspace(input_rate, output_rate, quality)
+    if workspace.size >= needed {
+      succeeds
+    } else {
+      fails :workspace_too_small(least) and least == needed
+    }
+  }
+
   if input_rate == 0 or output_rate == 0 { fail :zero_rate }
   if input_rate == output_rate { return Plan { input_rate, output_rate, route: none } }
 
@@ -80,11 +99,17 @@ export fn Plan.new(
 
 // Returns how many floats at the start of the workspace the plan uses. The rest is the caller's.
 export fn Plan.workspace_size(self) -> Size {
+  claim never allocates
+  claim never panics
+
   if @route is some(route) { route.bank.table_size() } else { 0 }
 }
 
 // Returns how many floats of history each stream needs.
 export fn Plan.history_size(self) -> Size {
+  claim never allocates
+  claim never panics
+
   if @route is some(route) { route.history_size() } else { 0 }
 }
 

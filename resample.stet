@@ -239,7 +239,12 @@ fn Stream.owed(self) -> i128 {
 }
 
 // Returns the counts of all the stream's calls so far, added up.
-export fn Stream.totals(self) -> Progress { @totals }
+export fn Stream.totals(self) -> Progress {
+  claim never allocates
+  claim never panics
+
+  @totals
+}
 
 fn check_buffers(plan: Plan, workspace: [F32], history: [F32]) fails Refusal {
   if workspace.size < plan.workspace_size() { fail :workspace_too_small(plan.workspace_size()) }
