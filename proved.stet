@@ -1,6 +1,7 @@
 // The promises that take a whole series of calls. Nothing here is in the library.
 
 import ./dsp/chain { Progress }
+import ./dsp/tally
 import ./plan { Plan, Refusal }
 import ./recording { Recording }
 import ./resample { Stream }
@@ -42,6 +43,7 @@ pub fn convert_in_pieces(
   proved require has_room(plan, workspace, history, input, output)
 
   spec recording = Recording { samples: input }
+  claim never panics except [tally.add]
   claim succeeds and result.consumed == input.size and result.produced == due(plan, input)
   claim succeeds and recording.gives(plan, workspace, 0, output[..result.produced], result.clamped)
 
@@ -105,6 +107,7 @@ pub fn cuts_change_nothing(
   cuts: Cuts,
 ) -> Bool fails Refusal {
   proved require has_room(plan, workspace, history, input, whole) and pieces.size == whole.size
+  claim never panics except [tally.add]
   claim succeeds and result
 
   expected = convert_in_pieces(plan, workspace, edit history, input, edit whole, Cuts {})
