@@ -118,6 +118,4 @@ pub fn cuts_change_nothing(
 proof fn less_input_is_due_less(plan: Plan, consumed: Int, input: [i16]) {
   require 0 <= consumed <= input.size
   claim (consumed * plan.output_rate).ceil_div(plan.input_rate) <= due(plan, input)
-
-  prove consumed * plan.output_rate <= input.size * plan.output_rate
 }

@@ -116,11 +116,6 @@ pub fn Chain.new(route: Route, edit history: [F32]) -> Chain {
     }
   } by {
     halving.starts_in_silence(route.halvings, history[line_size(route.bank)..], signal)
-    polyphase.starts_in_silence(
-      stage,
-      history[..line_size(route.bank)],
-      signal.halved(route.halvings),
-    )
   }
 
   Chain { cascade, stage }

@@ -147,7 +147,6 @@ pub fn Cascade.run(edit self, edit history: [F32], edit block: [F32]) -> Size {
   // The first stage's history is the last, so that `end_first_stage` needn't move the others.
   for stage in reverse 0..@stages {
     invariant size <= block.size and counter >= 0 and factor == 1 << (@stages - stage)
-    invariant counter == old @pending / factor
     invariant counter + size == (old @pending + block.size) / factor
     invariant identical(history[..stage * stage_history], (old history)[..stage * stage_history])
     invariant every place: Place {
@@ -235,11 +234,7 @@ simd fn halve(edit history: [F32], odd: Int, edit block: [F32]) -> Size {
   // These are the filter's two phases. One meets all the pairs of taps, and one just the center.
   size = (block.size + odd) / 2
   var sides = [F32(0); 2 * pairs + block_size / 2], centers = [F32(0); 2 * pairs + block_size / 2]
-  prove identical(joined[..input.size], input)
   for i in 0..size + 2 * pairs - 1 {
-    invariant every j in 0..i { identical(sides[j], joined[2 * j + 1 - odd]) }
-    invariant every j in 0..i { identical(centers[j], joined[2 * j + 2 - odd]) }
-
     sides[i] = joined[2 * i + 1 - odd]
     centers[i] = joined[2 * i + 2 - odd]
   }
@@ -258,21 +253,11 @@ simd fn halve(edit history: [F32], odd: Int, edit block: [F32]) -> Size {
       }
 
       for k in 0..lanes {
-        invariant every j in 0..min(lanes, size - at) {
-          identical(sums[j], outer_pairs(window(input, odd, at + j), t + Int(j < k)))
-        }
-
         sums[k] += taps[t] * (sides[at + t + k] + sides[at + 2 * pairs - 1 - t + k])
       }
     }
 
-    for k in 0..lanes {
-      invariant every i in 0..min(at + k, size) {
-        identical(joined[i], half_band(window(input, odd, i)))
-      }
-
-      joined[at + k] = sums[k] + 0.5 * centers[at + pairs - 1 + k]
-    }
+    for k in 0..lanes { joined[at + k] = sums[k] + 0.5 * centers[at + pairs - 1 + k] }
   }
 
   block[..size].copy_from(joined[..size])

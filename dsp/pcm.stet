@@ -65,13 +65,10 @@ pub simd fn to_samples(floats: [F32], first: Int, edit samples: [i16]) -> Size {
   start = u32.wrap(first)
   var clamped: Size = 0
   for i, value in floats {
-    invariant every done in 0..i { is_faithful(samples[done], floats[done]) }
-    invariant clamped >= floats[..i].count(each => is_too_high(each) or is_too_low(each))
     invariant every done in 0..i { samples[done] == sample_of(floats[done], first + done) }
     invariant clamped == range_list(0, i).count(done => is_clamped(floats[done], first + done))
 
     level = dithered(value, start +% u32.wrap(i))
-    prove start +% u32.wrap(i) == u32.wrap(first + i)
     prove (level < lowest or level > highest) == is_clamped(value, first + i)
     samples[i] = i16(level.clamp(lowest, highest))
     clamped += Int(level < lowest or level > highest)

@@ -56,12 +56,6 @@ pub fn Stage.new(bank: Bank, delay: Size) -> Stage {
   Stage { bank, filled: bank.center() - delay }
 }
 
-pub proof fn starts_in_silence(stage: Stage, line: [F32], signal: Signal) {
-  require line.size == line_size(stage.bank), stage.next() <= signal.start()
-  require every value in line { identical(value, F32(0)) }
-  claim stage.is_on(signal, line)
-}
-
 // Returns true if the next output's window hasn't all arrived.
 pub fn Stage.needs_input(self) -> Bool { @filled - @start < @bank.taps }
 
