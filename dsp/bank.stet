@@ -96,6 +96,8 @@ pub fn Bank.design(self, recipe: Recipe, edit table: [F32]) {
 // Returns the filtered signal at `phase / up` of a sample after the window's center.
 pub inline fn Bank.value_at(self, table: [F32], window: [F32], phase: Int) -> F32 {
   require table.size == @table_size(), window.size == @taps, 0 <= phase < @up
+
+  // The model calls this too, and the claims about it suppose that the call returns.
   claim never panics
   claim terminates
 

@@ -1,0 +1,74 @@
+// What the proofs need to know about the model.
+
+part of model
+
+// The first sample that the recording has any effect on. Each halving rings before it.
+pub spec fn Signal.start(self) -> Int {
+  decreases @halvings
+
+  if @halvings == 0 { 0 } else { (@doubled().start() - 22).floor_div(2) }
+}
+
+// And the first one after it has stopped ringing.
+pub spec fn Signal.end(self) -> Int {
+  decreases @halvings
+
+  if @halvings == 0 { @samples.size } else { (@doubled().end() + 24).floor_div(2) }
+}
+
+pub proof fn is_silent_outside(signal: Signal, index: Int) {
+  require index < signal.start() or index >= signal.end()
+  decreases signal.halvings
+
+  about signal.at(index)
+  claim identical(signal.at(index), F32(0))
+
+  if signal.halvings > 0 {
+    prove every i in 2 * index - 23..2 * index + 24 {
+      identical(signal.doubled().at(i), F32(0))
+    } by {
+      is_silent_outside(signal.doubled(), i)
+    }
+
+    silence_stays_silent(
+      range_list(2 * index - 23, 2 * index + 24).map(i => signal.doubled().at(i))
+    )
+  }
+}
+
+// The zero that comes out has the same sign too, so it's just what a cleared history holds.
+proof fn silence_stays_silent(window: [F32]) {
+  require window.size == 47, every value in window { identical(value, F32(0)) }
+  claim identical(half_band(window), F32(0))
+
+  prove every count in 0..=12 { identical(outer_pairs(window, count), F32(0)) } by { cases count }
+  prove identical(window[23], F32(0))
+  prove identical(outer_pairs(window, 12), F32(0))
+  prove identical(0.5 * window[23], F32(0))
+  prove identical(outer_pairs(window, 12) + 0.5 * window[23], F32(0))
+
+  unfold half_band(window)
+}
+
+// Counts a block's clamped samples from their values.
+pub proof fn block_is_counted(
+  signal: Signal,
+  bank: Bank,
+  table: [F32],
+  first: Int,
+  values: [F32],
+  size: Int,
+) {
+  require table.size == bank.table_size(), first >= 0, 0 <= size <= values.size
+  require every i in 0..values.size {
+    identical(values[i], signal.filtered(bank, table, first + i))
+  }
+
+  decreases size
+  claim range_list(0, size).count(i => pcm.is_clamped(values[i], first + i))
+    == signal.clamped(bank, table, first + size) - signal.clamped(bank, table, first)
+
+  if size > 0 {
+    block_is_counted(signal, bank, table, first, values, size - 1)
+  }
+}
