@@ -13,10 +13,12 @@
 1. However I cut up the input and the output, I get exactly the same samples.
 2. The count never drifts: n samples in give n × output rate ÷ input rate out, rounded up, and each
    one is taken at exactly its own instant.
-3. A plan fits the workspace that I supplied, or it's refused. Nothing outside my buffers is touched.
+3. A plan fits the workspace that I supplied, or it's refused. Nothing outside my buffers is touched,
+   and nor is the output past what a call produced, or the workspace or history past the plan's part.
 4. A loud peak is clamped and counted, and never wraps around.
 5. Tones that the lower rate can't carry are removed, and speech comes through at its own level.
 6. A call never crashes or hangs my daemon, and never allocates.
+7. A call that's refused tells me the true reason, and changes nothing.
 
 ## Other rules
 - A rate is any `uint32_t` but zero.
@@ -26,7 +28,7 @@
 - The filters' delay is taken out: the first output is at the instant of the first input. A recording
   is taken to have silence before and after it, and its ringing outside its own length is dropped.
 - `convert` may consume input whose output doesn't fit yet. That output comes from the next call.
-- After `finish`, `convert` is refused as `already_ended`. Start a new stream, which may reuse the
-  history.
+- After `finish`, `convert` is refused as `already_ended`, whatever its buffers. Start a new stream,
+  which may reuse the history.
 - The workspace's size can change which table is chosen, and so the samples, within the quality's
   margin. The same rates, quality and size always give the same samples.

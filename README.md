@@ -55,26 +55,49 @@ output's number (dsp/pcm.stet).
 
 ## What's proved
 
+The proofs about samples compare a stream with a model (recording.stet and dsp/model.stet), which
+works out each output from the whole recording, with no buffers. They suppose that each call gets the
+same workspace, and the history as the last call left it.
+
+- **Block sizes don't change the output.** However the input and the output are cut, and whatever the
+  buffers held at first, `convert` and `finish` give exactly the model's samples and its count of
+  clamped ones. proved.stet states that for a whole series of calls. Equal rates give the input back.
 - **The count never drifts.** Once `finish` leaves room in its output, n samples in have given exactly
   n × output rate ÷ input rate out, rounded up, and there are never more than that. While `convert` has
   room, it takes all its input, and is less than 256 samples of the lower rate behind. The totals are
-  the sums of what the calls reported.
-- **A plan fits or is refused.** It has exactly the ratio of the two rates, and writes nothing past
-  its part of the workspace. The sizes called "always enough" are, for any rates above zero. A refused
-  plan leaves the workspace as it was, and a refused `convert` or `finish` leaves the stream, the
-  history and the output as they were.
-- **Peaks never wrap.** The step that writes samples puts each within 3 of the filters' value, or at
-  the nearer limit if that value is 2 or more out of range. Its count of clamped samples is at least
-  the number of those, and at most the number that aren't 2 or more inside the range. Passing its
-  samples and that count on to the caller is only tested.
+  the sums of what the calls reported. Each output's window and phase are those of exactly its own
+  instant, with silence before and after the recording.
+- **Peaks are clamped and counted, and never wrap.** Each sample that you get is within 3 of the
+  filters' value, or at the nearer limit if that value is 2 or more out of range. It counts as clamped
+  exactly when the value is out of range once it's dithered and rounded, or isn't a number.
+- **A plan fits or is refused.** It has exactly the ratio of the two rates. The sizes called "always
+  enough" are, for any rates above zero.
+- **A refusal gives a true reason, and changes nothing.** If a buffer is too small, it names the
+  smallest that will do. `finish` is refused for nothing else, and after it succeeds, `convert` is
+  always refused as `already_ended`.
+- **A call writes only its own part of each buffer.** It leaves alone the output past what it reports
+  as produced, and the workspace and the history past the sizes that the plan uses.
 - **Every valid call ends, stays inside its buffers, and doesn't allocate or panic,** short of a
   stream's 2^63rd sample.
 
+**Where the proofs stop.** The model shares the filters' taps, the last stage's dot product
+(`Bank.value_at` and `Bank.center`) and the dither's hash with the code, so it would share a mistake
+in them. No proof says that the filters' value is the right sound. The proofs are about the Stet
+source, and not the machine code or the C in hosts/c.
+
 ## What's only tested
 
-- **Cutting the input or the output differently gives exactly the same samples.** That's tried with
-  random cuts and rates, from C on four threads too, and each stage is compared with a plain version.
-- **The sound.** Swept tones at 17 pairs of rates are compared with ideal ones, for each quality and
-  both kinds of table. After an hour of audio, a tone is still in step with the ideal one.
-- **The dither** has no bias, and the same power at every level.
-- A refusal names the smallest workspace that will do.
+- **The sound:** that tones are removed or kept as each level promises, and that the filters add no
+  delay of their own. Swept tones are compared with ideal ones, for each quality and both kinds of
+  table, at 17 chosen pairs of rates and 72 random ones. After an hour of audio, a tone is still in
+  step with the ideal one.
+- **The dither** has no bias, and the same power at every level. Silence gets it too.
+- A plan's filters don't depend on what its workspace held before.
+- How long each level holds back, as in the table above.
+- **The built library,** from C. Four threads share a plan, and each cuts noise and prompts with long
+  silences at random. They get the same samples and the same count of clamped ones.
+
+## What's checked as it runs
+
+Each call checks its buffers' sizes. Stet's C interface checks that they don't overlap, and that the
+quality is one of the three, and no test here tries those two.
