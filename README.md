@@ -60,8 +60,9 @@ works out each output from the whole recording, with no buffers. They suppose th
 same workspace, and the history as the last call left it.
 
 - **Block sizes don't change the output.** However the input and the output are cut, and whatever the
-  buffers held at first, `convert` and `finish` give exactly the model's samples and its count of
-  clamped ones. proved.stet states that for a whole series of calls. Equal rates give the input back.
+  history held before `Stream_new`, `convert` and `finish` give exactly the model's samples and its
+  count of clamped ones. proved.stet states that for a whole series of calls. Equal rates give the
+  input back.
 - **The count never drifts.** Once `finish` leaves room in its output, n samples in have given exactly
   n × output rate ÷ input rate out, rounded up, and there are never more than that. While `convert` has
   room, it takes all its input, and is less than 256 samples of the lower rate behind. The totals are
