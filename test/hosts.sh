@@ -11,6 +11,9 @@ compile() {
 compile convert
 sh hosts/c/convert_test.sh dist/convert
 
+compile arguments_test
+dist/arguments_test
+
 compile tones_test
 dist/tones_test
 
