@@ -34,8 +34,8 @@ how many floats would do. There's nothing to free.
 
 Any number of streams, on any threads, can share a plan and its workspace. Each needs its own history,
 and is for one thread at a time. The library checks a buffer's size, but can't tell whose it is, so
-another plan's workspace or another stream's history gives wrong sound. Buffers that overlap, or a
-quality that isn't one of the three constants, abort the process.
+another plan's workspace or another stream's history gives wrong sound. Buffers that overlap abort
+the process.
 
 | Quality | Removes tones above half the lower rate by | Keeps, at 8 kHz | Holds back, at 8 kHz | 44.1 to 8 kHz on one core |
 |-|-|-|-|-|
@@ -43,7 +43,8 @@ quality that isn't one of the three constants, abort the process.
 | `resample_Quality_medium` | 80 dB | up to 3400 Hz | 5 to 7 ms | 6,500 × |
 | `resample_Quality_high` | 100 dB | up to 3600 Hz | 9 to 11 ms | 4,500 × |
 
-The speeds are from hosts/c/bench.c, on an AMD EPYC.
+Those are the numbers 0, 1 and 2, and any other is refused as `unknown_quality`. The speeds are from
+hosts/c/bench.c, on an AMD EPYC.
 
 ## How it works
 
@@ -72,7 +73,7 @@ same workspace, and the history as the last call left it.
   filters' value, or at the nearer limit if that value is 2 or more out of range. It counts as clamped
   exactly when the value is out of range once it's dithered and rounded, or isn't a number.
 - **A plan fits or is refused.** It has exactly the ratio of the two rates. The sizes called "always
-  enough" are, for any rates above zero.
+  enough" are, for any rates above zero and each quality. Any other rate or quality is refused.
 - **A refusal gives a true reason, and changes nothing.** If a buffer is too small, it names the
   smallest that will do. `finish` is refused for nothing else, and after it succeeds, `convert` is
   always refused as `already_ended`.
@@ -100,5 +101,5 @@ source, and not the machine code or the C in hosts/c.
 
 ## What's checked as it runs
 
-Each call checks its buffers' sizes. Stet's C interface checks that they don't overlap, and that the
-quality is one of the three, and no test here tries those two.
+Each call checks its buffers' sizes. Stet's C interface checks that they don't overlap, which no
+test here tries.

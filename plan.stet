@@ -15,8 +15,16 @@ export const ample_workspace = 131_072
 // No plan needs more floats of history than this.
 export const enough_history = 2370
 
+// The quality levels are the numbers from 0 up to this one.
+export const highest_quality: Quality = :high
+
 // Why a call did nothing. A buffer that's too small comes with the fewest floats that would do.
-pub type Refusal = zero_rate | workspace_too_small(Size) | history_too_small(Size) | already_ended
+pub type Refusal =
+  | zero_rate
+  | workspace_too_small(Size)
+  | history_too_small(Size)
+  | already_ended
+  | unknown_quality
 
 // How to convert between two rates. It goes with the workspace that it was made in, and neither
 // changes afterward, so any number of streams can share them.
@@ -46,14 +54,12 @@ spec fn least_workspace(input_rate: Term, output_rate: Term, quality: Quality) -
   }
 }
 
-// Plans a conversion, and designs its filters in `workspace`. The rates are in hertz. A larger
-// workspace may allow a faster plan, of the same quality.
-export fn Plan.new(
-  input_rate: u32,
-  output_rate: u32,
-  quality: Quality,
-  edit workspace: [F32],
-) -> Plan fails Refusal {
+// Plans a conversion, and designs its filters in `workspace`. The rates are in hertz, and the level
+// is one of Quality's constants. A larger workspace may allow a faster plan, of the same quality.
+export fn Plan.new(input_rate: u32, output_rate: u32, level: Int, edit workspace: [F32]) -> Plan
+    fails Refusal {
+  spec has_rates = input_rate > 0 and output_rate > 0
+  spec has_quality = 0 <= level <= 2
   claim never allocates
   claim never panics
 
@@ -70,23 +76,29 @@ export fn Plan.new(
   }
 
   // A refusal has a true reason, and writes nothing.
-  claim succeeds or fails :zero_rate or fails :workspace_too_small(_)
+  claim succeeds or fails :zero_rate or fails :unknown_quality or fails :workspace_too_small(_)
   claim (fails :zero_rate) == (input_rate == 0 or output_rate == 0)
+  claim (fails :unknown_quality) == (has_rates and not has_quality)
   claim if fails :workspace_too_small(least) { workspace.size < least <= enough_workspace }
-  claim if input_rate > 0 and output_rate > 0 and workspace.size >= enough_workspace { succeeds }
+  claim if has_rates and has_quality and workspace.size >= enough_workspace { succeeds }
   claim if fails { identical(workspace, old workspace) }
 
   // One size, which a refusal names, divides the workspaces that will do from those that won't.
-  claim if input_rate > 0 and output_rate > 0 {
-    needed = least_workspace(input_rate, output_rate, quality)
-    if workspace.size >= needed {
-      succeeds
-    } else {
-      fails :workspace_too_small(least) and least == needed
+  claim every quality: Quality {
+    if has_rates and level == Int(quality) {
+      needed = least_workspace(input_rate, output_rate, quality)
+      if workspace.size >= needed {
+        succeeds
+      } else {
+        fails :workspace_too_small(least) and least == needed
+      }
     }
   }
 
   if input_rate == 0 or output_rate == 0 { fail :zero_rate }
+
+  // If the parameter were a Quality, any other number from C would abort the daemon.
+  quality = Quality.all.get(level) else fail :unknown_quality
   if input_rate == output_rate { return Plan { input_rate, output_rate, route: none } }
 
   route = choose_route(input_rate, output_rate, quality, workspace.size)

@@ -23,12 +23,18 @@ test stages {
 test "a rate of zero is refused" {
   var workspace = [F32(0); enough_workspace]
   (input_rate, output_rate) = each((u32(0), u32(8000)), (8000, 0), (0, 0))
-  expect Plan.new(input_rate, output_rate, :low, edit workspace) fails :zero_rate
+  expect Plan.new(input_rate, output_rate, Int(Quality.low), edit workspace) fails :zero_rate
+}
+
+test "an unknown quality is refused, even where no filter is needed" {
+  var workspace = [F32(0); enough_workspace]
+  level = each(-1, Int(highest_quality) + 1, 256)
+  expect Plan.new(each(u32(8000), 44_100), 8000, level, edit workspace) fails :unknown_quality
 }
 
 test "equal rates need no room at all" {
   var workspace = List<F32>()
-  plan = Plan.new(8000, 8000, :high, edit workspace)
+  plan = Plan.new(8000, 8000, Int(Quality.high), edit workspace)
   expect plan.workspace_size() == 0 and plan.history_size() == 0
 }
 
@@ -41,7 +47,7 @@ test "a refusal names the smallest workspace that will do" (
   _ = Plan.new(
     input_rate,
     output_rate,
-    quality,
+    Int(quality),
     edit workspace[..0],
   ) catch :workspace_too_small(size) {
     least = size
@@ -52,20 +58,20 @@ test "a refusal names the smallest workspace that will do" (
     expect Plan.new(
       input_rate,
       output_rate,
-      quality,
+      Int(quality),
       edit workspace[..least - 1],
     ) fails :workspace_too_small(least)
     expect workspace.all(value => value == 7.0)
   }
 
-  plan = Plan.new(input_rate, output_rate, quality, edit workspace[..least])
+  plan = Plan.new(input_rate, output_rate, Int(quality), edit workspace[..least])
   expect plan.workspace_size() == least <= enough_workspace
   expect plan.history_size() <= enough_history
 }
 
 test "the workspace past the plan's part is left alone" {
   var workspace = List.filled(1000, F32(7))
-  plan = Plan.new(48_000, 8000, :medium, edit workspace)
+  plan = Plan.new(48_000, 8000, Int(Quality.medium), edit workspace)
   expect plan.workspace_size() == 256
   expect workspace[..256].all(value => value != 7.0) and workspace[256..].all(value => value == 7.0)
 }
@@ -74,8 +80,8 @@ test "a plan's filters don't depend on what the workspace held" {
   (input_rate, output_rate) = each((u32(44_100), u32(8000)), (48_000, 8000), (8000, 8001))
   quality = each(Quality.all)
   var clean = List.filled(enough_workspace, F32(0)), used = List.filled(enough_workspace, F32(7))
-  plan = Plan.new(input_rate, output_rate, quality, edit clean)
-  expect Plan.new(input_rate, output_rate, quality, edit used) == plan
+  plan = Plan.new(input_rate, output_rate, Int(quality), edit clean)
+  expect Plan.new(input_rate, output_rate, Int(quality), edit used) == plan
   expect used[..plan.workspace_size()] == clean[..plan.workspace_size()]
 }
 

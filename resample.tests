@@ -31,7 +31,7 @@ fn Call.new(rates: (u32, u32), quality: Quality = :low) -> Call {
   // Neither buffer has to be cleared first.
   var workspace = List.filled(enough_workspace, F32.nan())
   var history = List.filled(enough_history, F32.nan())
-  plan = Plan.new(rates.0, rates.1, quality, edit workspace)
+  plan = Plan.new(rates.0, rates.1, Int(quality), edit workspace)
   workspace.truncate(plan.workspace_size())
   history.truncate(plan.history_size())
   stream = Stream.new(plan, edit history)

@@ -11,6 +11,7 @@ static void test_unknown_quality(void) {
     resample_PlanOrRefusal plan =
         resample_Plan_new(44100, 8000, levels[i], (resample_MutableF32Slice){workspace, COUNT(workspace)});
     CHECK(plan.kind == resample_PlanOrRefusal_failed, "level %d", levels[i]);
+    CHECK(plan.failed.kind == resample_Refusal_unknown_quality, "level %d", levels[i]);
   }
 }
 

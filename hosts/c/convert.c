@@ -36,6 +36,7 @@ static _Noreturn void refuse(resample_Refusal refusal) {
       [resample_Refusal_workspace_too_small] = "the workspace is too small",
       [resample_Refusal_history_too_small] = "the history is too small",
       [resample_Refusal_already_ended] = "the stream has already ended",
+      [resample_Refusal_unknown_quality] = "there's no such quality",
   };
   quit(2, reasons[refusal.kind]);
 }
