@@ -34,8 +34,11 @@ how many floats would do. There's nothing to free.
 
 Any number of streams, on any threads, can share a plan and its workspace. Each needs its own history,
 and is for one thread at a time. The library checks a buffer's size, but can't tell whose it is, so
-another plan's workspace or another stream's history gives wrong sound. Buffers that overlap abort
-the process.
+another plan's workspace or another stream's history gives wrong sound.
+
+**An output or a history that overlaps another of the call's buffers aborts the process.** So don't
+convert in place. To keep a history in the unused rest of a workspace, pass each call only the first
+`resample_Plan_workspace_size` floats as its workspace.
 
 | Quality | Removes tones above half the lower rate by | Keeps, at 8 kHz | Holds back, at 8 kHz | 44.1 to 8 kHz on one core |
 |-|-|-|-|-|
@@ -101,5 +104,5 @@ source, and not the machine code or the C in hosts/c.
 
 ## What's checked as it runs
 
-Each call checks its buffers' sizes. Stet's C interface checks that they don't overlap, which no
-test here tries.
+Each call checks its buffers' sizes. Stet's C interface checks that they don't overlap, which
+the proofs rely on. hosts/c/arguments_test.c tries that, and null buffers of size zero.

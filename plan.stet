@@ -109,7 +109,8 @@ export fn Plan.new(input_rate: u32, output_rate: u32, level: Int, edit workspace
   Plan { input_rate, output_rate, route }
 }
 
-// Returns how many floats at the start of the workspace the plan uses. The rest is the caller's.
+// Returns how many floats at the start of the workspace the plan uses. The rest is the caller's,
+// but if that holds another of a call's buffers, pass the call only this much as its workspace.
 export fn Plan.workspace_size(self) -> Size {
   claim never allocates
   claim never panics

@@ -102,7 +102,8 @@ export fn Stream.new(plan: Plan, edit history: [F32]) -> Stream fails Refusal {
 }
 
 // Converts the next part of the recording. If the output comes back full, call again with the input
-// that wasn't consumed, even if that's none. Otherwise all of it was consumed.
+// that wasn't consumed, even if that's none. Otherwise all of it was consumed. It can't work in
+// place: an output or a history that overlaps another buffer aborts the process.
 export fn Stream.convert(
   edit self,
   workspace: [F32],

@@ -1,6 +1,10 @@
-// Tests what a daemon's mistakes do, where only C can make them.
+// Tests the arguments that only C can pass: any number, null buffers and buffers that overlap.
 #include "harness.h"
+#include <signal.h>
 #include <string.h>
+#include <sys/resource.h>
+#include <sys/wait.h>
+#include <unistd.h>
 
 static float workspace[resample_enough_workspace];
 
@@ -35,7 +39,61 @@ static void test_any_numbers(void) {
         }
 }
 
+static void test_null_buffers(void) {
+  resample_PlanOrRefusal asked = resample_Plan_new(44100, 8000, resample_Quality_high, (resample_MutableF32Slice){0});
+  CHECK(asked.kind == resample_PlanOrRefusal_failed && asked.failed.kind == resample_Refusal_workspace_too_small,
+        "no size was named");
+
+  Conversion conversion = plan_conversion(44100, 8000, resample_Quality_high, (size_t)asked.failed.workspace_too_small);
+  Call call = start_call(&conversion);
+  int16_t input[441] = {0}, output[81];
+  CHECK(convert(&call, NULL, 0, NULL, 0).consumed == 0, "consumed nothing");
+  CHECK(convert(&call, input, COUNT(input), NULL, 0).consumed == COUNT(input), "it fits in the history");
+  CHECK(finish(&call, NULL, 0).produced == 0 && finish(&call, output, COUNT(output)).produced == 80, "lost samples");
+  free(call.history.data);
+  free(conversion.workspace);
+}
+
+// Makes a call of `convert` in a child process, and returns true if that was aborted.
+static bool aborts(Call call, const int16_t *input, int16_t *output, size_t size) {
+  pid_t child = fork();
+  CHECK(child >= 0, "no process");
+  if (child == 0) {
+    setrlimit(RLIMIT_CORE, &(struct rlimit){0, 0});
+    close(STDERR_FILENO);
+    convert(&call, input, size, output, size);
+    _exit(0);
+  }
+
+  int status;
+  CHECK(waitpid(child, &status, 0) == child, "lost the child");
+  CHECK(status == 0 || (WIFSIGNALED(status) && WTERMSIG(status) == SIGABRT), "status %d", status);
+  return status != 0;
+}
+
+// The proofs take it that buffers are apart, so an overlap must never reach the proved code.
+static void test_overlaps(void) {
+  enum { size = 320 };
+  int16_t samples[2 * size] = {0};
+  Conversion whole = plan_conversion(16000, 8000, resample_Quality_high, resample_enough_workspace);
+  Call call = start_call(&whole);
+  CHECK(!aborts(call, samples, samples + size, size), "side by side");
+  CHECK(aborts(call, samples, samples + size - 1, size), "one sample shared");
+  CHECK(aborts(call, samples, samples, size), "in place");
+  free(call.history.data);
+
+  // A history can lie in the rest of the workspace, if calls are passed just the plan's part.
+  call.history.data = whole.workspace + whole.workspace_size;
+  call.stream = resample_Stream_new(&whole.plan, call.history).ok;
+  CHECK(!aborts(call, samples, samples + size, size), "the plan's part of the workspace");
+  whole.workspace_size = resample_enough_workspace;
+  CHECK(aborts(call, samples, samples + size, size), "all of the workspace");
+  free(whole.workspace);
+}
+
 int main(void) {
   test_any_numbers();
   test_unknown_quality();
+  test_null_buffers();
+  test_overlaps();
 }
