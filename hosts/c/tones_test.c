@@ -51,8 +51,9 @@ static double purity(const Conversion *conversion, double hertz, bool is_kept) {
   free(input);
   free(output);
 
-  // An error anywhere else shows as power beyond that of the two dithers, which is 1/4 each.
-  double elsewhere = sqrt(2 * fmax(power - 0.5, 0));
+  // An error anywhere else shows as power beyond that of the two dithers. That's 1/4 each, but of
+  // the input's only the share that the lower rate can carry comes through.
+  double elsewhere = sqrt(2 * fmax(power - 0.25 - 0.25 * lower / from, 0));
   double landed = 2 * fmax(hypot(real[0], imaginary[0]), hypot(real[1], imaginary[1])) / (double)count;
   return 20 * log10(amplitude / fmax(landed, elsewhere));
 }
