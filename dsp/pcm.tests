@@ -45,6 +45,20 @@ test "the error has no bias, the same power at every level, and no pattern" {
   expect (correlation / power).abs() < 0.02
 }
 
+// Dither that repeats is a hum or a tick, and not a hiss.
+test "the dither doesn't repeat, after a few samples or any power of two" {
+  lag = each(each(1..32), 1 << each(5..32))
+  silence = List.filled(4000, F32(0))
+  (early, _) = quantized(silence)
+  (late, _) = quantized(silence, lag)
+
+  var likeness = 0
+  for i, sample in early { likeness += Int(sample) * Int(late[i]) }
+
+  // A repeat would give about 1000, and chance gives about 16.
+  expect likeness.abs() < 80
+}
+
 test "the dither depends only on a sample's position" (first: u32, cut: u8) {
   floats = List.filled(256, F32(0.5))
   (whole, _) = quantized(floats, first)
