@@ -1,6 +1,13 @@
 # Notes
 
 ## Open questions about the spec
+- **Does the daemon convert in place, or let its buffers overlap?** Today that aborts the process,
+  which breaks rule 6. The abort is in Stet's generated C, before the library's code runs. A daemon
+  can survive it with `resample_TRY`, and then has to start that stream again. To refuse it instead
+  would take a layer of hand-written C, which no proof covers.
+- **Should a call notice the wrong workspace or history?** Today only their sizes are checked. So
+  planning again in a workspace that a stream still uses gives that stream wrong sound, and no
+  refusal. A mark in each buffer would catch most such mix-ups, for a few floats more.
 - **Which samples?** The spec says only "integer samples". Input and output are signed 16-bit mono.
   A stereo recording needs a stream for each channel, or mixing down first.
 - **Is the history part of the workspace?** They are two buffers here. The workspace holds a plan's
@@ -21,7 +28,8 @@
 7. A call that's refused tells me the true reason, and changes nothing.
 
 ## Other rules
-- A rate is any `uint32_t` but zero.
+- A rate is any `uint32_t` but zero. If a rate is zero and the quality is unknown too, the refusal
+  is `zero_rate`. An unknown quality is refused even if the rates are equal.
 - If the two rates are equal, samples are copied unchanged, with no dither, workspace or history.
 - Otherwise even silence is dithered, so it comes out as -1, 0 and 1. The dither is the same on every
   run. A sample that only the dither pushed out of range counts as clamped.

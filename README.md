@@ -17,7 +17,7 @@ dist/c/resample.h documents each function.
 
 | Call | When |
 |-|-|
-| `resample_Plan_new(input_rate, output_rate, quality, workspace)` | Once for a pair of rates. It designs the filters in the workspace, in about a millisecond at most. |
+| `resample_Plan_new(input_rate, output_rate, quality, workspace)` | Once for a pair of rates. It designs the filters in the workspace, in a few milliseconds at most. |
 | `resample_Stream_new(&plan, history)` | Once for each recording or call. |
 | `resample_Stream_convert(&stream, workspace, history, input, output)` | For each buffer. It returns how many samples it consumed, produced and clamped. |
 | `resample_Stream_finish(&stream, workspace, history, output)` | At the end, for the samples that the filters still hold. |
@@ -25,7 +25,8 @@ dist/c/resample.h documents each function.
 
 **If the output comes back full, call again,** with whatever input wasn't consumed. The first four
 return either `ok` or a refusal, which changes nothing. If a buffer was too small, the refusal says
-how many floats would do. There's nothing to free.
+how many floats would do. There's nothing to free. A call takes about 7 KB of stack, and Stet asks
+you to leave it `resample_stet_stack` (80 KB).
 
 | Buffer, in floats | Always enough | What a plan uses |
 |-|-|-|
@@ -95,12 +96,14 @@ source, and not the machine code or the C in hosts/c.
 - **The sound:** that tones are removed or kept as each level promises, and that the filters add no
   delay of their own. Swept tones are compared with ideal ones, for each quality and both kinds of
   table, at 17 chosen pairs of rates and 72 random ones. After an hour of audio, a tone is still in
-  step with the ideal one.
-- **The dither** has no bias, and the same power at every level. Silence gets it too.
+  step with the ideal one. The last stage is also tried alone at drawn ratios, where tones just under
+  half the lower rate have to leave no images.
+- **The dither** has no bias, the same power at every level, and no short repeat. Silence gets it too.
 - A plan's filters don't depend on what its workspace held before.
 - How long each level holds back, as in the table above.
 - **The built library,** from C. Four threads share a plan, and each cuts noise and prompts with long
-  silences at random. They get the same samples and the same count of clamped ones.
+  silences at random. They get the same samples and the same count of clamped ones. No number
+  that's passed to `Plan_new` aborts it.
 
 ## What's checked as it runs
 
