@@ -25,6 +25,7 @@ pub type Refusal =
   | history_too_small(Size)
   | already_ended
   | unknown_quality
+  | wrong_workspace
 
 // How to convert between two rates. It goes with the workspace that it was made in, and neither
 // changes afterward, so any number of streams can share them.

@@ -62,7 +62,7 @@ spec fn names_short_buffer(refusal: Refusal, plan: Plan, workspace: [F32], histo
   match refusal {
     :workspace_too_small(least) => workspace.size < least and least == plan.workspace_size()
     :history_too_small(least) => history.size < least and least == plan.history_size()
-    :zero_rate | :already_ended | :unknown_quality => false
+    :zero_rate | :already_ended | :unknown_quality | :wrong_workspace => false
   }
 }
 

@@ -1,6 +1,6 @@
 import ./dsp/quality { Quality }
 import ./dsp/tones { noise, tone_at }
-import ./plan { enough_history, enough_workspace }
+import ./plan { ample_workspace, enough_history, enough_workspace }
 
 // Between them, these take every kind of route.
 const rate_pairs: List<(u32, u32)> = [
@@ -90,10 +90,10 @@ fn prompt(stretches: [Stretch], each_size: Size) -> List<i16> {
 // Returns how many inputs it takes to give this many outputs.
 fn lasting(outputs: Size, rates: (u32, u32)) -> Size { (outputs * rates.0).ceil_div(rates.1) }
 
-fn sine(hertz: F64, rate: u32, size: Size) -> List<i16> {
+fn sine(hertz: F64, rate: u32, size: Size, amplitude: F64 = 30_000.0) -> List<i16> {
   List.filled_by(
     size,
-    i => i16((30_000.0 * tone_at(hertz / F64(rate), F64(i))).round().to_int_clamped()),
+    i => i16((amplitude * tone_at(hertz / F64(rate), F64(i))).round().to_int_clamped()),
   )
 }
 
@@ -314,4 +314,84 @@ test "a stream that has ended takes no more input, and gives no more output" {
   call.hang_up()
   expect call.offer([1], 10) fails :already_ended
   expect call.stream.finish(call.workspace, edit call.history, edit output) == Progress {}
+}
+
+// The tests from here on mix up the buffers.
+
+// This is 20 ms at 44.1 kHz.
+const frame = 882
+
+fn second_of_tone() -> List<i16> { sine(1000.0, 44_100, 44_100, amplitude: 10_000.0) }
+
+// Starts a call from 44.1 to 8 kHz on high, in buffers of the published sizes.
+fn Call.ample() -> Call {
+  var workspace = List.filled(ample_workspace, F32(0))
+  var history = List.filled(enough_history, F32(0))
+  stream = Stream.new(Plan.new(44_100, 8000, Int(Quality.high), edit workspace), edit history)
+  Call { workspace, history, stream }
+}
+
+// Plays the rest of the tone, and expects all of it to sound as if nothing had happened.
+fn Call.expect_undisturbed(edit self) {
+  tone = second_of_tone()
+  var undisturbed = Call.ample()
+  undisturbed.play(tone)
+  undisturbed.hang_up()
+  @play(tone[@stream.totals().consumed..])
+  @hang_up()
+  expect @heard.size == 8000 and @heard == undisturbed.heard
+}
+
+// Expects both `convert` and `finish` to be refused, and to change nothing.
+fn Call.expect_refusal(edit self, reason: Refusal) {
+  stream = @stream
+  history = @history.map(value => value.bits())
+  input = [i16(1000); frame]
+  var output = [unwritten; 200], reasons = List<Refusal>()
+  _ = @stream.convert(@workspace, edit @history, input, edit output) catch e { reasons.push(e) }
+  _ = @stream.finish(@workspace, edit @history, edit output) catch e { reasons.push(e) }
+
+  expect reasons == [if stream.has_ended { :already_ended } else { reason }, reason]
+  expect @stream == stream and @history.map(value => value.bits()) == history
+  expect output.all(sample => sample == unwritten)
+}
+
+test "a workspace that's been planned over is refused, until the first plan is made there again" {
+  var call = Call.ample()
+  call.play(second_of_tone()[..frame])
+  _ = Plan.new(11_025, 8000, Int(Quality.high), edit call.workspace)
+  call.expect_refusal(:wrong_workspace)
+  expect call.stream.totals() == Progress { consumed: 882, produced: 84, clamped: 0 }
+
+  _ = Plan.new(44_100, 8000, Int(Quality.high), edit call.workspace)
+  call.expect_undisturbed()
+}
+
+test "a workspace that no plan was made in is refused" {
+  var call = Call.ample()
+  call.workspace.fill(F32.from_bits(each(u32(0), 0xffff_ffff)))
+  call.expect_refusal(:wrong_workspace)
+}
+
+test "a workspace for the same rates is refused if its quality or its kind of table differs" {
+  (quality, room) = each((Quality.medium, ample_workspace), (:high, enough_workspace))
+  var call = Call.ample()
+  _ = Plan.new(44_100, 8000, Int(quality), edit call.workspace[..room])
+  call.expect_refusal(:wrong_workspace)
+}
+
+test "planning that writes nothing leaves the workspace good" {
+  var call = Call.ample()
+  call.play(second_of_tone()[..frame])
+  before = call.workspace
+  _ = Plan.new(8000, 8000, Int(Quality.high), edit call.workspace)
+  expect Plan.new(0, 8000, Int(Quality.high), edit call.workspace) fails :zero_rate
+  expect Plan.new(
+    11_025,
+    8000,
+    Int(Quality.high),
+    edit call.workspace[..100],
+  ) fails :workspace_too_small(_)
+  expect call.workspace == before
+  call.expect_undisturbed()
 }

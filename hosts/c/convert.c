@@ -37,6 +37,7 @@ static _Noreturn void refuse(resample_Refusal refusal) {
       [resample_Refusal_history_too_small] = "the history is too small",
       [resample_Refusal_already_ended] = "the stream has already ended",
       [resample_Refusal_unknown_quality] = "there's no such quality",
+      [resample_Refusal_wrong_workspace] = "the workspace isn't this plan's",
   };
   quit(2, reasons[refusal.kind]);
 }
