@@ -5,9 +5,6 @@
   which breaks rule 6. The abort is in Stet's generated C, before the library's code runs. A daemon
   can survive it with `resample_TRY`, and then has to start that stream again. To refuse it instead
   would take a layer of hand-written C, which no proof covers.
-- **Should a call notice the wrong workspace or history?** Today only their sizes are checked. So
-  planning again in a workspace that a stream still uses gives that stream wrong sound, and no
-  refusal. A mark in each buffer would catch most such mix-ups, for a few floats more.
 - **Which samples?** The spec says only "integer samples". Input and output are signed 16-bit mono.
   A stereo recording needs a stream for each channel, or mixing down first.
 - **Is the history part of the workspace?** They are two buffers here. The workspace holds a plan's
@@ -26,6 +23,10 @@
 5. Tones that the lower rate can't carry are removed, and speech comes through at its own level.
 6. A call never crashes or hangs my daemon, and never allocates.
 7. A call that's refused tells me the true reason, and changes nothing.
+8. A stream that's given its own workspace and history, as they were left, is never refused as wrong,
+   however I cut the input and the output, and however long it runs.
+9. Within the limits that README.md gives, a wrong workspace is refused, and the refusal changes
+   nothing: no stream, history or output.
 
 ## Other rules
 - A rate is any `uint32_t` but zero. If a rate is zero and the quality is unknown too, the refusal

@@ -30,12 +30,16 @@ you to leave it `resample_stet_stack` (80 KB).
 
 | Buffer, in floats | Always enough | What a plan uses |
 |-|-|-|
-| Workspace | `resample_enough_workspace` (28 KB). With up to `resample_ample_workspace` (512 KB), rates such as 44.1 kHz get a plan that's about twice as fast. | `resample_Plan_workspace_size` |
+| Workspace | `resample_enough_workspace` (7,184, or 28 KB). With up to `resample_ample_workspace` (131,088, or 512 KB), rates such as 44.1 kHz get a plan that's about twice as fast. | `resample_Plan_workspace_size` |
 | History | `resample_enough_history` (under 10 KB) | `resample_Plan_history_size` |
 
 Any number of streams, on any threads, can share a plan and its workspace. Each needs its own history,
-and is for one thread at a time. The library checks a buffer's size, but can't tell whose it is, so
-another plan's workspace or another stream's history gives wrong sound.
+and is for one thread at a time. Another stream's history gives wrong sound.
+
+The first 16 floats of a workspace are a mark that says whose it is. `convert` and `finish` refuse it
+as `wrong_workspace` if no plan was made there, or the last that wrote there had other rates, another
+quality or the other kind of table. Making the same plan there again makes it good again. A workspace
+that you've partly overwritten isn't noticed, if its mark is intact.
 
 **An output or a history that overlaps another of the call's buffers aborts the process.** So don't
 convert in place. To keep a history in the unused rest of a workspace, pass each call only the first

@@ -4,13 +4,14 @@ import ./dsp/bank { Bank, Term }
 import ./dsp/chain { Route }
 import ./dsp/halving
 import ./dsp/quality { Quality, recipe }
+import ./mark { Mark, PlanId, mark_size }
 
 // No plan is refused a workspace of this many floats.
-export const enough_workspace = bank.max_interpolated_size
+export const enough_workspace = mark_size + bank.max_interpolated_size
 
 // No plan uses more floats of workspace than this. A larger table would be slow to design, and
 // would fall out of the processor's cache, so the phases are interpolated instead.
-export const ample_workspace = 131_072
+export const ample_workspace = mark_size + 131_072
 
 // No plan needs more floats of history than this.
 export const enough_history = 2370
@@ -32,6 +33,7 @@ pub type Refusal =
 pub type Plan {
   pub readonly input_rate: Term,
   pub readonly output_rate: Term,
+  pub readonly quality: Quality,
   // This is none if the rates are equal, and the samples are just copied.
   pub readonly route: Route?,
 }
@@ -46,12 +48,22 @@ pub spec fn converts(route: Route, input_rate: Int, output_rate: Int) -> Bool {
     and (route.halvings == 0 or 2 * input_rate >= 3 * factor * output_rate)
 }
 
-// The fewest floats that a plan can use, which is the smaller of its two kinds of table.
+// Says that two plans have the same rates, quality and kind of table.
+pub spec fn Plan.is_like(self, other: Plan) -> Bool {
+  @input_rate == other.input_rate
+    and @output_rate == other.output_rate
+    and @quality == other.quality
+    and if @route is some(ours) and other.route is some(theirs) {
+      (ours.bank.phases is :exact) == (theirs.bank.phases is :exact)
+    }
+}
+
+// The fewest floats that a plan can use, with the smaller of its two kinds of table.
 spec fn least_workspace(input_rate: Term, output_rate: Term, quality: Quality) -> Int {
   if input_rate == output_rate {
     0
   } else {
-    choose_route(input_rate, output_rate, quality, 0).bank.table_size()
+    mark_size + choose_route(input_rate, output_rate, quality, 0).bank.table_size()
   }
 }
 
@@ -68,12 +80,21 @@ export fn Plan.new(input_rate: u32, output_rate: u32, level: Int, edit workspace
   claim if succeeds {
     result.input_rate == input_rate
       and result.output_rate == output_rate
+      and Int(result.quality) == level
       and result.workspace_size() <= min(workspace.size, ample_workspace)
       and result.history_size() <= enough_history
       and identical(
         workspace[result.workspace_size()..],
         (old workspace)[result.workspace_size()..],
       )
+  }
+
+  // The workspace is now this plan's, and no longer that of any that's unlike it.
+  claim if succeeds { result.accepts(workspace) }
+  claim every other: Plan {
+    if succeeds and input_rate != output_rate and other.input_rate != other.output_rate {
+      other.accepts(workspace) == other.is_like(result)
+    }
   }
 
   // A refusal has a true reason, and writes nothing.
@@ -100,14 +121,18 @@ export fn Plan.new(input_rate: u32, output_rate: u32, level: Int, edit workspace
 
   // If the parameter were a Quality, any other number from C would abort the daemon.
   quality = Quality.all.get(level) else fail :unknown_quality
-  if input_rate == output_rate { return Plan { input_rate, output_rate, route: none } }
+  if input_rate == output_rate {
+    return Plan { input_rate, output_rate, quality, route: none }
+  }
 
   route = choose_route(input_rate, output_rate, quality, workspace.size)
-  size = route.bank.table_size()
+  plan = Plan { input_rate, output_rate, quality, route }
+  size = plan.workspace_size()
   if size > workspace.size { fail :workspace_too_small(size) }
 
-  route.bank.design(recipe(quality), edit workspace[..size])
-  Plan { input_rate, output_rate, route }
+  route.bank.design(recipe(quality), edit workspace[mark_size..size])
+  Mark.workspace(plan.id()).write(edit workspace)
+  plan
 }
 
 // Returns how many floats at the start of the workspace the plan uses. The rest is the caller's,
@@ -116,7 +141,7 @@ export fn Plan.workspace_size(self) -> Size {
   claim never allocates
   claim never panics
 
-  if @route is some(route) { route.bank.table_size() } else { 0 }
+  if @route is some(route) { mark_size + route.bank.table_size() } else { 0 }
 }
 
 // Returns how many floats of history each stream needs.
@@ -127,10 +152,20 @@ export fn Plan.history_size(self) -> Size {
   if @route is some(route) { route.history_size() } else { 0 }
 }
 
-// Returns the fastest route whose table fits in `room`, or if none does, the smallest.
+pub fn Plan.id(self) -> PlanId {
+  is_exact = @route is some(route) and route.bank.phases is :exact
+  PlanId { input_rate: @input_rate, output_rate: @output_rate, quality: @quality, is_exact }
+}
+
+// Returns true if the workspace has this plan's mark, or the plan doesn't use one.
+pub fn Plan.accepts(self, workspace: [F32]) -> Bool {
+  @route is none or Mark.workspace(@id()).is_on(workspace)
+}
+
+// Returns the fastest route whose mark and table fit in `room`, or if none does, the smallest.
 fn choose_route(input_rate: Term, output_rate: Term, quality: Quality, room: Size) -> Route {
   claim converts(result, input_rate, output_rate)
-  claim result.bank.table_size() <= max(min(room, ample_workspace), enough_workspace)
+  claim mark_size + result.bank.table_size() <= max(min(room, ample_workspace), enough_workspace)
 
   halvings = count_halvings(input_rate, output_rate)
 
@@ -140,7 +175,8 @@ fn choose_route(input_rate: Term, output_rate: Term, quality: Quality, room: Siz
 
   exact = Bank.exact(up, down, recipe(quality))
   interpolated = Bank.interpolated(up, down, recipe(quality))
-  is_exact = exact.table_size() <= max(min(room, ample_workspace), interpolated.table_size())
+  table_room = min(room, ample_workspace) - mark_size
+  is_exact = exact.table_size() <= max(table_room, interpolated.table_size())
   Route { halvings, bank: if is_exact { exact } else { interpolated } }
 }
 

@@ -9,8 +9,8 @@ fn stages(input_rate: Term, output_rate: Term, room: Size) -> (Int, Int, Int, Bo
 test stages {
   48_000, 8000, ample_workspace     => (2, 2, 3, true)
   44_100, 8000, ample_workspace     => (1, 160, 441, true)
-  44_100, 8000, 64_000              => (1, 160, 441, true)
-  44_100, 8000, 63_999              => (1, 160, 441, false)
+  44_100, 8000, 64_016              => (1, 160, 441, true)
+  44_100, 8000, 64_015              => (1, 160, 441, false)
   16_000, 8000, 0                   => (0, 1, 2, true)
   23_999, 8000, ample_workspace     => (0, 8000, 23_999, false)
   24_000, 8000, ample_workspace     => (1, 2, 3, true)
@@ -18,6 +18,21 @@ test stages {
   8000, 48_000, ample_workspace     => (0, 6, 1, true)
   4_294_967_295, 1, ample_workspace => (31, 2_147_483_648, 4_294_967_295, false)
   1, 4_294_967_295, ample_workspace => (0, 4_294_967_295, 1, false)
+}
+
+fn is_exact_on_low(input_rate: u32, output_rate: u32, room: Size) -> Bool {
+  var workspace = List.filled(room, F32(0))
+  plan = Plan.new(input_rate, output_rate, Int(Quality.low), edit workspace)
+  plan.route is some(route) and route.bank.phases is :exact
+}
+
+// The kind of table decides the samples. For each published size, these are the largest exact table
+// that it takes, of 7168 or 131,072 floats, and the smallest that it doesn't.
+test is_exact_on_low {
+  113, 112, enough_workspace  => true
+  149, 150, enough_workspace  => false
+  2049, 2048, ample_workspace => true
+  2730, 2731, ample_workspace => false
 }
 
 test "a rate of zero is refused" {
@@ -72,8 +87,8 @@ test "a refusal names the smallest workspace that will do" (
 test "the workspace past the plan's part is left alone" {
   var workspace = List.filled(1000, F32(7))
   plan = Plan.new(48_000, 8000, Int(Quality.medium), edit workspace)
-  expect plan.workspace_size() == 256
-  expect workspace[..256].all(value => value != 7.0) and workspace[256..].all(value => value == 7.0)
+  expect plan.workspace_size() == 272
+  expect workspace[..272].all(value => value != 7.0) and workspace[272..].all(value => value == 7.0)
 }
 
 test "a plan's filters don't depend on what the workspace held" {
@@ -87,6 +102,6 @@ test "a plan's filters don't depend on what the workspace held" {
 
 // The claims take their limits from these constants, so they'd still hold if one grew.
 test "the sizes that are always enough are the README's" {
-  expect 4 * enough_workspace == 28 * 1024 and 4 * ample_workspace == 512 * 1024
+  expect enough_workspace == 7184 and ample_workspace == 131_088
   expect 4 * enough_history < 10_000
 }

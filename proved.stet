@@ -40,7 +40,7 @@ pub fn convert_in_pieces(
   edit output: [i16],
   cuts: Cuts,
 ) -> Progress fails Refusal {
-  proved require has_room(plan, workspace, history, input, output)
+  proved require has_room(plan, workspace, history, input, output) and plan.accepts(workspace)
 
   spec recording = Recording { samples: input }
   claim never panics except [tally.add]
@@ -107,6 +107,7 @@ pub fn cuts_change_nothing(
   cuts: Cuts,
 ) -> Bool fails Refusal {
   proved require has_room(plan, workspace, history, input, whole) and pieces.size == whole.size
+  proved require plan.accepts(workspace)
   claim never panics except [tally.add]
   claim succeeds and result
 

@@ -3,6 +3,7 @@
 
 import ./dsp/model { Signal }
 import ./dsp/pcm
+import ./mark { mark_size }
 import ./plan { Plan }
 
 pub spec data Recording { samples: List<i16> }
@@ -18,7 +19,7 @@ pub spec fn Recording.value(self, plan: Plan, workspace: [F32], n: Int) -> F32 {
 
   route = plan.route else return F32(@samples.get(n) else 0)
   signal = Signal { samples: @samples, halvings: route.halvings }
-  signal.filtered(route.bank, workspace[..plan.workspace_size()], n)
+  signal.filtered(route.bank, workspace[mark_size..plan.workspace_size()], n)
 }
 
 // Returns output number `n`.
@@ -35,7 +36,7 @@ pub spec fn Recording.clamped(self, plan: Plan, workspace: [F32], count: Int) ->
 
   route = plan.route else return 0
   signal = Signal { samples: @samples, halvings: route.halvings }
-  signal.clamped(route.bank, workspace[..plan.workspace_size()], count)
+  signal.clamped(route.bank, workspace[mark_size..plan.workspace_size()], count)
 }
 
 // Says that these are the outputs from number `first` on, and how many of them are clamped.

@@ -9,6 +9,7 @@ import ./dsp/chain { Chain, Progress, Route }
 import ./dsp/halving { Place }
 import ./dsp/model { Signal }
 import ./dsp/tally
+import ./mark { mark_size }
 import ./plan { Plan, Refusal }
 import ./recording { Recording }
 
@@ -40,10 +41,6 @@ spec fn Stream.due(self) -> Int {
   (@totals.consumed * @plan.output_rate).ceil_div(@plan.input_rate)
 }
 
-spec fn Stream.has_room(self, workspace: [F32], history: [F32]) -> Bool {
-  workspace.size >= @plan.workspace_size() and history.size >= @plan.history_size()
-}
-
 // Says that the stream and its history are as they should be, if what it has consumed is the start
 // of this recording. Until the end, that's true of every recording that starts that way.
 pub spec fn Stream.is_playing(self, recording: Recording, history: [F32]) -> Bool {
@@ -57,13 +54,12 @@ pub spec fn Stream.is_playing(self, recording: Recording, history: [F32]) -> Boo
   }
 }
 
-// Says that the refusal names a buffer that really is too small, and the size that it has to be.
-spec fn names_short_buffer(refusal: Refusal, plan: Plan, workspace: [F32], history: [F32]) -> Bool {
-  match refusal {
-    :workspace_too_small(least) => workspace.size < least and least == plan.workspace_size()
-    :history_too_small(least) => history.size < least and least == plan.history_size()
-    :zero_rate | :already_ended | :unknown_quality | :wrong_workspace => false
-  }
+// The first thing that's wrong with a call's buffers, if anything is.
+spec fn Stream.fault(self, workspace: [F32], history: [F32]) -> Refusal? {
+  if workspace.size < @plan.workspace_size() { return :workspace_too_small(@plan.workspace_size()) }
+  if history.size < @plan.history_size() { return :history_too_small(@plan.history_size()) }
+  if not @plan.accepts(workspace) { return :wrong_workspace }
+  none
 }
 
 // Says that a buffer is as it was from `used` on.
@@ -111,13 +107,12 @@ export fn Stream.convert(
   input: [i16],
   edit output: [i16],
 ) -> Progress fails Refusal {
+  spec fault = (old self).fault(workspace, old history)
   claim never allocates
   claim never panics except [tally.add]
-  claim succeeds == (not old @has_ended and (old self).has_room(workspace, history))
+  claim succeeds == (not old @has_ended and fault is none)
   claim if old @has_ended { fails :already_ended }
-  claim if fails refusal {
-    old @has_ended or names_short_buffer(refusal, @plan, workspace, history)
-  }
+  claim if fails refusal { old @has_ended or fault == refusal }
 
   claim @plan == old @plan and @has_ended == old @has_ended
   claim if fails {
@@ -162,7 +157,7 @@ export fn Stream.convert(
   check_buffers(@plan, workspace, history)
 
   progress = if edit @chain is some(chain) {
-    chain.convert(workspace, edit history, input, edit output)
+    chain.convert(workspace[mark_size..], edit history, input, edit output)
   } else {
     pass_through(input, edit output)
   }
@@ -184,10 +179,11 @@ export fn Stream.finish(
   edit history: [F32],
   edit output: [i16],
 ) -> Progress fails Refusal {
+  spec fault = (old self).fault(workspace, old history)
   claim never allocates
   claim never panics except [tally.add]
-  claim succeeds == (old self).has_room(workspace, history)
-  claim if fails refusal { names_short_buffer(refusal, @plan, workspace, history) }
+  claim succeeds == (fault is none)
+  claim if fails refusal { fault == refusal }
   claim @plan == old @plan and (fails or @has_ended)
   claim if fails {
     self == old self and identical(history, old history) and output == old output
@@ -226,7 +222,7 @@ export fn Stream.finish(
   @has_ended = true
   size = Int(min(@owed(), output.size))
   edit chain = @chain else return Progress {}
-  progress = chain.drain(workspace, edit history, edit output[..size])
+  progress = chain.drain(workspace[mark_size..], edit history, edit output[..size])
   @totals.add(progress)
   progress
 }
@@ -250,6 +246,7 @@ export fn Stream.totals(self) -> Progress {
 fn check_buffers(plan: Plan, workspace: [F32], history: [F32]) fails Refusal {
   if workspace.size < plan.workspace_size() { fail :workspace_too_small(plan.workspace_size()) }
   if history.size < plan.history_size() { fail :history_too_small(plan.history_size()) }
+  if not plan.accepts(workspace) { fail :wrong_workspace }
 }
 
 // Nothing is rounded, so there's nothing to dither.

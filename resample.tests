@@ -213,7 +213,7 @@ test "a buffer that's too small is refused, and the stream is as it was" {
     edit call.history,
     input,
     edit output,
-  ) fails :workspace_too_small(160)
+  ) fails :workspace_too_small(176)
 
   call.play(input)
   untouched.play(input)
@@ -237,7 +237,7 @@ test "finish names the buffer that's too small, even after the end, and can be t
     call.workspace[1..],
     edit call.history,
     edit output,
-  ) fails :workspace_too_small(160)
+  ) fails :workspace_too_small(176)
   expect call.stream == untouched.stream
 
   call.hang_up()

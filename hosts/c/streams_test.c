@@ -148,11 +148,13 @@ static void test_long_chain(void) {
   free(conversion.workspace);
 }
 
-// Whatever floats the buffers are overwritten with, the calls return and keep their counts.
+// Damage that spares a buffer's mark isn't noticed. Whatever floats it leaves, the calls return and
+// keep their counts.
 static void test_damaged_buffers(void) {
+  enum { mark = 16 };
   Conversion conversion = plan_conversion(48001, 8000, resample_Quality_low, resample_enough_workspace);
   Call call = start_call(&conversion);
-  memset(conversion.workspace, 0xff, conversion.workspace_size * sizeof(float));
+  memset(conversion.workspace + mark, 0xff, (conversion.workspace_size - mark) * sizeof(float));
   memset(call.history.data, 0x7f, call.history.size * sizeof(float));
 
   int16_t *input = loud_noise(1, 48001), output[8001];

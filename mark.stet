@@ -1,0 +1,75 @@
+// The floats at the start of a buffer that say whose it is. A mark has to come first, since that's
+// the only part that every later owner overwrites, however little of the buffer it uses.
+
+import ./dsp/bank { Term }
+import ./dsp/quality { Quality }
+
+// This is 64 bytes, so what follows a mark is as well aligned as the buffer.
+pub const mark_size = 16
+
+// All that a plan's filters depend on.
+pub data PlanId { input_rate: Term, output_rate: Term, quality: Quality, is_exact: Bool }
+
+pub type Mark = workspace(PlanId)
+
+// A float would round a large number, so each is written in digits that a float holds exactly.
+const base = 1 << 21
+
+type Digit = Int where 0 <= it < base
+
+// This is arbitrary, but unlikely to be in a buffer by chance.
+const workspace_tag = 1_871_243
+
+pub fn Mark.write(self, edit buffer: [F32]) {
+  require buffer.size >= mark_size
+  claim @is_on(buffer) and identical(buffer[mark_size..], (old buffer)[mark_size..])
+  claim every other: Mark { other.is_on(buffer) == (other == self) } by {
+    is_unique(self, other, buffer)
+  }
+
+  for i, digit in @digits() { buffer[i] = F32(digit) }
+}
+
+pub fn Mark.is_on(self, buffer: [F32]) -> Bool {
+  claim result
+    == (buffer.size >= mark_size and every i in 0..mark_size { buffer[i] == F32(@digits()[i]) })
+
+  if buffer.size < mark_size { return false }
+  for i, digit in @digits() {
+    if buffer[i] != F32(digit) { return false }
+  }
+
+  true
+}
+
+fn Mark.digits(self) -> [Digit; mark_size] {
+  :workspace(plan) = self
+  var digits: [Digit; mark_size] = [0; mark_size]
+  digits[0] = workspace_tag
+  digits[1] = Int(plan.quality)
+  digits[2] = Int(plan.is_exact)
+  (digits[3], digits[4], _) = split(plan.input_rate)
+  (digits[5], digits[6], _) = split(plan.output_rate)
+  digits
+}
+
+fn split(number: Int) -> (Digit, Digit, Digit) {
+  require number >= 0
+  claim number == result.0 + base * result.1 + base * base * result.2
+
+  (number % base, number / base % base, number / base / base)
+}
+
+// No buffer passes for two marks.
+proof fn is_unique(mark: Mark, other: Mark, buffer: [F32]) {
+  require mark.is_on(buffer)
+  claim other.is_on(buffer) == (other == mark)
+
+  prove every i in 0..mark_size {
+    if other.is_on(buffer) { other.digits()[i] == mark.digits()[i] }
+  } by {
+    digits_are_exact(other.digits()[i], mark.digits()[i])
+  }
+}
+
+proof fn digits_are_exact(a: Digit, b: Digit) { claim (F32(a) == F32(b)) == (a == b) }
