@@ -27,6 +27,7 @@ pub type Refusal =
   | already_ended
   | unknown_quality
   | wrong_workspace
+  | wrong_history
 
 // How to convert between two rates. It goes with the workspace that it was made in, and neither
 // changes afterward, so any number of streams can share them.

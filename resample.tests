@@ -396,6 +396,74 @@ test "planning that writes nothing leaves the workspace good" {
   call.expect_undisturbed()
 }
 
+test "a history that another stream has taken over is refused, and that stream is undisturbed" {
+  var first = Call.ample()
+  first.play([i16(0); 4410])
+  var second = Call { ..first, heard: [] }
+  second.stream = Stream.new(first.stream.plan, edit second.history)
+  second.play(second_of_tone()[..frame])
+  first.history = second.history
+  first.expect_refusal(:wrong_history)
+
+  second.history = first.history
+  second.expect_undisturbed()
+}
+
+test "a new stream is refused a blank history or another plan's, but not its own" {
+  var call = Call.ample()
+  own = call.history
+  call.history.fill(0.0)
+  call.expect_refusal(:wrong_history)
+  _ = Stream.new(Call((48_000, 8000), :high).stream.plan, edit call.history)
+  call.expect_refusal(:wrong_history)
+
+  call.history = own
+  call.expect_undisturbed()
+}
+
+test "copies of the plan's parts will do, and the history that's left behind is refused" {
+  tone = second_of_tone()
+  var call = Call.ample()
+  call.play(tone[..frame])
+  workspace = call.workspace[..call.stream.plan.workspace_size()]
+  history = call.history[..call.stream.plan.history_size()]
+  var moved = Call { ..call, workspace, history }
+  moved.play(tone[frame..2 * frame])
+
+  call.stream = moved.stream
+  call.expect_refusal(:wrong_history)
+  moved.expect_undisturbed()
+}
+
+test "the end is named first, then a buffer that's too small, and then one that's wrong" {
+  var call = Call.ample()
+  if each(false, true) { call.hang_up() }
+  workspace_size = call.stream.plan.workspace_size()
+  history_size = call.stream.plan.history_size()
+
+  call.history.fill(0.0)
+  call.expect_refusal(:wrong_history)
+  call.workspace.fill(0.0)
+  call.expect_refusal(:wrong_workspace)
+  call.history.truncate(history_size - 1)
+  call.expect_refusal(:history_too_small(history_size))
+  call.workspace.truncate(workspace_size - 1)
+  call.expect_refusal(:workspace_too_small(workspace_size))
+}
+
+test "equal rates take empty buffers or another stream's, and leave them as they were" {
+  var other = Call.ample(), call = Call((8000, 8000), :high)
+  other.play(second_of_tone()[..frame])
+  if each(false, true) { call = Call { ..other, stream: call.stream, heard: [] } }
+
+  before = call
+  call.stream = Stream.new(call.stream.plan, edit call.history)
+  call.play([1, -2, 3])
+  call.hang_up()
+  expect call.heard == [1, -2, 3]
+  expect call.workspace == before.workspace and call.history == before.history
+}
+
 // What a daemon asks a plan for. A tight workspace has room for only the smaller kind of table.
 data Request { input_rate: Rate, output_rate: Rate, quality: Quality, is_tight: Bool }
 

@@ -38,6 +38,7 @@ static _Noreturn void refuse(resample_Refusal refusal) {
       [resample_Refusal_already_ended] = "the stream has already ended",
       [resample_Refusal_unknown_quality] = "there's no such quality",
       [resample_Refusal_wrong_workspace] = "the workspace isn't this plan's",
+      [resample_Refusal_wrong_history] = "the history isn't this stream's",
   };
   quit(2, reasons[refusal.kind]);
 }
