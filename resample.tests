@@ -542,3 +542,64 @@ test "a workspace is refused exactly if the last to write there wasn't the strea
     }
   }
 }
+
+// One of two streams, or of two histories.
+type Slot = Int where 0 <= it <= 1
+
+// What a daemon does with a stream and a history.
+type Step = start | convert(Cut, Cut) | finish(Cut) | copy_other | fill(F32) | plan
+
+test "a history is refused exactly if it wasn't left by the stream's plan, at the stream's totals" (
+  drawn: Request?,
+  change: Change,
+  steps: List<(Slot, Slot, Step)>,
+) {
+  first = drawn else usual
+  requests = [first, first.changed(change)]
+  var calls = List<Call>(), names = List<Text>()
+  for request in requests {
+    var workspace = List.filled(enough_workspace, F32(0))
+    (plan, name) = request.plan(edit workspace)
+
+    // It's this large so that a plan can be made in it.
+    var history = List.filled(enough_workspace, F32(0))
+    stream = Stream.new(plan, edit history)
+    calls.push(Call { workspace, history, stream })
+    names.push(name)
+  }
+
+  has_filters = requests.map(request => request.input_rate != request.output_rate)
+  var histories = calls.map(call => call.history)
+  var owners: List<(Text, Progress)?> = [(names[0], Progress {}), (names[1], Progress {})]
+  for (who, at, step) in steps {
+    edit call = calls[who]
+    call.history = histories[at]
+    is_good = not has_filters[who] or owners[at] == (names[who], call.stream.totals())
+    if not is_good { call.expect_refusal(:wrong_history) }
+
+    match step {
+      :start => call.stream = Stream.new(call.stream.plan, edit call.history)
+      :convert(size, room) => {
+        if not is_good or call.stream.has_ended { continue }
+        _ = call.offer(loud_noise(size, size), room)
+      }
+      :finish(room) => {
+        if not is_good { continue }
+        var output = List.filled(room, unwritten)
+        _ = call.stream.finish(call.workspace, edit call.history, edit output)
+      }
+      :copy_other => call.history = histories[1 - at]
+      :fill(value) => call.history.fill(value)
+      :plan => _ = requests[who].plan(edit call.history)
+    }
+
+    histories[at] = call.history
+    owners[at] = match step {
+      :copy_other => owners[1 - at]
+      :fill(_) => none
+      _ if not has_filters[who] => owners[at]
+      :plan => none
+      :start | :convert(_, _) | :finish(_) => (names[who], call.stream.totals())
+    }
+  }
+}
