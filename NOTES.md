@@ -25,8 +25,8 @@
 7. A call that's refused tells me the true reason, and changes nothing.
 8. A stream that's given its own workspace and history, as they were left, is never refused as wrong,
    however I cut the input and the output, and however long it runs.
-9. Within the limits that README.md gives, a wrong workspace is refused, and the refusal changes
-   nothing: no stream, history or output.
+9. Within the limits that README.md gives, a wrong workspace or history is refused, and the refusal
+   changes nothing: no stream, history or output.
 
 ## Other rules
 - A rate is any `uint32_t` but zero. If a rate is zero and the quality is unknown too, the refusal

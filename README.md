@@ -31,15 +31,27 @@ you to leave it `resample_stet_stack` (80 KB).
 | Buffer, in floats | Always enough | What a plan uses |
 |-|-|-|
 | Workspace | `resample_enough_workspace` (7,184, or 28 KB). With up to `resample_ample_workspace` (131,088, or 512 KB), rates such as 44.1 kHz get a plan that's about twice as fast. | `resample_Plan_workspace_size` |
-| History | `resample_enough_history` (under 10 KB) | `resample_Plan_history_size` |
+| History | `resample_enough_history` (2,386, or under 10 KB) | `resample_Plan_history_size` |
 
 Any number of streams, on any threads, can share a plan and its workspace. Each needs its own history,
-and is for one thread at a time. Another stream's history gives wrong sound.
+and is for one thread at a time.
 
-The first 16 floats of a workspace are a mark that says whose it is. `convert` and `finish` refuse it
-as `wrong_workspace` if no plan was made there, or the last that wrote there had other rates, another
-quality or the other kind of table. Making the same plan there again makes it good again. A workspace
-that you've partly overwritten isn't noticed, if its mark is intact.
+**A mixed-up buffer is refused.** The first 16 floats of each are a mark that says whose it is, so an
+exact copy of the plan's part is as good as the original. `convert` and `finish` give the first of
+these that's true:
+
+| Refusal | Why |
+|-|-|
+| `already_ended` | `convert` was called after `finish` succeeded. |
+| `workspace_too_small` | It's smaller than `resample_Plan_workspace_size`. |
+| `history_too_small` | It's smaller than `resample_Plan_history_size`. |
+| `wrong_workspace` | No plan was made in it, or the last that wrote there had other rates, another quality or the other kind of table. Making the same plan there again makes it good again. |
+| `wrong_history` | No stream was started in it, or the last that started or ran there had another such plan, or left it at other totals than this stream's. |
+
+**Two mix-ups aren't noticed,** and give wrong sound: a history from another stream with the same plan
+and the same totals, and a buffer that you've partly overwritten, if its mark is intact. Calls that
+start together and take equal frames can have the same totals throughout. Equal rates use neither
+buffer, and accept any.
 
 **An output or a history that overlaps another of the call's buffers aborts the process.** So don't
 convert in place. To keep a history in the unused rest of a workspace, pass each call only the first

@@ -2,6 +2,7 @@
 // the only part that every later owner overwrites, however little of the buffer it uses.
 
 import ./dsp/bank { Term }
+import ./dsp/chain { Progress }
 import ./dsp/quality { Quality }
 
 // This is 64 bytes, so what follows a mark is as well aligned as the buffer.
@@ -10,15 +11,17 @@ pub const mark_size = 16
 // All that a plan's filters depend on.
 pub data PlanId { input_rate: Term, output_rate: Term, quality: Quality, is_exact: Bool }
 
-pub type Mark = workspace(PlanId)
+// A history's mark has the totals of the stream that left it.
+pub type Mark = workspace(PlanId) | history(PlanId, Progress)
 
 // A float would round a large number, so each is written in digits that a float holds exactly.
 const base = 1 << 21
 
 type Digit = Int where 0 <= it < base
 
-// This is arbitrary, but unlikely to be in a buffer by chance.
+// These are arbitrary, but unlikely to be in a buffer by chance.
 const workspace_tag = 1_871_243
+const history_tag = 1_402_517
 
 pub fn Mark.write(self, edit buffer: [F32]) {
   require buffer.size >= mark_size
@@ -43,13 +46,20 @@ pub fn Mark.is_on(self, buffer: [F32]) -> Bool {
 }
 
 fn Mark.digits(self) -> [Digit; mark_size] {
-  :workspace(plan) = self
+  (tag, plan, totals) = match self {
+    :workspace(id) => (workspace_tag, id, Progress {})
+    :history(id, so_far) => (history_tag, id, so_far)
+  }
+
   var digits: [Digit; mark_size] = [0; mark_size]
-  digits[0] = workspace_tag
+  digits[0] = tag
   digits[1] = Int(plan.quality)
   digits[2] = Int(plan.is_exact)
   (digits[3], digits[4], _) = split(plan.input_rate)
   (digits[5], digits[6], _) = split(plan.output_rate)
+  (digits[7], digits[8], digits[9]) = split(totals.consumed)
+  (digits[10], digits[11], digits[12]) = split(totals.produced)
+  (digits[13], digits[14], digits[15]) = split(totals.clamped)
   digits
 }
 

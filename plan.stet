@@ -14,12 +14,13 @@ export const enough_workspace = mark_size + bank.max_interpolated_size
 export const ample_workspace = mark_size + 131_072
 
 // No plan needs more floats of history than this.
-export const enough_history = 2370
+export const enough_history = mark_size + 2370
 
 // The quality levels are the numbers from 0 up to this one.
 export const highest_quality: Quality = :high
 
-// Why a call did nothing. A buffer that's too small comes with the fewest floats that would do.
+// Why a call did nothing. A buffer that's too small comes with the fewest floats that would do. A
+// wrong workspace isn't this plan's, and a wrong history isn't as this stream's last call left it.
 pub type Refusal =
   | zero_rate
   | workspace_too_small(Size)
@@ -150,7 +151,7 @@ export fn Plan.history_size(self) -> Size {
   claim never allocates
   claim never panics
 
-  if @route is some(route) { route.history_size() } else { 0 }
+  if @route is some(route) { mark_size + route.history_size() } else { 0 }
 }
 
 pub fn Plan.id(self) -> PlanId {

@@ -103,5 +103,5 @@ test "a plan's filters don't depend on what the workspace held" {
 // The claims take their limits from these constants, so they'd still hold if one grew.
 test "the sizes that are always enough are the README's" {
   expect enough_workspace == 7184 and ample_workspace == 131_088
-  expect 4 * enough_history < 10_000
+  expect enough_history == 2386
 }

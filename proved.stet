@@ -32,6 +32,7 @@ spec fn due(plan: Plan, input: [i16]) -> Int {
 }
 
 // Converts a recording in these pieces, with one more call of each kind for whatever they leave.
+// None of the calls is refused.
 pub fn convert_in_pieces(
   plan: Plan,
   workspace: [F32],
@@ -52,7 +53,7 @@ pub fn convert_in_pieces(
     invariant stream.plan == plan
       and not stream.has_ended
       and stream.totals().consumed <= input.size
-    invariant stream.is_playing(recording, history)
+    invariant stream.is_playing(recording, history) and stream.accepts(history)
     invariant recording.gives(
       plan,
       workspace,
@@ -78,7 +79,7 @@ pub fn convert_in_pieces(
 
   for room in cuts.finishes {
     invariant stream.plan == plan and stream.totals().consumed == input.size
-    invariant stream.is_playing(recording, history)
+    invariant stream.is_playing(recording, history) and stream.accepts(history)
     invariant recording.gives(
       plan,
       workspace,

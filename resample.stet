@@ -9,12 +9,12 @@ import ./dsp/chain { Chain, Progress, Route }
 import ./dsp/halving { Place }
 import ./dsp/model { Signal }
 import ./dsp/tally
-import ./mark { mark_size }
+import ./mark { Mark, mark_size }
 import ./plan { Plan, Refusal }
 import ./recording { Recording }
 
 // One recording on its way through a plan. Pass each call the plan's workspace, and the history
-// that the stream was started with.
+// as the stream's last call left it, or exact copies of them.
 pub type Stream {
   pub readonly plan: Plan,
   // This is none if the plan just copies.
@@ -46,11 +46,23 @@ spec fn Stream.due(self) -> Int {
 pub spec fn Stream.is_playing(self, recording: Recording, history: [F32]) -> Bool {
   chain = @chain else return true
   route = @plan.route else return false
+  if history.size < mark_size { return false }
+
   signal = Signal { samples: recording.samples }
   if @has_ended {
-    chain.has_passed(signal.halved(route.halvings), history)
+    chain.has_passed(signal.halved(route.halvings), history[mark_size..])
   } else {
-    chain.has_reached(Place { signal, next: @totals.consumed }, history)
+    chain.has_reached(Place { signal, next: @totals.consumed }, history[mark_size..])
+  }
+}
+
+// Says that this stream accepts the history, and that any other which needs one does so exactly if
+// it has a like plan and the same totals.
+spec fn Stream.owns(self, history: [F32]) -> Bool {
+  @accepts(history) and every other: Stream {
+    if @plan.route is not none and other.plan.route is not none {
+      other.accepts(history) == (other.plan.is_like(@plan) and other.totals == @totals)
+    }
   }
 }
 
@@ -59,6 +71,7 @@ spec fn Stream.fault(self, workspace: [F32], history: [F32]) -> Refusal? {
   if workspace.size < @plan.workspace_size() { return :workspace_too_small(@plan.workspace_size()) }
   if history.size < @plan.history_size() { return :history_too_small(@plan.history_size()) }
   if not @plan.accepts(workspace) { return :wrong_workspace }
+  if not @accepts(history) { return :wrong_history }
   none
 }
 
@@ -87,6 +100,7 @@ export fn Stream.new(plan: Plan, edit history: [F32]) -> Stream fails Refusal {
     result.plan == plan and result.totals == Progress {} and not result.has_ended
   }
 
+  claim if succeeds { result.owns(history) }
   claim every recording: Recording {
     if succeeds { result.is_playing(recording, history) }
   }
@@ -94,7 +108,9 @@ export fn Stream.new(plan: Plan, edit history: [F32]) -> Stream fails Refusal {
   if history.size < plan.history_size() { fail :history_too_small(plan.history_size()) }
 
   route = plan.route else return Stream { plan, chain: none }
-  Stream { plan, chain: Chain.new(route, edit history) }
+  stream = Stream { plan, chain: Chain.new(route, edit history[mark_size..]) }
+  stream.mark(edit history)
+  stream
 }
 
 // Converts the next part of the recording. If the output comes back full, call again with the input
@@ -115,6 +131,7 @@ export fn Stream.convert(
   claim if fails refusal { old @has_ended or fault == refusal }
 
   claim @plan == old @plan and @has_ended == old @has_ended
+  claim if succeeds { @owns(history) }
   claim if fails {
     self == old self and identical(history, old history) and output == old output
   }
@@ -154,10 +171,10 @@ export fn Stream.convert(
   }
 
   if @has_ended { fail :already_ended }
-  check_buffers(@plan, workspace, history)
+  @check_buffers(workspace, history)
 
   progress = if edit @chain is some(chain) {
-    chain.convert(workspace[mark_size..], edit history, input, edit output)
+    chain.convert(workspace[mark_size..], edit history[mark_size..], input, edit output)
   } else {
     pass_through(input, edit output)
   }
@@ -165,8 +182,18 @@ export fn Stream.convert(
   @totals.add(progress)
   proof if @plan.route is some(route) and @chain is some(chain) {
     backlog_is_bounded(@plan, route, chain, @totals)
+    prove every recording: Recording {
+      if (old self).is_playing(recording, old history)
+          and recording.has(old @totals.consumed, input[..progress.consumed]) {
+        signal = Signal { samples: recording.samples }
+        Place { signal, next: old @totals.consumed }.is_before(input[..progress.consumed])
+          and @is_playing(recording, history)
+          and chain.gave(signal.halved(route.halvings), workspace[mark_size..], output, progress)
+      }
+    }
   }
 
+  @mark(edit history)
   progress
 }
 
@@ -185,6 +212,7 @@ export fn Stream.finish(
   claim succeeds == (fault is none)
   claim if fails refusal { fault == refusal }
   claim @plan == old @plan and (fails or @has_ended)
+  claim if succeeds { @owns(history) }
   claim if fails {
     self == old self and identical(history, old history) and output == old output
   }
@@ -217,13 +245,14 @@ export fn Stream.finish(
     }
   }
 
-  check_buffers(@plan, workspace, history)
+  @check_buffers(workspace, history)
 
   @has_ended = true
   size = Int(min(@owed(), output.size))
   edit chain = @chain else return Progress {}
-  progress = chain.drain(workspace[mark_size..], edit history, edit output[..size])
+  progress = chain.drain(workspace[mark_size..], edit history[mark_size..], edit output[..size])
   @totals.add(progress)
+  @mark(edit history)
   progress
 }
 
@@ -243,10 +272,26 @@ export fn Stream.totals(self) -> Progress {
   @totals
 }
 
-fn check_buffers(plan: Plan, workspace: [F32], history: [F32]) fails Refusal {
-  if workspace.size < plan.workspace_size() { fail :workspace_too_small(plan.workspace_size()) }
-  if history.size < plan.history_size() { fail :history_too_small(plan.history_size()) }
-  if not plan.accepts(workspace) { fail :wrong_workspace }
+fn Stream.check_buffers(self, workspace: [F32], history: [F32]) fails Refusal {
+  if workspace.size < @plan.workspace_size() { fail :workspace_too_small(@plan.workspace_size()) }
+  if history.size < @plan.history_size() { fail :history_too_small(@plan.history_size()) }
+  if not @plan.accepts(workspace) { fail :wrong_workspace }
+  if not @accepts(history) { fail :wrong_history }
+}
+
+// Returns true if the history has this stream's mark, or the stream doesn't use one.
+pub fn Stream.accepts(self, history: [F32]) -> Bool {
+  @plan.route is none or Mark.history(@plan.id(), @totals).is_on(history)
+}
+
+fn Stream.mark(self, edit history: [F32]) {
+  require history.size >= @plan.history_size()
+  claim @owns(history)
+  claim every recording: Recording {
+    @is_playing(recording, history) == @is_playing(recording, old history)
+  }
+
+  if @plan.route is not none { Mark.history(@plan.id(), @totals).write(edit history) }
 }
 
 // Nothing is rounded, so there's nothing to dither.

@@ -201,13 +201,13 @@ test "a buffer that's too small is refused, and the stream is as it was" {
   var call = Call((48_000, 8000)), output = [i16(0); 100]
   var untouched = copy call
   input = loud_noise(1, 600)
-  expect Stream.new(call.stream.plan, edit call.history[1..]) fails :history_too_small(684)
+  expect Stream.new(call.stream.plan, edit call.history[1..]) fails :history_too_small(700)
   expect call.stream.convert(
     call.workspace,
     edit call.history[1..],
     input,
     edit output,
-  ) fails :history_too_small(684)
+  ) fails :history_too_small(700)
   expect call.stream.convert(
     call.workspace[1..],
     edit call.history,
@@ -232,7 +232,7 @@ test "finish names the buffer that's too small, even after the end, and can be t
     call.workspace,
     edit call.history[1..],
     edit output,
-  ) fails :history_too_small(684)
+  ) fails :history_too_small(700)
   expect call.stream.finish(
     call.workspace[1..],
     edit call.history,

@@ -155,7 +155,7 @@ static void test_damaged_buffers(void) {
   Conversion conversion = plan_conversion(48001, 8000, resample_Quality_low, resample_enough_workspace);
   Call call = start_call(&conversion);
   memset(conversion.workspace + mark, 0xff, (conversion.workspace_size - mark) * sizeof(float));
-  memset(call.history.data, 0x7f, call.history.size * sizeof(float));
+  memset(call.history.data + mark, 0x7f, (call.history.size - mark) * sizeof(float));
 
   int16_t *input = loud_noise(1, 48001), output[8001];
   convert(&call, input, 48001, output, COUNT(output));
