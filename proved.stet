@@ -50,9 +50,6 @@ pub fn convert_in_pieces(
 
   var stream = Stream.new(plan, edit history)
   for (size, room) in cuts.converts {
-    invariant stream.plan == plan
-      and not stream.has_ended
-      and stream.totals().consumed <= input.size
     invariant stream.is_playing(recording, history) and stream.accepts(history)
     invariant recording.gives(
       plan,
@@ -80,6 +77,8 @@ pub fn convert_in_pieces(
   for room in cuts.finishes {
     invariant stream.plan == plan and stream.totals().consumed == input.size
     invariant stream.is_playing(recording, history) and stream.accepts(history)
+
+    // The output so far is still the recording's.
     invariant recording.gives(
       plan,
       workspace,
