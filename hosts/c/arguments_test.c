@@ -1,4 +1,4 @@
-// Tests the arguments that only C can pass: any number, null buffers and buffers that overlap.
+// Tests the arguments that only C can pass: any number, any bytes, null buffers and overlaps.
 #include "harness.h"
 #include <signal.h>
 #include <string.h>
@@ -7,6 +7,13 @@
 #include <unistd.h>
 
 static float workspace[resample_enough_workspace];
+
+// A daemon may keep these numbers in its logs and tables.
+_Static_assert(resample_Refusal_zero_rate == 0 && resample_Refusal_workspace_too_small == 1 &&
+                   resample_Refusal_history_too_small == 2 && resample_Refusal_already_ended == 3 &&
+                   resample_Refusal_unknown_quality == 4 && resample_Refusal_wrong_workspace == 5 &&
+                   resample_Refusal_wrong_history == 6,
+               "a refusal's number has changed");
 
 // A daemon reads its level from a setting, so it may be any number.
 static void test_unknown_quality(void) {
@@ -54,6 +61,41 @@ static void test_null_buffers(void) {
   free(conversion.workspace);
 }
 
+// Both `convert` and `finish` have to be refused, and leave every byte as it was.
+static void check_refusal(Call *call, int reason) {
+  static float history[resample_enough_history];
+  memcpy(history, call->history.data, call->history.size * sizeof(float));
+  resample_Stream stream = call->stream;
+  resample_F32Slice filters = {call->conversion->workspace, call->conversion->workspace_size};
+  int16_t input[882] = {0}, output[160];
+  for (size_t i = 0; i < COUNT(output); i++) output[i] = 12345;
+  resample_MutableI16Slice room = {output, COUNT(output)};
+
+  resample_ProgressOrRefusal step =
+      resample_Stream_convert(&call->stream, filters, call->history, (resample_I16Slice){input, COUNT(input)}, room);
+  CHECK(step.kind == resample_ProgressOrRefusal_failed && step.failed.kind == reason, "convert, for %d", reason);
+  step = resample_Stream_finish(&call->stream, filters, call->history, room);
+  CHECK(step.kind == resample_ProgressOrRefusal_failed && step.failed.kind == reason, "finish, for %d", reason);
+
+  CHECK(memcmp(&stream, &call->stream, sizeof stream) == 0, "the stream changed");
+  CHECK(memcmp(history, call->history.data, call->history.size * sizeof(float)) == 0, "the history changed");
+  for (size_t i = 0; i < COUNT(output); i++) CHECK(output[i] == 12345, "the output changed");
+}
+
+// Stet's own tests can't make these, since it has only one NaN.
+static void test_filled_buffers(void) {
+  for (int byte = 0; byte <= 0xff; byte++) {
+    Conversion conversion = plan_conversion(44100, 8000, resample_Quality_high, resample_ample_workspace);
+    Call call = start_call(&conversion);
+    memset(call.history.data, byte, call.history.size * sizeof(float));
+    check_refusal(&call, resample_Refusal_wrong_history);
+    memset(conversion.workspace, byte, conversion.workspace_size * sizeof(float));
+    check_refusal(&call, resample_Refusal_wrong_workspace);
+    free(call.history.data);
+    free(conversion.workspace);
+  }
+}
+
 // Makes a call of `convert` in a child process, and returns true if that was aborted.
 static bool aborts(Call call, const int16_t *input, int16_t *output, size_t size) {
   pid_t child = fork();
@@ -95,5 +137,6 @@ int main(void) {
   test_any_numbers();
   test_unknown_quality();
   test_null_buffers();
+  test_filled_buffers();
   test_overlaps();
 }
