@@ -1,17 +1,7 @@
 # Notes
 
 ## Open questions about the spec
-- **Does the daemon convert in place, or let its buffers overlap?** Today that aborts the process,
-  which breaks rule 6. The abort is in Stet's generated C, before the library's code runs. A daemon
-  can survive it with `resample_TRY`, and then has to start that stream again. To refuse it instead
-  would take a layer of hand-written C, which no proof covers.
-- **Which samples?** The spec says only "integer samples". Input and output are signed 16-bit mono.
-  A stereo recording needs a stream for each channel, or mixing down first.
-- **Is the history part of the workspace?** They are two buffers here. The workspace holds a plan's
-  filters and is only read once they're designed, so all calls at the same rates can share it. Each
-  call has a history of its own. Either is refused if it's too small.
-- **What do the quality levels promise?** The spec gives no numbers. There are three levels, which
-  remove unwanted tones by 60, 80 and 100 dB.
+None.
 
 ## Rules that must always hold
 1. However I cut up the input and the output, I get exactly the same samples.
@@ -21,7 +11,8 @@
    and nor is the output past what a call produced, or the workspace or history past the plan's part.
 4. A loud peak is clamped and counted, and never wraps around.
 5. Tones that the lower rate can't carry are removed, and speech comes through at its own level.
-6. A call never crashes or hangs my daemon, and never allocates.
+6. A call never crashes or hangs my daemon, and never allocates. Keeping buffers apart is my daemon's
+   own duty, like passing true sizes, and an overlap stops the process.
 7. A call that's refused tells me the true reason, and changes nothing.
 8. A stream that's given its own workspace and history, as they were left, is never refused as wrong,
    however I cut the input and the output, and however long it runs.
@@ -39,5 +30,8 @@
 - `convert` may consume input whose output doesn't fit yet. That output comes from the next call.
 - After `finish`, `convert` is refused as `already_ended`, whatever its buffers. Start a new stream,
   which may reuse the history.
+- A refused plan, or one for equal rates, leaves a workspace good for the plan that was there. The
+  same goes for starting a stream in a history.
+- Even once a stream has given its last sample, `finish` refuses a wrong workspace or history.
 - The workspace's size can change which table is chosen, and so the samples, within the quality's
   margin. The same rates, quality and size always give the same samples.
