@@ -72,13 +72,14 @@ While the input's rate is at least three times the output's, a half-band stage h
 (dsp/halving.stet). One polyphase stage does the rest (dsp/polyphase.stet), and keeps its position as
 a whole number and an exact fraction. Its table has a row for every phase if that fits the workspace,
 and otherwise a few rows that it interpolates (dsp/bank.stet, plan.stet). The dither is a hash of each
-output's number (dsp/pcm.stet).
+output's number (dsp/pcm.stet). A buffer's mark spells out its plan, and for a history the stream's
+totals, in full and not as a hash (mark.stet).
 
 ## What's proved
 
 The proofs about samples compare a stream with a model (recording.stet and dsp/model.stet), which
 works out each output from the whole recording, with no buffers. They suppose that each call gets the
-same workspace, and the history as the last call left it.
+plan's workspace, unchanged, and the history as the last call left it.
 
 - **Block sizes don't change the output.** However the input and the output are cut, and whatever the
   history held before `Stream_new`, `convert` and `finish` give exactly the model's samples and its
@@ -95,8 +96,13 @@ same workspace, and the history as the last call left it.
 - **A plan fits or is refused.** It has exactly the ratio of the two rates. The sizes called "always
   enough" are, for any rates above zero and each quality. Any other rate or quality is refused.
 - **A refusal gives a true reason, and changes nothing.** If a buffer is too small, it names the
-  smallest that will do. `finish` is refused for nothing else, and after it succeeds, `convert` is
-  always refused as `already_ended`.
+  smallest that will do. `convert` and `finish` are refused only for the reasons in the table above,
+  and give the first. After `finish` succeeds, `convert` is always refused as `already_ended`.
+- **A stream's own buffers are never refused as wrong,** if they're as they were left, however the
+  input and the output are cut, and however long it runs.
+- **Another's buffers are refused.** A workspace that `Plan_new` last wrote is accepted exactly if that
+  plan had the stream's rates, quality and kind of table. A history that a stream last wrote is accepted
+  exactly if that stream had such a plan, and the same totals. Equal rates aren't held to either.
 - **A call writes only its own part of each buffer.** It leaves alone the output past what it reports
   as produced, and the workspace and the history past the sizes that the plan uses.
 - **Every valid call ends, stays inside its buffers, and doesn't allocate or panic,** short of a
@@ -115,7 +121,9 @@ source, and not the machine code or the C in hosts/c.
   step with the ideal one. The last stage is also tried alone at drawn ratios, where tones just under
   half the lower rate have to leave no images.
 - **The dither** has no bias, the same power at every level, and no short repeat. Silence gets it too.
-- A plan's filters don't depend on what its workspace held before.
+- A plan's filters don't depend on what its workspace held before, so making it again restores them.
+- **Buffers that nothing marked** are refused: one that's filled with any one byte or float, and a
+  workspace that's passed as a history. An exact copy of a good buffer gives the same samples.
 - How long each level holds back, as in the table above.
 - **The built library,** from C. Four threads share a plan, and each cuts noise and prompts with long
   silences at random. They get the same samples and the same count of clamped ones. No number
@@ -123,5 +131,6 @@ source, and not the machine code or the C in hosts/c.
 
 ## What's checked as it runs
 
-Each call checks its buffers' sizes. Stet's C interface checks that they don't overlap, which
-the proofs rely on. hosts/c/arguments_test.c tries that, and null buffers of size zero.
+Each call checks its buffers' sizes, and `convert` and `finish` check their marks. Stet's C interface
+checks that they don't overlap, which the proofs rely on. hosts/c/arguments_test.c tries that, and
+null buffers of size zero.
