@@ -4,12 +4,16 @@
 None.
 
 ## Rules that must always hold
-1. However I cut up the input and the output, I get exactly the same samples.
-2. The count never drifts: n samples in give n × output rate ÷ input rate out, rounded up, and each
-   one is taken at exactly its own instant.
+These are for both kinds of stream: the one for 16-bit samples, and the byte stream.
+
+1. However I cut up the input and the output, even inside an input sample, I get exactly the same
+   samples or bytes, and the same totals.
+2. The count never drifts: n samples or whole frames in give n × output rate ÷ input rate samples out,
+   rounded up, and each one is taken at exactly its own instant.
 3. A plan fits the workspace that I supplied, or it's refused. Nothing outside my buffers is touched,
    and nor is the output past what a call produced, or the workspace or history past the plan's part.
-4. A loud peak is clamped and counted, and never wraps around.
+4. A loud peak is clamped and counted, and never wraps around in any encoding: a higher sample never
+   gets the code of a lower level.
 5. Tones that the lower rate can't carry are removed, and speech comes through at its own level.
 6. A call never crashes or hangs my daemon, and never allocates. Keeping buffers apart is my daemon's
    own duty, like passing true sizes, and an overlap stops the process.
@@ -18,11 +22,15 @@ None.
    however I cut the input and the output, and however long it runs.
 9. Within the limits that README.md gives, a wrong workspace or history is refused, and the refusal
    changes nothing: no stream, history or output.
+10. A 16-bit mono recording that's widened exactly to 24-bit, 32-bit or float, or copied to every
+    channel, gives exactly the samples that it gives as it is.
 
 ## Other rules
 - A rate is any `uint32_t` but zero. If a rate is zero and the quality is unknown too, the refusal
   is `zero_rate`. An unknown quality is refused even if the rates are equal.
-- If the two rates are equal, samples are copied unchanged, with no dither, workspace or history.
+- If the two rates are equal, there's no filter, workspace or history. A value that's a whole number of
+  steps isn't dithered, so 16-bit samples are copied unchanged. Any other value is dithered. Either is
+  clamped and counted if it's then out of range.
 - Otherwise even silence is dithered, so it comes out as -1, 0 and 1. The dither is the same on every
   run. A sample that only the dither pushed out of range counts as clamped.
 - The filters' delay is taken out: the first output is at the instant of the first input. A recording
@@ -35,3 +43,9 @@ None.
 - Even once a stream has given its last sample, `finish` refuses a wrong workspace or history.
 - The workspace's size can change which table is chosen, and so the samples, within the quality's
   margin. The same rates, quality and size always give the same samples.
+- A frame's value is rounded to a float once, after its channels are averaged. So at equal rates, a
+  loud 32-bit sample that's within a float's precision of a whole step isn't dithered, and the very
+  highest are 32,768, which is clamped and counted.
+- Limiting a float to ±16, or taking one that isn't a number as 0, isn't counted as clamping.
+- A byte stream takes the bytes of an incomplete frame even if its output is full, once it has taken
+  all the whole frames before them.
