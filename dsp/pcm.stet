@@ -77,6 +77,59 @@ pub simd fn to_samples(floats: [F32], first: Int, edit samples: [i16]) -> Size {
   clamped
 }
 
+// The sample that's written for a value that no filter has touched. One that's already a whole
+// number needs no rounding, and so no dither.
+pub spec fn unfiltered_sample_of(value: F32, position: Int) -> Int {
+  opaque
+
+  claim is_faithful(result, value)
+
+  if is_whole(value) { value.to_int_clamped(-32_768, 32_767) } else { sample_of(value, position) }
+}
+
+pub spec fn is_clamped_unfiltered(value: F32, position: Int) -> Bool {
+  opaque
+
+  claim if is_too_high(value) or is_too_low(value) { result }
+  claim if is_safe(value) { not result }
+  claim if result { unfiltered_sample_of(value, position) is -32_768 | 32_767 }
+
+  if is_whole(value) { not fits(value) } else { is_clamped(value, position) }
+}
+
+spec fn is_whole(value: F32) -> Bool { value.round_half_even() == value }
+
+// This is like `to_samples`, but it doesn't dither a whole number.
+pub simd fn to_unfiltered_samples(floats: [F32], first: Int, edit samples: [i16]) -> Size {
+  require samples.size == floats.size
+  claim result <= floats.size
+  claim every i in 0..floats.size { samples[i] == unfiltered_sample_of(floats[i], first + i) }
+  claim result == range_list(0, floats.size).count(i => is_clamped_unfiltered(floats[i], first + i))
+
+  start = u32.wrap(first)
+  var clamped: Size = 0
+  for i, value in floats {
+    invariant every done in 0..i {
+      samples[done] == unfiltered_sample_of(floats[done], first + done)
+    }
+
+    invariant clamped
+      == range_list(0, i).count(done => is_clamped_unfiltered(floats[done], first + done))
+
+    level = if value.round_half_even() == value {
+      i32(value.to_int_clamped(lowest - 1, highest + 1))
+    } else {
+      dithered(value, start +% u32.wrap(i))
+    }
+
+    prove (level < lowest or level > highest) == is_clamped_unfiltered(value, first + i)
+    samples[i] = i16(level.clamp(lowest, highest))
+    clamped += Int(level < lowest or level > highest)
+  }
+
+  clamped
+}
+
 // Dithers a value, and rounds it to the nearest level. All that are out of range become the first
 // level past their end of it, which is enough to tell that they have to be clamped.
 inline fn dithered(value: F32, position: u32) -> i32 {
