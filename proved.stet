@@ -43,7 +43,7 @@ pub fn convert_in_pieces(
 ) -> Progress fails Refusal {
   proved require has_room(plan, workspace, history, input, output) and plan.accepts(workspace)
 
-  spec recording = Recording { samples: input }
+  spec recording = Recording { samples: input.map(sample => F32(sample)) }
   claim never panics except [tally.add]
   claim succeeds and result.consumed == input.size and result.produced == due(plan, input)
   claim succeeds and recording.gives(plan, workspace, 0, output[..result.produced], result.clamped)

@@ -6,18 +6,20 @@ import ./dsp/pcm
 import ./mark { mark_size }
 import ./plan { Plan }
 
-pub spec data Recording { samples: List<i16> }
+// The samples are in 16-bit steps, but they needn't be whole numbers, or in range.
+pub spec data Recording { samples: List<F32> }
 
 // Says that these are the recording's samples from number `first` on.
-pub spec fn Recording.has(self, first: Int, samples: [i16]) -> Bool {
-  0 <= first <= @samples.size - samples.size and @samples[first..first + samples.size] == samples
+pub spec fn Recording.has<Sample: Number>(self, first: Int, samples: [Sample]) -> Bool {
+  0 <= first <= @samples.size - samples.size
+    and every i in 0..samples.size { identical(@samples[first + i], F32(samples[i])) }
 }
 
 // Returns the filters' value for output number `n`, before it's dithered, rounded or clamped.
 pub spec fn Recording.value(self, plan: Plan, workspace: [F32], n: Int) -> F32 {
   require workspace.size >= plan.workspace_size(), n >= 0
 
-  route = plan.route else return F32(@samples.get(n) else 0)
+  route = plan.route else return @samples.get(n) else 0.0
   signal = Signal { samples: @samples, halvings: route.halvings }
   signal.filtered(route.bank, workspace[mark_size..plan.workspace_size()], n)
 }
@@ -26,17 +28,23 @@ pub spec fn Recording.value(self, plan: Plan, workspace: [F32], n: Int) -> F32 {
 pub spec fn Recording.output(self, plan: Plan, workspace: [F32], n: Int) -> Int {
   require workspace.size >= plan.workspace_size(), n >= 0
 
-  if plan.route is none { return @samples.get(n) else 0 }
-  pcm.sample_of(@value(plan, workspace, n), n)
+  value = @value(plan, workspace, n)
+  if plan.route is none { pcm.unfiltered_sample_of(value, n) } else { pcm.sample_of(value, n) }
 }
 
 // Returns how many of the first `count` outputs are clamped.
 pub spec fn Recording.clamped(self, plan: Plan, workspace: [F32], count: Int) -> Int {
   require workspace.size >= plan.workspace_size()
 
-  route = plan.route else return 0
+  route = plan.route else return @clamped_unfiltered(count)
   signal = Signal { samples: @samples, halvings: route.halvings }
   signal.clamped(route.bank, workspace[mark_size..plan.workspace_size()], count)
+}
+
+pub spec fn Recording.clamped_unfiltered(self, count: Int) -> Int {
+  if count <= 0 { return 0 }
+  n = count - 1
+  @clamped_unfiltered(n) + Int(pcm.is_clamped_unfiltered(@samples.get(n) else 0.0, n))
 }
 
 // Says that these are the outputs from number `first` on, and how many of them are clamped.
@@ -72,4 +80,20 @@ pub proof fn peaks_are_clamped_and_counted(
   claim if -32_770.0 < value < 32_769.0 { (F64(sample) - F64(value)).abs() <= 3.0 }
   claim if -32_766.0 <= value <= 32_765.0 { counted == 0 }
   claim counted == 0 or (counted == 1 and sample is -32_768 | 32_767)
+}
+
+// At equal rates, 16-bit samples are their own outputs.
+pub proof fn copying_is_right(recording: Recording, first: Int, samples: [i16]) {
+  require recording.has(first, samples)
+  decreases samples.size
+  claim recording.clamped_unfiltered(first + samples.size) == recording.clamped_unfiltered(first)
+  claim every i in 0..samples.size {
+    samples[i] == pcm.unfiltered_sample_of(recording.samples[first + i], first + i)
+  }
+
+  if samples.size > 0 {
+    last = samples.size - 1
+    copying_is_right(recording, first, samples[..last])
+    prove identical(recording.samples[first + last], F32(samples[last]))
+  }
 }

@@ -11,7 +11,7 @@ import ./dsp/model { Signal }
 import ./dsp/tally
 import ./mark { Mark, mark_size }
 import ./plan { Plan, Refusal }
-import ./recording { Recording }
+import ./recording { Recording, copying_is_right }
 
 // One recording on its way through a plan. Pass each call the plan's workspace, and the history
 // as the stream's last call left it, or exact copies of them.
@@ -154,6 +154,11 @@ export fn Stream.convert(
         < 256 * max(@plan.input_rate, @plan.output_rate)
   }
 
+  // Equal rates give the input back.
+  claim if succeeds and @plan.route is none {
+    output[..result.produced] == input[..result.consumed] and result.clamped == 0
+  }
+
   // It gives the recording's next outputs, and counts the clamped ones, wherever it's cut.
   claim every recording: Recording {
     if succeeds
@@ -190,6 +195,14 @@ export fn Stream.convert(
           and @is_playing(recording, history)
           and chain.gave(signal.halved(route.halvings), workspace[mark_size..], output, progress)
       }
+    }
+  } else {
+    prove every recording: Recording {
+      if recording.has(old @totals.consumed, input[..progress.consumed]) {
+        recording.gives(@plan, workspace, old @totals.produced, output[..progress.produced], 0)
+      }
+    } by {
+      copying_is_right(recording, old @totals.consumed, input[..progress.consumed])
     }
   }
 

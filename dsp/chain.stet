@@ -75,12 +75,12 @@ pub fn Chain.new(route: Route, edit history: [F32]) -> Chain {
 
 fn Chain.history_size(self) -> Size { line_size(@stage.bank) + @cascade.stages * stage_history }
 
-// Converts until it needs more input or more room for output.
-pub fn Chain.convert(
+// Converts until it needs more input or more room for output. The input is in 16-bit steps.
+pub fn Chain.convert<Sample: Number>(
   edit self,
   workspace: [F32],
   edit history: [F32],
-  input: [i16],
+  input: [Sample],
   edit output: [i16],
 ) -> Progress {
   require workspace.size >= @stage.bank.table_size(), history.size >= @history_size()
@@ -165,8 +165,8 @@ pub fn Chain.drain(
       @pull(workspace, history, edit block, edit output, edit progress)
       prove every signal: Signal {
         if before.has_passed(signal, held) {
-          @tail_place(signal) == before.tail_place(signal)
-            and @tail_place(signal).down(@cascade.stages).signal == signal
+          identical(@tail_place(signal), before.tail_place(signal))
+            and identical(@tail_place(signal).down(@cascade.stages).signal, signal)
         }
       }
     } else if @cascade.stages > 0 {
@@ -185,7 +185,7 @@ pub fn Chain.drain(
       @push(edit history, edit block[..size])
       prove every signal: Signal {
         if before.has_passed(signal, held) {
-          before.tail_place(signal).halved().after(size) == @tail_place(signal)
+          identical(before.tail_place(signal).halved().after(size), @tail_place(signal))
         }
       }
     } else {

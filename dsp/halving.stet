@@ -72,7 +72,7 @@ pub fn Cascade.run(edit self, edit history: [F32], edit block: [F32]) -> Size {
   claim every place: Place {
     if (old self).has_reached(place, old history) and place.signal.has(old block, place.next) {
       @has_reached(place.after(block.size), history)
-        and place.after(block.size).down(@stages) == place.down(@stages).after(result)
+        and identical(place.after(block.size).down(@stages), place.down(@stages).after(result))
         and place.down(@stages).signal.has(block[..result], place.down(@stages).next)
     }
   }
@@ -92,7 +92,7 @@ pub fn Cascade.run(edit self, edit history: [F32], edit block: [F32]) -> Size {
         here = place.down(@stages - stage)
         end = place.after(block.size)
         counter == (here.next + lead_in).floor_mod(1 << stage)
-          and end.down(@stages - stage) == here.after(size)
+          and identical(end.down(@stages - stage), here.after(size))
           and here.signal.has(block[..size], here.next)
           and every done in stage..@stages { end.down(@stages - 1 - done).is_after(history, done) }
       }
@@ -124,7 +124,7 @@ pub fn Cascade.end_first_stage(edit self, edit history: [F32], edit block: [F32]
       @has_reached(rest, history)
         and rest.signal.has(block[..result], rest.next)
         and rest.next + result == rest.signal.end()
-        and rest.down(@stages) == place.down(old @stages)
+        and identical(rest.down(@stages), place.down(old @stages))
     }
   }
 

@@ -9,7 +9,7 @@ import ./halving { taps }
 import ./pcm
 
 // A recording, after its rate has been halved some number of times.
-pub spec data Signal { samples: List<i16>, halvings: Int = 0 } where halvings >= 0
+pub spec data Signal { samples: List<F32>, halvings: Int = 0 } where halvings >= 0
 
 // Returns a sample of the signal. Sample 0 is at the instant of the recording's first, and there's
 // silence before and after the recording.
@@ -18,7 +18,7 @@ pub spec fn Signal.at(self, index: Int) -> F32 {
 
   decreases @halvings
 
-  if @halvings == 0 { return F32(@samples.get(index) else 0) }
+  if @halvings == 0 { return @samples.get(index) else 0.0 }
   faster = @doubled()
   half_band(range_list(2 * index - 23, 2 * index + 24).map(i => faster.at(i)))
 }

@@ -1,10 +1,10 @@
-// Turns 16-bit samples into floats for the filters, and the filters' floats back into dithered
+// Turns samples into floats for the filters, and the filters' floats back into dithered
 // 16-bit samples. A float is in the same units as a sample, so full scale is 32,768.
 
 const lowest = -32_768
 const highest = 32_767
 
-pub simd fn to_floats(samples: [i16], edit floats: [F32]) {
+pub simd fn to_floats<Sample: Number>(samples: [Sample], edit floats: [F32]) {
   require floats.size == samples.size
   claim every i in 0..samples.size { identical(floats[i], F32(samples[i])) }
 
@@ -83,8 +83,13 @@ pub spec fn unfiltered_sample_of(value: F32, position: Int) -> Int {
   opaque
 
   claim is_faithful(result, value)
+  claim every sample: i16 {
+    if identical(value, F32(sample)) { result == sample }
+  } by {
+    a_sample_is_whole(sample)
+  }
 
-  if is_whole(value) { value.to_int_clamped(-32_768, 32_767) } else { sample_of(value, position) }
+  if is_whole(value) { nearest(value).clamp(-32_768, 32_767) } else { sample_of(value, position) }
 }
 
 pub spec fn is_clamped_unfiltered(value: F32, position: Int) -> Bool {
@@ -93,11 +98,22 @@ pub spec fn is_clamped_unfiltered(value: F32, position: Int) -> Bool {
   claim if is_too_high(value) or is_too_low(value) { result }
   claim if is_safe(value) { not result }
   claim if result { unfiltered_sample_of(value, position) is -32_768 | 32_767 }
+  claim every sample: i16 {
+    if identical(value, F32(sample)) { not result }
+  } by {
+    a_sample_is_whole(sample)
+  }
 
   if is_whole(value) { not fits(value) } else { is_clamped(value, position) }
 }
 
-spec fn is_whole(value: F32) -> Bool { value.round_half_even() == value }
+// This leaves out the whole numbers that are further out of range, where dither makes no
+// difference.
+spec fn is_whole(value: F32) -> Bool { F32(nearest(value)) == value }
+
+spec fn nearest(value: F32) -> Int { value.round().to_int_clamped(-32_769, 32_768) }
+
+proof fn a_sample_is_whole(sample: i16) { claim nearest(F32(sample)) == sample }
 
 // This is like `to_samples`, but it doesn't dither a whole number.
 pub simd fn to_unfiltered_samples(floats: [F32], first: Int, edit samples: [i16]) -> Size {
@@ -116,12 +132,8 @@ pub simd fn to_unfiltered_samples(floats: [F32], first: Int, edit samples: [i16]
     invariant clamped
       == range_list(0, i).count(done => is_clamped_unfiltered(floats[done], first + done))
 
-    level = if value.round_half_even() == value {
-      i32(value.to_int_clamped(lowest - 1, highest + 1))
-    } else {
-      dithered(value, start +% u32.wrap(i))
-    }
-
+    whole = i32(value.round().to_int_clamped(lowest - 1, highest + 1))
+    level = if F32(whole) == value { whole } else { dithered(value, start +% u32.wrap(i)) }
     prove (level < lowest or level > highest) == is_clamped_unfiltered(value, first + i)
     samples[i] = i16(level.clamp(lowest, highest))
     clamped += Int(level < lowest or level > highest)

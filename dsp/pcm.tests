@@ -6,7 +6,7 @@ fn quantized(floats: [F32], first: Int = 0) -> (List<i16>, Size) {
 
 test "a sample becomes the float of the same value" {
   var floats = [F32(0); 3]
-  to_floats([-32_768, 1, 32_767], edit floats)
+  to_floats([i16(-32_768), 1, 32_767], edit floats)
   expect floats == [-32_768.0, 1.0, 32_767.0]
 }
 

@@ -8,7 +8,7 @@ pub spec data Place { signal: Signal, next: Int }
 pub spec fn Place.after(self, count: Int) -> Place { Place { ..self, next: @next + count } }
 
 // Says that these samples come next.
-pub spec fn Place.is_before(self, samples: [i16]) -> Bool {
+pub spec fn Place.is_before<Sample: Number>(self, samples: [Sample]) -> Bool {
   every i in 0..samples.size { identical(F32(samples[i]), @signal.at(@next + i)) }
 }
 
@@ -19,7 +19,7 @@ pub spec fn Place.halved(self) -> Place {
 
 // Returns how far the output of this many stages has got.
 pub spec fn Place.down(self, stages: Int) -> Place {
-  claim result.signal == @signal.halved(max(stages, 0))
+  claim identical(result.signal, @signal.halved(max(stages, 0)))
 
   if stages <= 0 { self } else { @down(stages - 1).halved() }
 }
@@ -28,7 +28,7 @@ proof fn down_from_first(place: Place, stages: Int) {
   require stages >= 0
 
   about place.halved().down(stages)
-  claim place.halved().down(stages) == place.down(stages + 1)
+  claim identical(place.halved().down(stages), place.down(stages + 1))
 }
 
 // Says that a stage's history is the samples just before this place.
@@ -56,11 +56,11 @@ pub proof fn starts_in_silence(stages: Count, history: [F32], signal: Signal) {
 
   spec place = Place { signal, next: 0 }
   claim Cascade.new(stages).has_reached(place, history)
-  claim place.down(stages) == Place { signal: signal.halved(stages), next: -delay(stages) }
+  claim identical(place.down(stages), Place { signal: signal.halved(stages), next: -delay(stages) })
   claim signal.halved(stages).start() == -delay(stages)
 
   prove every n in 0..=stages {
-    place.down(n) == Place { signal: signal.halved(n), next: signal.halved(n).start() }
+    identical(place.down(n), Place { signal: signal.halved(n), next: signal.halved(n).start() })
   }
 
   prove every n in 0..=stages { signal.halved(n).start() == (lead_in >> n) - lead_in }
