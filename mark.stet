@@ -3,6 +3,7 @@
 
 import ./dsp/bank { Term }
 import ./dsp/chain { Progress }
+import ./dsp/encoding { Format }
 import ./dsp/quality { Quality }
 
 // This is 64 bytes, so what follows a mark is as well aligned as the buffer.
@@ -11,8 +12,8 @@ pub const mark_size = 16
 // All that a plan's filters depend on.
 pub data PlanId { input_rate: Term, output_rate: Term, quality: Quality, is_exact: Bool }
 
-// A history's mark has the totals of the stream that left it.
-pub type Mark = workspace(PlanId) | history(PlanId, Progress)
+// A history's mark has the totals of the stream that left it, and its format if it's a byte stream.
+pub type Mark = workspace(PlanId) | history(PlanId, Format?, Progress)
 
 // A float would round a large number, so each is written in digits that a float holds exactly.
 const base = 1 << 21
@@ -46,21 +47,27 @@ pub fn Mark.is_on(self, buffer: [F32]) -> Bool {
 }
 
 fn Mark.digits(self) -> [Digit; mark_size] {
-  (tag, plan, totals) = match self {
-    :workspace(id) => (workspace_tag, id, Progress {})
-    :history(id, so_far) => (history_tag, id, so_far)
+  (tag, plan, format, totals) = match self {
+    :workspace(id) => (workspace_tag, id, 0, Progress {})
+    :history(id, bytes, so_far) => (history_tag, id, number_of(bytes), so_far)
   }
 
   var digits: [Digit; mark_size] = [0; mark_size]
   digits[0] = tag
   digits[1] = Int(plan.quality)
-  digits[2] = Int(plan.is_exact)
+  digits[2] = Int(plan.is_exact) + 2 * format
   (digits[3], digits[4], _) = split(plan.input_rate)
   (digits[5], digits[6], _) = split(plan.output_rate)
   (digits[7], digits[8], digits[9]) = split(totals.consumed)
   (digits[10], digits[11], digits[12]) = split(totals.produced)
   (digits[13], digits[14], digits[15]) = split(totals.clamped)
   digits
+}
+
+// Each format has a number of its own, and none has 0.
+fn number_of(format: Format?) -> Int {
+  bytes = format else return 0
+  Int(bytes.input) + 8 * Int(bytes.output) + 64 * bytes.channels
 }
 
 fn split(number: Int) -> (Digit, Digit, Digit) {

@@ -294,7 +294,7 @@ fn Stream.check_buffers(self, workspace: [F32], history: [F32]) fails Refusal {
 
 // Returns true if the history has this stream's mark, or the stream doesn't use one.
 pub fn Stream.accepts(self, history: [F32]) -> Bool {
-  @plan.route is none or Mark.history(@plan.id(), @totals).is_on(history)
+  @plan.route is none or Mark.history(@plan.id(), none, @totals).is_on(history)
 }
 
 fn Stream.mark(self, edit history: [F32]) {
@@ -304,7 +304,7 @@ fn Stream.mark(self, edit history: [F32]) {
     @is_playing(recording, history) == @is_playing(recording, old history)
   }
 
-  if @plan.route is not none { Mark.history(@plan.id(), @totals).write(edit history) }
+  if @plan.route is not none { Mark.history(@plan.id(), none, @totals).write(edit history) }
 }
 
 // Nothing is rounded, so there's nothing to dither.
