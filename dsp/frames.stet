@@ -1,0 +1,45 @@
+// Finds the frames in input that may be cut at any byte.
+
+import ./encoding { Format, max_frame_size }
+
+pub type Reader {
+  pub readonly format: Format,
+  // The first `held` of these are the start of a frame whose end hasn't arrived.
+  partial: [u8; max_frame_size] = [0; max_frame_size],
+  pub readonly held: Size = 0,
+} where held < format.frame_size()
+
+pub fn Reader.new(format: Format) -> Reader { Reader { format } }
+
+// How many bytes a reader took, and how many frames' values it gave.
+pub data Reading { bytes: Size, frames: Size }
+
+// Takes some of the input, and puts the values of the frames that it completes at the start of
+// `values`. It only takes nothing if there's no input, or no room for the next frame's value.
+pub fn Reader.read(edit self, input: [u8], edit values: [F32]) -> Reading {
+  claim @format == old @format and result.bytes <= input.size and result.frames <= values.size
+  claim old @held + result.bytes == result.frames * @format.frame_size() + @held
+  claim if input.size > 0 and values.size > 0 { result.bytes > 0 }
+  claim if result.frames > 0 { result.bytes > 0 }
+
+  frame_size = @format.frame_size()
+  missing = frame_size - @held
+  if input.size < missing {
+    @partial[@held..@held + input.size].copy_from(input)
+    @held += input.size
+    return Reading { bytes: input.size, frames: 0 }
+  }
+
+  if values.is_empty() { return Reading { bytes: 0, frames: 0 } }
+
+  if @held > 0 {
+    @partial[@held..frame_size].copy_from(input[..missing])
+    @held = 0
+    values[0] = @format.value_of(@partial[..frame_size])
+    return Reading { bytes: missing, frames: 1 }
+  }
+
+  frames = min(input.size / frame_size, values.size)
+  @format.decode(input[..frames * frame_size], edit values[..frames])
+  Reading { bytes: frames * frame_size, frames }
+}
