@@ -6,8 +6,9 @@ must only panic explicitly
 must terminate
 
 import ./dsp/chain { Chain, Progress, Route }
-import ./dsp/halving { Place }
+import ./dsp/halving { Place, block_size }
 import ./dsp/model { Signal }
+import ./dsp/pcm
 import ./dsp/tally
 import ./mark { Mark, mark_size }
 import ./plan { Plan, Refusal }
@@ -260,12 +261,57 @@ export fn Stream.finish(
 
   @check_buffers(workspace, history)
 
+  progress = @drain(workspace, edit history, edit output)
+  @mark(edit history)
+  progress
+}
+
+// Returns how many values `advance` can be given, if there's room for this many outputs.
+internal fn Stream.appetite(self, room: Size) -> Size {
+  chain = @chain else return min(room, block_size)
+  if chain.stage.needs_input() { block_size } else { 0 }
+}
+
+// This is `convert` for a byte stream, which checks and marks the buffers itself. It takes all the
+// values, which are in 16-bit steps.
+internal fn Stream.advance(
+  edit self,
+  workspace: [F32],
+  edit history: [F32],
+  values: [F32],
+  edit output: [i16],
+) -> Progress {
+  require workspace.size >= @plan.workspace_size(), history.size >= @plan.history_size()
+  require not @has_ended, values.size <= @appetite(output.size)
+  claim @plan == old @plan and not @has_ended
+  claim is_sum(@totals, old @totals, result)
+  claim result.consumed == values.size and result.produced <= output.size
+
+  progress = if edit @chain is some(chain) {
+    chain.convert(workspace[mark_size..], edit history[mark_size..], values, edit output)
+  } else {
+    clamped = pcm.to_unfiltered_samples(values, @totals.produced, edit output[..values.size])
+    Progress { consumed: values.size, produced: values.size, clamped }
+  }
+
+  @totals.add(progress)
+  progress
+}
+
+// This is `finish`, without the checks and the mark.
+internal fn Stream.drain(
+  edit self,
+  workspace: [F32],
+  edit history: [F32],
+  edit output: [i16],
+) -> Progress {
+  require workspace.size >= @plan.workspace_size(), history.size >= @plan.history_size()
+
   @has_ended = true
   size = Int(min(@owed(), output.size))
   edit chain = @chain else return Progress {}
   progress = chain.drain(workspace[mark_size..], edit history[mark_size..], edit output[..size])
   @totals.add(progress)
-  @mark(edit history)
   progress
 }
 
@@ -286,9 +332,7 @@ export fn Stream.totals(self) -> Progress {
 }
 
 fn Stream.check_buffers(self, workspace: [F32], history: [F32]) fails Refusal {
-  if workspace.size < @plan.workspace_size() { fail :workspace_too_small(@plan.workspace_size()) }
-  if history.size < @plan.history_size() { fail :history_too_small(@plan.history_size()) }
-  if not @plan.accepts(workspace) { fail :wrong_workspace }
+  @plan.check_buffers(workspace, history)
   if not @accepts(history) { fail :wrong_history }
 }
 

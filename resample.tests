@@ -316,6 +316,25 @@ test "a stream that has ended takes no more input, and gives no more output" {
   expect call.stream.finish(call.workspace, edit call.history, edit output) == Progress {}
 }
 
+test "16-bit samples give the same output as floats, taken as the stream asks for them" (
+  pair: Pair,
+  room: Cut,
+) {
+  input = loud_noise(pair, 1500)
+  var samples = Call(rate_pairs[pair])
+  var floats = copy samples, output = List.filled(room + 1, unwritten)
+  samples.play(input)
+  while floats.stream.totals() != samples.stream.totals() {
+    piece = input[floats.stream.totals().consumed..].first_items(floats.stream.appetite(room + 1))
+    values = piece.map(sample => F32(sample))
+    step = floats.stream.advance(floats.workspace, edit floats.history, values, edit output)
+    expect step.consumed == piece.size and step != Progress {}
+    floats.heard.extend(output[..step.produced])
+  }
+
+  expect floats.heard == samples.heard
+}
+
 // The tests from here on mix up the buffers.
 
 // This is 20 ms at 44.1 kHz.

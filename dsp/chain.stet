@@ -87,6 +87,8 @@ pub fn Chain.convert<Sample: Number>(
   claim @stage.bank == old @stage.bank and @cascade.stages == old @cascade.stages
   claim result.consumed <= input.size and result.clamped <= result.produced <= output.size
   claim result.produced == output.size or (result.consumed == input.size and @stage.needs_input())
+  claim if (old @stage).needs_input() { result.consumed >= min(input.size, block_size) }
+  claim if not (old @stage).needs_input() and output.size > 0 { result.produced > 0 }
   claim @stage.made == old @stage.made + result.produced
   claim @reach() == (old self).reach() + result.consumed * @stage.bank.up
   claim output[result.produced..] == (old output)[result.produced..]
