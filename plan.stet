@@ -29,6 +29,8 @@ pub type Refusal =
   | unknown_quality
   | wrong_workspace
   | wrong_history
+  | unknown_encoding
+  | bad_channel_count
 
 // How to convert between two rates. It goes with the workspace that it was made in, and neither
 // changes afterward, so any number of streams can share them.

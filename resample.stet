@@ -1,10 +1,12 @@
-// Converts 16-bit mono audio between any two whole-number sample rates, in buffers that the caller
-// provides. Make a Plan for a pair of rates, and then a Stream for each recording.
+// Converts audio between any two whole-number sample rates, in buffers that the caller provides.
+// Make a Plan for a pair of rates, and then for each recording a Stream if it's 16-bit mono
+// samples, or a ByteStream for other encodings and more channels.
 
 // A panic would abort the daemon, so every index, size and product has to be proved safe.
 must only panic explicitly
 must terminate
 
+import ./byte_stream
 import ./dsp/chain { Chain, Progress, Route }
 import ./dsp/halving { Place, block_size }
 import ./dsp/model { Signal }
@@ -13,6 +15,8 @@ import ./dsp/tally
 import ./mark { Mark, mark_size }
 import ./plan { Plan, Refusal }
 import ./recording { Recording, copying_is_right }
+
+pub type ByteStream = byte_stream.ByteStream
 
 // One recording on its way through a plan. Pass each call the plan's workspace, and the history
 // as the stream's last call left it, or exact copies of them.

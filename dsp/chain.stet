@@ -18,7 +18,7 @@ pub data Route { halvings: halving.Count, bank: Bank }
 // The history is the polyphase stage's line, followed by what the halvings remember.
 pub fn Route.history_size(self) -> Size { line_size(@bank) + @halvings * stage_history }
 
-// Counts of samples.
+// Counts of samples, except that a byte stream counts what it consumed and produced in bytes.
 pub data Progress {
   // Read from the input.
   consumed: Tally = 0,

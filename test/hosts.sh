@@ -5,8 +5,8 @@ set -eu
 stet build --lib c resample.stet -o dist/c
 
 # A claim can't see the entry point, which aborts if C passes a value that a parameter's type rules
-# out. The header lists the exports that may stop, and only the two that count samples may be there.
-if grep ' may stop: ' dist/c/resample.h | grep -Ev '^// Stream\.(convert|finish) may stop: keeps a guard'; then
+# out. The header lists the exports that may stop, and only those that count samples may be there.
+if grep ' may stop: ' dist/c/resample.h | grep -Ev '^// (Byte)?Stream\.(convert|finish) may stop: keeps a guard'; then
   echo "an export may abort the daemon: take any value that C can pass, and refuse the bad ones"
   exit 1
 fi

@@ -39,6 +39,8 @@ static _Noreturn void refuse(resample_Refusal refusal) {
       [resample_Refusal_unknown_quality] = "there's no such quality",
       [resample_Refusal_wrong_workspace] = "the workspace isn't this plan's",
       [resample_Refusal_wrong_history] = "the history isn't this stream's",
+      [resample_Refusal_unknown_encoding] = "there's no such encoding",
+      [resample_Refusal_bad_channel_count] = "there can be 1 to 8 channels",
   };
   quit(2, reasons[refusal.kind]);
 }
