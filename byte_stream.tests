@@ -1,5 +1,8 @@
 import codec
+import math { tau }
+import random
 import ./dsp/encoding { float_bytes, widened }
+import ./dsp/g711
 import ./dsp/quality { Quality }
 import ./plan { ample_workspace, enough_history }
 
@@ -133,4 +136,179 @@ test "an output sample is never split" {
   expect call.heard == hex("01 00 FE FF")
   _ = call.offer(input[first.consumed..], 5)
   expect call.heard == hex("01 00 FE FF 03 00")
+}
+
+test "detail under one step comes through in the mean" {
+  rate = each(u32(8000), 48_000)
+  input = List.filled_by(3 * 10 * Int(rate), i => if i % 3 == 0 { u8(64) } else { 0 })
+  samples = Call(:signed_24, rates: (rate, 8000)).after(input).samples()
+  expect samples.size == 80_000
+  expect 0.24 < F64(samples.sum(sample => Int(sample))) / 80_000.0 < 0.26
+}
+
+// The tests from here on use the filters.
+
+// Returns what a stream of 16-bit samples gives for a whole recording, and how many it clamped.
+fn Call.as_samples(self, input: [i16]) -> (List<i16>, Int) {
+  plan = @stream.plan()
+  var history = @history
+  var output = List.filled(input.size * plan.output_rate / plan.input_rate + 2, i16(0))
+  var stream = Stream.new(plan, edit history)
+  body = stream.convert(@workspace, edit history, input, edit output)
+  _ = stream.finish(@workspace, edit history, edit output[body.produced..])
+  output.truncate(stream.totals().produced)
+  (output, stream.totals().clamped)
+}
+
+fn sine(hertz: F64, rate: Int, index: Int) -> F64 { (tau * hertz * F64(index) / F64(rate)).sin() }
+
+fn second_of_tone() -> List<i16> {
+  List.filled_by(44_100, i => i16((10_000.0 * sine(1000.0, 44_100, i)).round().to_int_clamped()))
+}
+
+test "a studio prompt gives the A-law codes of its 16-bit samples, however it's fed" {
+  (size, room) = each((264_600, 8001), (each(1, 7, 4096), each(1, 160)))
+  tone = second_of_tone()
+  var call = Call(:signed_24, 2, :a_law, (44_100, 8000))
+  (samples, _) = call.as_samples(tone)
+  for piece in widened(tone, :signed_24, 2).chunks(size) { call.play(piece, room) }
+  call.hang_up(room)
+
+  expect call.heard == samples.map(sample => g711.a_law_code(sample))
+  expect call.stream.totals() == Progress { consumed: 264_600, produced: 8000, clamped: 0 }
+}
+
+fn two_tones() -> List<F32> {
+  List.filled_by(48_000, i => F32(0.5 * sine(1000.0, 48_000, i) + 0.8 * sine(10_000.0, 48_000, i)))
+}
+
+test "a peak that the filters remove isn't clamped" {
+  call = Call(:float_32, rates: (48_000, 8000)).after(float_bytes(two_tones()))
+  samples = call.samples()
+  expect samples.size == 8000 and call.stream.totals().clamped == 0
+  for i in 200..7800 {
+    expect F64(samples[i]).is_near(16_384.0 * sine(1000.0, 8000, i), 3.0)
+  }
+}
+
+test "a float that isn't a number doesn't spread through the filters" {
+  call = Call(:float_32, rates: (48_000, 8000))
+  var damaged = two_tones(), silenced = two_tones()
+  at = each(24_000, 24_001)
+  (damaged[at], silenced[at]) = (F32.nan(), 0.0)
+  expect call.after(float_bytes(damaged)).heard == call.after(float_bytes(silenced)).heard
+}
+
+test "a peak that the filters keep is clamped and counted, and gets the top code" {
+  (output, high, low) =
+    each((Encoding.signed_16, "FF 7F", "00 80"), (:a_law, "AA", "2A"), (:mu_law, "80", "00"))
+
+  rate = each(u32(8000), 44_100)
+  (level, code) = each((1.27, high), (F64.infinity(), high), (-1.27, low), (-1e30, low))
+  call =
+    Call(:float_32, 1, output, (rate, 8000)).after(float_bytes(List.filled(rate / 10, F32(level))))
+
+  // The filters ring where the recording starts and ends.
+  codes = call.heard.chunks(output.width).map(bytes => bytes.list())
+  expect codes.size == 800 and codes[5..795].all(bytes => bytes == hex(code))
+  expect 790 <= call.stream.totals().clamped <= 800
+}
+
+test "an incomplete last frame is consumed and dropped" {
+  input = widened(second_of_tone(), :signed_24, 2)
+  call = Call(:signed_24, 2, rates: (44_100, 8000))
+  ragged = call.after(input[..2651])
+  expect ragged.stream.totals() == Progress { consumed: 2651, produced: 160, clamped: 0 }
+  expect ragged.heard == call.after(input[..2646]).heard
+}
+
+// Between them, these take every kind of route.
+const rate_pairs: List<(u32, u32)> = [
+  (8000, 8000),
+  (16_000, 8000),
+  (48_000, 8000),
+  (192_000, 8000),
+  (8000, 48_000),
+  (8001, 8000),
+  (7, 3),
+]
+
+type Pair = Int where 0 <= it < 7
+type Cut = Int where 0 <= it <= 3000
+
+fn Call.drawn(format: Format, pair: Pair) -> Call {
+  Call(format.input, format.channels, format.output, rate_pairs[pair], :low)
+}
+
+// As floats, these are of every size, and some aren't numbers.
+fn random_bytes(seed: Int, size: Size) -> List<u8> {
+  var rng = random.new(seed)
+  List.filled_by(size, _ => u8(rng.below(256)))
+}
+
+test "cutting the input and the output at any bytes changes nothing, and the count is exact" (
+  format: Format,
+  pair: Pair,
+  extra: Cut,
+  cuts: List<(Cut, Cut)>,
+) {
+  input = random_bytes(extra, 600 * format.frame_size() + extra)
+  var pieces = Call.drawn(format, pair), at = 0
+  whole = pieces.after(input)
+  for (size, room) in cuts {
+    piece = input[at..].first_items(size)
+    progress = pieces.offer(piece, room)
+    expect progress.consumed == piece.size or pieces.is_full(room, progress)
+    at += progress.consumed
+  }
+
+  pieces.play(input[at..])
+  pieces.hang_up(2 + cuts.size)
+  expect pieces.heard == whole.heard and pieces.stream.totals() == whole.stream.totals()
+
+  (input_rate, output_rate) = rate_pairs[pair]
+  due = (input.size / format.frame_size() * output_rate).ceil_div(input_rate)
+  expect whole.heard.size == due * format.output.width
+  expect whole.stream.totals().consumed == input.size
+  expect whole.stream.totals().produced == whole.heard.size
+}
+
+test "a widened recording gives the samples that it gives as it is, and clamps as many" (
+  format: Format,
+  pair: Pair,
+  seed: Int,
+) {
+  encoding = if format.input.width == 1 { :signed_16 } else { format.input }
+  recording = random_bytes(seed, 3000).load_le16s(bits => i16.wrap(bits))
+  call = Call.drawn(Format { ..format, input: encoding }, pair)
+  (samples, clamped) = call.as_samples(recording)
+
+  ended = call.after(widened(recording, encoding, format.channels))
+  expect ended.stream.totals().clamped == clamped
+  expect ended.heard == match format.output {
+    :a_law => samples.map(sample => g711.a_law_code(sample))
+    :mu_law => samples.map(sample => g711.mu_law_code(sample))
+    else => widened(samples, :signed_16)
+  }
+}
+
+test "room for just its output is enough for a call to take all its input" (
+  format: Format,
+  pair: Pair,
+  size: Cut,
+) {
+  input = random_bytes(size, size)
+  var roomy = Call.drawn(format, pair)
+  var tight = copy roomy
+  progress = roomy.offer(input, 40_000)
+  expect progress.consumed == size and tight.offer(input, progress.produced) == progress
+}
+
+test "ending while output is still waiting loses none of it" {
+  input = random_bytes(1, 300)
+  var hasty = Call(:a_law, rates: (8000, 48_000))
+  patient = hasty.after(input)
+  expect hasty.offer(input, 1) == Progress { consumed: 300, produced: 0, clamped: 0 }
+  hasty.hang_up()
+  expect hasty.heard == patient.heard
 }
