@@ -68,6 +68,48 @@ static inline resample_Progress finish(Call *call, int16_t *output, size_t room)
   return step.ok;
 }
 
+// What a byte stream reads and writes.
+typedef struct {
+  resample_Encoding input;
+  uint32_t channels;
+  resample_Encoding output;
+} Format;
+
+static inline size_t width_of(resample_Encoding encoding) { return (size_t[]){2, 1, 1, 1, 3, 4, 4}[encoding]; }
+
+typedef struct {
+  const Conversion *conversion;
+  resample_ByteStream stream;
+  resample_MutableF32Slice history;
+} ByteCall;
+
+// Free its history afterward.
+static inline ByteCall start_byte_call(const Conversion *conversion, Format format) {
+  size_t size = (size_t)resample_Plan_history_size(&conversion->plan);
+  resample_MutableF32Slice history = {allocate(size * sizeof(float)), size};
+  resample_ByteStreamOrRefusal started =
+      resample_ByteStream_new(&conversion->plan, history, format.input, format.channels, format.output);
+  CHECK(started.kind == resample_ByteStreamOrRefusal_ok, "refused");
+  return (ByteCall){conversion, started.ok, history};
+}
+
+static inline resample_Progress convert_bytes(ByteCall *call, const uint8_t *input, size_t size, uint8_t *output,
+                                              size_t room) {
+  resample_F32Slice workspace = {call->conversion->workspace, call->conversion->workspace_size};
+  resample_ProgressOrRefusal step = resample_ByteStream_convert(
+      &call->stream, workspace, call->history, (resample_Bytes){input, size}, (resample_MutableBytes){output, room});
+  CHECK(step.kind == resample_ProgressOrRefusal_ok, "refused");
+  return step.ok;
+}
+
+static inline resample_Progress finish_bytes(ByteCall *call, uint8_t *output, size_t room) {
+  resample_F32Slice workspace = {call->conversion->workspace, call->conversion->workspace_size};
+  resample_ProgressOrRefusal step =
+      resample_ByteStream_finish(&call->stream, workspace, call->history, (resample_MutableBytes){output, room});
+  CHECK(step.kind == resample_ProgressOrRefusal_ok, "refused");
+  return step.ok;
+}
+
 static inline size_t output_size(const Conversion *conversion, size_t input_size) {
   return (size_t)(((unsigned __int128)input_size * conversion->to + conversion->from - 1) / conversion->from);
 }
