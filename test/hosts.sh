@@ -27,5 +27,19 @@ dist/tones_test
 compile streams_test
 dist/streams_test
 
+compile bytes_test
+dist/bytes_test
+
+# Each kind of stream has a type of its own, so the compiler stops one from reaching the other's calls.
+passes() {
+  printf '#include "resample.h"\nvoid f(resample_%s *stream) { resample_%s_totals(stream); }\n' "$1" "$2" |
+    cc -Werror -fsyntax-only -iquote dist/c -x c - 2> /dev/null
+}
+
+if ! passes Stream Stream || ! passes ByteStream ByteStream || passes Stream ByteStream || passes ByteStream Stream; then
+  echo "each kind of stream has to compile with its own calls, and not with the other's"
+  exit 1
+fi
+
 # The benchmark is only built here. Run dist/bench on a quiet machine.
 compile bench

@@ -12,8 +12,13 @@ static float workspace[resample_enough_workspace];
 _Static_assert(resample_Refusal_zero_rate == 0 && resample_Refusal_workspace_too_small == 1 &&
                    resample_Refusal_history_too_small == 2 && resample_Refusal_already_ended == 3 &&
                    resample_Refusal_unknown_quality == 4 && resample_Refusal_wrong_workspace == 5 &&
-                   resample_Refusal_wrong_history == 6,
+                   resample_Refusal_wrong_history == 6 && resample_Refusal_unknown_encoding == 7 &&
+                   resample_Refusal_bad_channel_count == 8,
                "a refusal's number has changed");
+_Static_assert(resample_Encoding_signed_16 == 0 && resample_Encoding_a_law == 1 && resample_Encoding_mu_law == 2 &&
+                   resample_Encoding_unsigned_8 == 3 && resample_Encoding_signed_24 == 4 &&
+                   resample_Encoding_signed_32 == 5 && resample_Encoding_float_32 == 6,
+               "an encoding's number has changed");
 
 // A daemon reads its level from a setting, so it may be any number.
 static void test_unknown_quality(void) {
@@ -46,6 +51,29 @@ static void test_any_numbers(void) {
         }
 }
 
+// Whatever numbers it's given, starting a byte stream returns. A refusal gives the first true reason,
+// and writes nothing.
+static void test_any_format(uint32_t from) {
+  const int64_t numbers[] = {INT64_MIN, -256, -1, 0, 1, 2, 3, 6, 7, 8, 9, 256, 257, (INT64_C(1) << 32) + 1, INT64_MAX};
+  Conversion conversion = plan_conversion(from, 8000, resample_Quality_high, resample_enough_workspace);
+  static float history[resample_enough_history], blank[resample_enough_history];
+  for (size_t i = 0; i < COUNT(numbers); i++)
+    for (size_t c = 0; c < COUNT(numbers); c++)
+      for (size_t o = 0; o < COUNT(numbers); o++) {
+        int64_t input = numbers[i], channels = numbers[c], output = numbers[o];
+        int expected = input < 0 || input > 6 || output < 0 || output > 2 ? resample_Refusal_unknown_encoding
+                       : channels < 1 || channels > 8                     ? resample_Refusal_bad_channel_count
+                                                                          : -1;
+        memset(history, 0, sizeof history);
+        resample_ByteStreamOrRefusal started = resample_ByteStream_new(
+            &conversion.plan, (resample_MutableF32Slice){history, COUNT(history)}, input, channels, output);
+        CHECK((started.kind == resample_ByteStreamOrRefusal_ok ? -1 : started.failed.kind) == expected,
+              "%lld, %lld, %lld", (long long)input, (long long)channels, (long long)output);
+        CHECK(expected == -1 || memcmp(history, blank, sizeof history) == 0, "a refusal wrote");
+      }
+  free(conversion.workspace);
+}
+
 static void test_null_buffers(void) {
   resample_PlanOrRefusal asked = resample_Plan_new(44100, 8000, resample_Quality_high, (resample_MutableF32Slice){0});
   CHECK(asked.kind == resample_PlanOrRefusal_failed && asked.failed.kind == resample_Refusal_workspace_too_small,
@@ -58,6 +86,12 @@ static void test_null_buffers(void) {
   CHECK(convert(&call, input, COUNT(input), NULL, 0).consumed == COUNT(input), "it fits in the history");
   CHECK(finish(&call, NULL, 0).produced == 0 && finish(&call, output, COUNT(output)).produced == 80, "lost samples");
   free(call.history.data);
+
+  ByteCall bytes = start_byte_call(&conversion, (Format){resample_Encoding_signed_24, 2, resample_Encoding_a_law});
+  CHECK(convert_bytes(&bytes, NULL, 0, NULL, 0).consumed == 0, "consumed nothing");
+  CHECK(convert_bytes(&bytes, (uint8_t[7]){0}, 7, NULL, 0).consumed == 7, "it fits in the history");
+  CHECK(finish_bytes(&bytes, NULL, 0).produced == 0 && finish_bytes(&bytes, (uint8_t[2]){0}, 2).produced == 1, "lost it");
+  free(bytes.history.data);
   free(conversion.workspace);
 }
 
@@ -96,21 +130,37 @@ static void test_filled_buffers(void) {
   }
 }
 
-// Makes a call of `convert` in a child process, and returns true if that was aborted.
-static bool aborts(Call call, const int16_t *input, int16_t *output, size_t size) {
+// Forks a child that can abort quietly.
+static pid_t start_child(void) {
   pid_t child = fork();
   CHECK(child >= 0, "no process");
   if (child == 0) {
     setrlimit(RLIMIT_CORE, &(struct rlimit){0, 0});
     close(STDERR_FILENO);
-    convert(&call, input, size, output, size);
-    _exit(0);
   }
+  return child;
+}
+
+// Ends the child, and in the parent returns true if it was aborted before it got here.
+static bool was_aborted(pid_t child) {
+  if (child == 0) _exit(0);
 
   int status;
   CHECK(waitpid(child, &status, 0) == child, "lost the child");
   CHECK(status == 0 || (WIFSIGNALED(status) && WTERMSIG(status) == SIGABRT), "status %d", status);
   return status != 0;
+}
+
+static bool aborts(Call call, const int16_t *input, int16_t *output, size_t size) {
+  pid_t child = start_child();
+  if (child == 0) convert(&call, input, size, output, size);
+  return was_aborted(child);
+}
+
+static bool bytes_abort(ByteCall call, const uint8_t *input, uint8_t *output, size_t size) {
+  pid_t child = start_child();
+  if (child == 0) convert_bytes(&call, input, size, output, size);
+  return was_aborted(child);
 }
 
 // The proofs take it that buffers are apart, so an overlap must never reach the proved code.
@@ -124,6 +174,12 @@ static void test_overlaps(void) {
   CHECK(aborts(call, samples, samples, size), "in place");
   free(call.history.data);
 
+  uint8_t bytes[2 * size] = {0};
+  ByteCall line = start_byte_call(&whole, (Format){resample_Encoding_mu_law, 1, resample_Encoding_a_law});
+  CHECK(!bytes_abort(line, bytes, bytes + size, size), "bytes side by side");
+  CHECK(bytes_abort(line, bytes, bytes + size - 1, size), "one byte shared");
+  free(line.history.data);
+
   // A history can lie in the rest of the workspace, if calls are passed just the plan's part.
   call.history.data = whole.workspace + whole.workspace_size;
   call.stream = resample_Stream_new(&whole.plan, call.history).ok;
@@ -136,6 +192,8 @@ static void test_overlaps(void) {
 int main(void) {
   test_any_numbers();
   test_unknown_quality();
+  test_any_format(8000);
+  test_any_format(44100);
   test_null_buffers();
   test_filled_buffers();
   test_overlaps();
