@@ -5,9 +5,10 @@ import ./dsp/chain { Progress }
 import ./dsp/encoding { Channels, Encoding, Format, OutputEncoding }
 import ./dsp/frames { Reader }
 import ./dsp/halving { block_size }
+import ./dsp/tally
 import ./mark { Mark }
 import ./plan { Plan, Refusal }
-import ./resample { Stream }
+import ./resample { Stream, is_kept_past, is_sum }
 
 // An input's encodings are the numbers from 0 up to this one.
 export const highest_input_encoding: Encoding = :float_32
@@ -23,10 +24,64 @@ pub type ByteStream {
   inner: Stream,
   totals: Progress = Progress {},
 }
+  claim @totals.consumed == @inner.totals().consumed * @reader.format.frame_size() + @reader.held
+  claim @totals.produced == @inner.totals().produced * @reader.format.output.width
+  claim @totals.clamped == @inner.totals().clamped
 
 pub fn ByteStream.plan(self) -> Plan { @inner.plan }
 pub fn ByteStream.format(self) -> Format { @reader.format }
 pub fn ByteStream.has_ended(self) -> Bool { @inner.has_ended }
+
+// How many whole frames it has consumed.
+spec fn ByteStream.frames(self) -> Int { @totals.consumed / @format().frame_size() }
+
+// How many bytes of output those call for.
+spec fn ByteStream.due(self) -> Int {
+  (@frames() * @plan().output_rate).ceil_div(@plan().input_rate) * @format().output.width
+}
+
+// Says that it holds back less than 256 samples of the lower rate.
+spec fn ByteStream.is_keeping_up(self) -> Bool {
+  samples = @totals.produced / @format().output.width
+  @frames() * @plan().output_rate - samples * @plan().input_rate
+    < 256 * max(@plan().input_rate, @plan().output_rate)
+}
+
+// Says that a call left room in its output for another sample.
+spec fn ByteStream.left_room(self, output: [u8], progress: Progress) -> Bool {
+  output.size - progress.produced >= @format().output.width
+}
+
+spec fn ByteStream.has_setup_of(self, other: ByteStream) -> Bool {
+  @plan() == other.plan() and @format() == other.format()
+}
+
+// Says that this stream accepts the history, and that any other which needs one does so exactly if
+// it's a byte stream with a like plan, and the same format and totals.
+spec fn ByteStream.owns(self, history: [F32]) -> Bool {
+  @accepts(history)
+    and every other: ByteStream {
+      if @plan().route is not none and other.plan().route is not none {
+        other.accepts(history)
+          == (other.plan().is_like(@plan())
+            and other.format() == @format()
+            and other.totals == @totals)
+      }
+    }
+    and every other: Stream {
+      if @plan().route is not none and other.plan.route is not none { not other.accepts(history) }
+    }
+}
+
+// The first thing that's wrong with a call's buffers, if anything is.
+spec fn ByteStream.fault(self, workspace: [F32], history: [F32]) -> Refusal? {
+  plan = @plan()
+  if workspace.size < plan.workspace_size() { return :workspace_too_small(plan.workspace_size()) }
+  if history.size < plan.history_size() { return :history_too_small(plan.history_size()) }
+  if not plan.accepts(workspace) { return :wrong_workspace }
+  if not @accepts(history) { return :wrong_history }
+  none
+}
 
 // Starts a recording whose frames have from 1 to 8 interleaved channels. The encodings are
 // Encoding's constants, and the output is mono, in 16-bit, A-law or mu-law. The history needn't be
@@ -38,6 +93,29 @@ export fn ByteStream.new(
   channel_count: Int,
   output_encoding: Int,
 ) -> ByteStream fails Refusal {
+  spec has_encodings = 0 <= input_encoding <= 6 and 0 <= output_encoding <= 2
+  spec has_channels = 1 <= channel_count <= 8
+  claim never allocates
+  claim never panics
+  claim succeeds == (has_encodings and has_channels and history.size >= plan.history_size())
+  claim (fails :unknown_encoding) == (not has_encodings)
+  claim (fails :bad_channel_count) == (has_encodings and not has_channels)
+  claim if fails and has_encodings and has_channels {
+    fails :history_too_small(least) and least == plan.history_size()
+  }
+
+  claim is_kept_past(if succeeds { plan.history_size() } else { 0 }, history, old history)
+  claim if succeeds {
+    result.plan() == plan
+      and Int(result.format().input) == input_encoding
+      and result.format().channels == channel_count
+      and Int(result.format().output) == output_encoding
+      and result.totals == Progress {}
+      and not result.has_ended()
+  }
+
+  claim if succeeds { result.owns(history) }
+
   // If the parameters had these types, any other number from C would abort the daemon.
   input = Encoding.all.get(input_encoding) else fail :unknown_encoding
   known = Encoding.all.get(output_encoding) else fail :unknown_encoding
@@ -61,11 +139,46 @@ export fn ByteStream.convert(
   input: [u8],
   edit output: [u8],
 ) -> Progress fails Refusal {
+  spec fault = (old self).fault(workspace, old history)
+  claim never allocates
+  claim never panics except [tally.add]
+  claim succeeds == (not (old self).has_ended() and fault is none)
+  claim if (old self).has_ended() { fails :already_ended }
+  claim if fails refusal { (old self).has_ended() or fault == refusal }
+
+  claim @has_setup_of(old self) and @has_ended() == (old self).has_ended()
+  claim if succeeds { @owns(history) }
+  claim if fails {
+    self == old self and identical(history, old history) and output == old output
+  }
+
+  claim if succeeds {
+    is_sum(@totals, old @totals, result)
+      and result.consumed <= input.size
+      and result.produced <= output.size
+  }
+
+  claim if succeeds {
+    is_kept_past(result.produced, output, old output)
+      and is_kept_past(@plan().history_size(), history, old history)
+  }
+
+  // It never splits a sample, or gets ahead of its input.
+  claim @totals.produced % @format().output.width == 0 and @totals.produced <= @due()
+  claim if succeeds and @left_room(output, result) {
+    result.consumed == input.size and @is_keeping_up()
+  }
+
   if @has_ended() { fail :already_ended }
   @check_buffers(workspace, history)
 
   var progress = Progress {}
   loop {
+    invariant @has_setup_of(old self) and not @has_ended()
+    invariant is_sum(@totals, old @totals, progress)
+    invariant progress.consumed <= input.size
+    invariant is_kept_past(progress.produced, output, old output)
+    invariant is_kept_past(@plan().history_size(), history, old history)
     decreases input.size - progress.consumed + output.size - progress.produced
 
     step = @convert_block(
@@ -74,8 +187,8 @@ export fn ByteStream.convert(
       input[progress.consumed..],
       edit output[progress.produced..],
     )
-    if step.consumed == 0 and step.produced == 0 { break }
     progress.add(step)
+    if step.consumed == 0 and step.produced == 0 { break }
   }
 
   @mark(edit history)
@@ -91,15 +204,44 @@ export fn ByteStream.finish(
   edit history: [F32],
   edit output: [u8],
 ) -> Progress fails Refusal {
+  spec fault = (old self).fault(workspace, old history)
+  claim never allocates
+  claim never panics except [tally.add]
+  claim succeeds == (fault is none)
+  claim if fails refusal { fault == refusal }
+  claim @has_setup_of(old self) and (fails or @has_ended())
+  claim if succeeds { @owns(history) }
+  claim if fails {
+    self == old self and identical(history, old history) and output == old output
+  }
+
+  claim if succeeds {
+    is_sum(@totals, old @totals, result) and result.consumed == 0 and result.produced <= output.size
+  }
+
+  claim if succeeds {
+    is_kept_past(result.produced, output, old output)
+      and is_kept_past(@plan().history_size(), history, old history)
+  }
+
+  // It never splits a sample, and given room, it ends on exactly the count that the input calls
+  // for.
+  claim @totals.produced % @format().output.width == 0 and @totals.produced <= @due()
+  claim if succeeds and @left_room(output, result) { @totals.produced == @due() }
+
   @check_buffers(workspace, history)
 
   var progress = Progress {}
   loop {
+    invariant @has_setup_of(old self)
+    invariant is_sum(@totals, old @totals, progress) and progress.consumed == 0
+    invariant is_kept_past(progress.produced, output, old output)
+    invariant is_kept_past(@plan().history_size(), history, old history)
     decreases output.size - progress.produced
 
     step = @finish_block(workspace, edit history, edit output[progress.produced..])
-    if step.produced == 0 { break }
     progress.add(step)
+    if step.produced == 0 { break }
   }
 
   @mark(edit history)
@@ -124,6 +266,13 @@ fn ByteStream.convert_block(
 ) -> Progress {
   require workspace.size >= @plan().workspace_size(), history.size >= @plan().history_size()
   require not @has_ended()
+  claim @has_setup_of(old self) and not @has_ended()
+  claim is_sum(@totals, old @totals, result) and result.consumed <= input.size
+  claim is_kept_past(result.produced, output, old output)
+  claim is_kept_past(@plan().history_size(), history, old history)
+  claim if result.consumed == 0 and result.produced == 0 and @left_room(output, result) {
+    input.is_empty() and @is_keeping_up()
+  }
 
   var values = [F32(0); block_size], samples = [i16(0); block_size]
   width = @format().output.width
@@ -150,6 +299,11 @@ fn ByteStream.finish_block(
   edit output: [u8],
 ) -> Progress {
   require workspace.size >= @plan().workspace_size(), history.size >= @plan().history_size()
+  claim @has_setup_of(old self) and @has_ended()
+  claim is_sum(@totals, old @totals, result) and result.consumed == 0
+  claim is_kept_past(result.produced, output, old output)
+  claim is_kept_past(@plan().history_size(), history, old history)
+  claim if result.produced == 0 and @left_room(output, result) { @totals.produced == @due() }
 
   var samples = [i16(0); block_size]
   width = @format().output.width
@@ -173,6 +327,7 @@ pub fn ByteStream.accepts(self, history: [F32]) -> Bool {
 
 fn ByteStream.mark(self, edit history: [F32]) {
   require history.size >= @plan().history_size()
+  claim @owns(history) and is_kept_past(@plan().history_size(), history, old history)
 
   if @plan().route is not none {
     Mark.history(@plan().id(), @format(), @totals).write(edit history)

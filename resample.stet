@@ -42,7 +42,7 @@ pub type Stream {
   }
 
 // How many outputs the input so far calls for.
-spec fn Stream.due(self) -> Int {
+internal spec fn Stream.due(self) -> Int {
   (@totals.consumed * @plan.output_rate).ceil_div(@plan.input_rate)
 }
 
@@ -62,13 +62,17 @@ pub spec fn Stream.is_playing(self, recording: Recording, history: [F32]) -> Boo
 }
 
 // Says that this stream accepts the history, and that any other which needs one does so exactly if
-// it has a like plan and the same totals.
+// it has a like plan and the same totals. No byte stream that needs one does.
 spec fn Stream.owns(self, history: [F32]) -> Bool {
-  @accepts(history) and every other: Stream {
-    if @plan.route is not none and other.plan.route is not none {
-      other.accepts(history) == (other.plan.is_like(@plan) and other.totals == @totals)
+  @accepts(history)
+    and every other: Stream {
+      if @plan.route is not none and other.plan.route is not none {
+        other.accepts(history) == (other.plan.is_like(@plan) and other.totals == @totals)
+      }
     }
-  }
+    and every other: ByteStream {
+      if @plan.route is not none and other.plan().route is not none { not other.accepts(history) }
+    }
 }
 
 // The first thing that's wrong with a call's buffers, if anything is.
@@ -81,11 +85,11 @@ spec fn Stream.fault(self, workspace: [F32], history: [F32]) -> Refusal? {
 }
 
 // Says that a buffer is as it was from `used` on.
-spec fn is_kept_past<T: Exact>(used: Int, buffer: [T], before: [T]) -> Bool {
+internal spec fn is_kept_past<T: Exact>(used: Int, buffer: [T], before: [T]) -> Bool {
   0 <= used <= buffer.size == before.size and identical(buffer[used..], before[used..])
 }
 
-spec fn is_sum(total: Progress, before: Progress, step: Progress) -> Bool {
+internal spec fn is_sum(total: Progress, before: Progress, step: Progress) -> Bool {
   total.consumed == before.consumed + step.consumed
     and total.produced == before.produced + step.produced
     and total.clamped == before.clamped + step.clamped
@@ -290,6 +294,12 @@ internal fn Stream.advance(
   claim @plan == old @plan and not @has_ended
   claim is_sum(@totals, old @totals, result)
   claim result.consumed == values.size and result.produced <= output.size
+  claim is_kept_past(@plan.history_size(), history, old history)
+  claim if (old self).appetite(output.size) == 0 and output.size > 0 { result.produced > 0 }
+  claim if result.produced < output.size {
+    @totals.consumed * @plan.output_rate - @totals.produced * @plan.input_rate
+      < 256 * max(@plan.input_rate, @plan.output_rate)
+  }
 
   progress = if edit @chain is some(chain) {
     chain.convert(workspace[mark_size..], edit history[mark_size..], values, edit output)
@@ -299,6 +309,10 @@ internal fn Stream.advance(
   }
 
   @totals.add(progress)
+  proof if @plan.route is some(route) and @chain is some(chain) {
+    backlog_is_bounded(@plan, route, chain, @totals)
+  }
+
   progress
 }
 
@@ -310,6 +324,24 @@ internal fn Stream.drain(
   edit output: [i16],
 ) -> Progress {
   require workspace.size >= @plan.workspace_size(), history.size >= @plan.history_size()
+  claim @plan == old @plan and @has_ended
+  claim is_sum(@totals, old @totals, result) and result.consumed == 0
+  claim result.produced == min(output.size, (old self).due() - old @totals.produced)
+  claim is_kept_past(result.produced, output, old output)
+  claim is_kept_past(@plan.history_size(), history, old history)
+  claim every recording: Recording {
+    if (old self).is_playing(recording, old history)
+        and recording.samples.size == @totals.consumed {
+      @is_playing(recording, history)
+        and recording.gives(
+          @plan,
+          workspace,
+          old @totals.produced,
+          output[..result.produced],
+          result.clamped,
+        )
+    }
+  }
 
   @has_ended = true
   size = Int(min(@owed(), output.size))
@@ -368,6 +400,7 @@ proof fn backlog_is_bounded(plan: Plan, route: Route, chain: Chain, totals: Prog
 
   spec backlog = totals.consumed * plan.output_rate - totals.produced * plan.input_rate
   claim backlog >= 0
+  claim totals.produced <= (totals.consumed * plan.output_rate).ceil_div(plan.input_rate)
   claim if chain.stage.needs_input() { backlog < 256 * max(plan.input_rate, plan.output_rate) }
 
   up = route.bank.up

@@ -102,6 +102,11 @@ pub fn Chain.convert<Sample: Number>(
 
   var progress = Progress {}, block = [F32(0); block_size]
   loop {
+    invariant if progress.consumed == 0 and progress.produced == 0 { @stage == old @stage }
+    invariant if (old @stage).needs_input() {
+      progress == Progress {} or progress.consumed >= min(input.size, block_size)
+    }
+
     invariant @reach() == (old self).reach() + progress.consumed * @stage.bank.up
     invariant every place: Place {
       if (old self).has_reached(place, old history)
