@@ -1,6 +1,7 @@
 // A stream that reads and writes bytes. It decodes frames to floats, runs them through a stream of
 // samples, and encodes what comes out.
 
+import ./byte_recording { ByteRecording, decoding_is_right, encoding_is_right }
 import ./dsp/chain { Progress }
 import ./dsp/encoding { Channels, Encoding, Format, OutputEncoding }
 import ./dsp/frames { Reader }
@@ -31,6 +32,33 @@ pub type ByteStream {
 pub fn ByteStream.plan(self) -> Plan { @inner.plan }
 pub fn ByteStream.format(self) -> Format { @reader.format }
 pub fn ByteStream.has_ended(self) -> Bool { @inner.has_ended }
+
+// Says that the stream and its history are as they should be, if what it has consumed is the start
+// of this recording.
+pub spec fn ByteStream.is_playing(self, recording: ByteRecording, history: [F32]) -> Bool {
+  @inner.is_playing(recording.decoded(@format()), history)
+    and recording.has(@totals.consumed - @reader.held, @reader.kept())
+}
+
+// Says that what a call produced and clamped is the latest of the recording's output.
+pub spec fn ByteStream.gave(
+  self,
+  recording: ByteRecording,
+  workspace: [F32],
+  output: [u8],
+  progress: Progress,
+) -> Bool {
+  first = @totals.produced - progress.produced
+  progress.produced <= output.size
+    and recording.gives(
+      @format(),
+      @plan(),
+      workspace,
+      first,
+      output[..progress.produced],
+      progress.clamped,
+    )
+}
 
 // How many whole frames it has consumed.
 spec fn ByteStream.frames(self) -> Int { @totals.consumed / @format().frame_size() }
@@ -115,6 +143,9 @@ export fn ByteStream.new(
   }
 
   claim if succeeds { result.owns(history) }
+  claim every recording: ByteRecording {
+    if succeeds { result.is_playing(recording, history) }
+  }
 
   // If the parameters had these types, any other number from C would abort the daemon.
   input = Encoding.all.get(input_encoding) else fail :unknown_encoding
@@ -169,6 +200,15 @@ export fn ByteStream.convert(
     result.consumed == input.size and @is_keeping_up()
   }
 
+  // It gives the recording's next bytes, and counts the clamped samples, wherever it's cut.
+  claim every recording: ByteRecording {
+    if succeeds
+        and (old self).is_playing(recording, old history)
+        and recording.has(old @totals.consumed, input[..result.consumed]) {
+      @is_playing(recording, history) and @gave(recording, workspace, output, result)
+    }
+  }
+
   if @has_ended() { fail :already_ended }
   @check_buffers(workspace, history)
 
@@ -179,6 +219,13 @@ export fn ByteStream.convert(
     invariant progress.consumed <= input.size
     invariant is_kept_past(progress.produced, output, old output)
     invariant is_kept_past(@plan().history_size(), history, old history)
+    invariant every recording: ByteRecording {
+      if (old self).is_playing(recording, old history)
+          and recording.has(old @totals.consumed, input[..progress.consumed]) {
+        @is_playing(recording, history) and @gave(recording, workspace, output, progress)
+      }
+    }
+
     decreases input.size - progress.consumed + output.size - progress.produced
 
     step = @convert_block(
@@ -229,6 +276,15 @@ export fn ByteStream.finish(
   claim @totals.produced % @format().output.width == 0 and @totals.produced <= @due()
   claim if succeeds and @left_room(output, result) { @totals.produced == @due() }
 
+  // It gives the recording's next bytes, and counts the clamped samples, wherever it's cut.
+  claim every recording: ByteRecording {
+    if succeeds
+        and (old self).is_playing(recording, old history)
+        and recording.bytes.size == @totals.consumed {
+      @is_playing(recording, history) and @gave(recording, workspace, output, result)
+    }
+  }
+
   @check_buffers(workspace, history)
 
   var progress = Progress {}
@@ -237,6 +293,13 @@ export fn ByteStream.finish(
     invariant is_sum(@totals, old @totals, progress) and progress.consumed == 0
     invariant is_kept_past(progress.produced, output, old output)
     invariant is_kept_past(@plan().history_size(), history, old history)
+    invariant every recording: ByteRecording {
+      if (old self).is_playing(recording, old history)
+          and recording.bytes.size == @totals.consumed {
+        @is_playing(recording, history) and @gave(recording, workspace, output, progress)
+      }
+    }
+
     decreases output.size - progress.produced
 
     step = @finish_block(workspace, edit history, edit output[progress.produced..])
@@ -274,6 +337,13 @@ fn ByteStream.convert_block(
     input.is_empty() and @is_keeping_up()
   }
 
+  claim every recording: ByteRecording {
+    if (old self).is_playing(recording, old history)
+        and recording.has(old @totals.consumed, input[..result.consumed]) {
+      @is_playing(recording, history) and @gave(recording, workspace, output, result)
+    }
+  }
+
   var values = [F32(0); block_size], samples = [i16(0); block_size]
   width = @format().output.width
   room = min(output.size / width, block_size)
@@ -288,6 +358,28 @@ fn ByteStream.convert_block(
   }
 
   @totals.add(step)
+  prove every recording: ByteRecording {
+    if (old self).is_playing(recording, old history)
+        and recording.has(old @totals.consumed, input[..step.consumed]) {
+      @is_playing(recording, history) and @gave(recording, workspace, output, step)
+    }
+  } by {
+    before = (old @inner).totals()
+    given = (old @reader).kept() + input[..step.consumed]
+    prove recording.has(before.consumed * @format().frame_size(), given)
+    decoding_is_right(recording, @format(), before.consumed, given, values[..reading.frames])
+    encoding_is_right(
+      recording,
+      @format(),
+      @plan(),
+      workspace,
+      before.produced,
+      samples[..made.produced],
+      output[..step.produced],
+      step.clamped,
+    )
+  }
+
   step
 }
 
@@ -305,6 +397,12 @@ fn ByteStream.finish_block(
   claim is_kept_past(@plan().history_size(), history, old history)
   claim if result.produced == 0 and @left_room(output, result) { @totals.produced == @due() }
 
+  claim every recording: ByteRecording {
+    if (old self).is_playing(recording, old history) and recording.bytes.size == @totals.consumed {
+      @is_playing(recording, history) and @gave(recording, workspace, output, result)
+    }
+  }
+
   var samples = [i16(0); block_size]
   width = @format().output.width
   made = @inner.drain(workspace, edit history, edit samples[..min(output.size / width, block_size)])
@@ -312,6 +410,24 @@ fn ByteStream.finish_block(
 
   step = Progress { produced: made.produced * width, clamped: made.clamped }
   @totals.add(step)
+  prove every recording: ByteRecording {
+    if (old self).is_playing(recording, old history) and recording.bytes.size == @totals.consumed {
+      @is_playing(recording, history) and @gave(recording, workspace, output, step)
+    }
+  } by {
+    prove recording.decoded(@format()).samples.size == @inner.totals().consumed
+    encoding_is_right(
+      recording,
+      @format(),
+      @plan(),
+      workspace,
+      (old @inner).totals().produced,
+      samples[..made.produced],
+      output[..step.produced],
+      step.clamped,
+    )
+  }
+
   step
 }
 
@@ -328,6 +444,9 @@ pub fn ByteStream.accepts(self, history: [F32]) -> Bool {
 fn ByteStream.mark(self, edit history: [F32]) {
   require history.size >= @plan().history_size()
   claim @owns(history) and is_kept_past(@plan().history_size(), history, old history)
+  claim every recording: ByteRecording {
+    @is_playing(recording, history) == @is_playing(recording, old history)
+  }
 
   if @plan().route is not none {
     Mark.history(@plan().id(), @format(), @totals).write(edit history)

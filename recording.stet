@@ -82,6 +82,23 @@ pub proof fn peaks_are_clamped_and_counted(
   claim counted == 0 or (counted == 1 and sample is -32_768 | 32_767)
 }
 
+// Counts the clamped ones among some values that aren't filtered.
+pub proof fn unfiltered_block_is_counted(
+  recording: Recording,
+  first: Int,
+  values: [F32],
+  size: Int,
+) {
+  require recording.has(first, values), 0 <= size <= values.size
+  decreases size
+  claim range_list(0, size).count(i => pcm.is_clamped_unfiltered(values[i], first + i))
+    == recording.clamped_unfiltered(first + size) - recording.clamped_unfiltered(first)
+
+  if size > 0 {
+    unfiltered_block_is_counted(recording, first, values, size - 1)
+  }
+}
+
 // At equal rates, 16-bit samples are their own outputs.
 pub proof fn copying_is_right(recording: Recording, first: Int, samples: [i16]) {
   require recording.has(first, samples)

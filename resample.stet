@@ -14,7 +14,7 @@ import ./dsp/pcm
 import ./dsp/tally
 import ./mark { Mark, mark_size }
 import ./plan { Plan, Refusal }
-import ./recording { Recording, copying_is_right }
+import ./recording { Recording, copying_is_right, unfiltered_block_is_counted }
 
 pub type ByteStream = byte_stream.ByteStream
 
@@ -301,6 +301,20 @@ internal fn Stream.advance(
       < 256 * max(@plan.input_rate, @plan.output_rate)
   }
 
+  claim every recording: Recording {
+    if (old self).is_playing(recording, old history)
+        and recording.has(old @totals.consumed, values) {
+      @is_playing(recording, history)
+        and recording.gives(
+          @plan,
+          workspace,
+          old @totals.produced,
+          output[..result.produced],
+          result.clamped,
+        )
+    }
+  }
+
   progress = if edit @chain is some(chain) {
     chain.convert(workspace[mark_size..], edit history[mark_size..], values, edit output)
   } else {
@@ -311,6 +325,29 @@ internal fn Stream.advance(
   @totals.add(progress)
   proof if @plan.route is some(route) and @chain is some(chain) {
     backlog_is_bounded(@plan, route, chain, @totals)
+    prove every recording: Recording {
+      if (old self).is_playing(recording, old history)
+          and recording.has(old @totals.consumed, values) {
+        signal = Signal { samples: recording.samples }
+        Place { signal, next: old @totals.consumed }.is_before(values[..progress.consumed])
+          and @is_playing(recording, history)
+          and chain.gave(signal.halved(route.halvings), workspace[mark_size..], output, progress)
+      }
+    }
+  } else {
+    prove every recording: Recording {
+      if recording.has(old @totals.consumed, values) {
+        recording.gives(
+          @plan,
+          workspace,
+          old @totals.produced,
+          output[..values.size],
+          progress.clamped,
+        )
+      }
+    } by {
+      unfiltered_block_is_counted(recording, old @totals.consumed, values, values.size)
+    }
   }
 
   progress

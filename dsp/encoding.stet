@@ -64,18 +64,45 @@ pub inline fn Format.value_of(self, frame: [u8]) -> F32 {
   F32(sum / F64(@channels))
 }
 
+// Returns the value of frame number `n`.
+pub spec fn Format.value_in(self, bytes: [u8], n: Int) -> F32 {
+  require n >= 0, (n + 1) * @frame_size() <= bytes.size
+
+  @value_of(bytes[n * @frame_size()..(n + 1) * @frame_size()])
+}
+
+// Says that the bytes start with frames of these values.
+pub spec fn Format.reads_as(self, bytes: [u8], values: [F32]) -> Bool {
+  values.size * @frame_size() <= bytes.size
+    and every n in 0..values.size { identical(values[n], @value_in(bytes, n)) }
+}
+
 pub simd fn Format.decode(self, frames: [u8], edit values: [F32]) {
   require frames.size == values.size * @frame_size()
-  claim every i in 0..values.size {
-    identical(values[i], @value_of(frames[i * @frame_size()..(i + 1) * @frame_size()]))
-  }
+  claim @reads_as(frames, values)
 
   size = @frame_size()
   for i in 0..values.size { values[i] = @value_of(frames[i * size..(i + 1) * size]) }
 }
 
+// Returns one of the bytes that a sample is written as.
+pub spec fn Format.byte_of(self, sample: i16, index: Int) -> u8 {
+  match @output {
+    :a_law => g711.a_law_code(sample)
+    :mu_law => g711.mu_law_code(sample)
+    else => u8((if index == 0 { Int(sample) } else { Int(sample).floor_div(256) }).floor_mod(256))
+  }
+}
+
+pub spec fn Format.writes_as(self, samples: [i16], bytes: [u8]) -> Bool {
+  width = @output.width
+  bytes.size == samples.size * width
+    and every at in 0..bytes.size { bytes[at] == @byte_of(samples[at / width], at % width) }
+}
+
 pub simd fn Format.encode(self, samples: [i16], edit bytes: [u8]) {
   require bytes.size == samples.size * @output.width
+  claim @writes_as(samples, bytes)
 
   match @output {
     :a_law => for i, sample in samples { bytes[i] = g711.a_law_code(sample) }

@@ -9,6 +9,9 @@ pub type Reader {
   pub readonly held: Size = 0,
 } where held < format.frame_size()
 
+// The bytes of the incomplete frame.
+pub spec fn Reader.kept(self) -> [u8] { @partial[..@held] }
+
 pub fn Reader.new(format: Format) -> Reader { Reader { format } }
 
 // How many bytes a reader took, and how many frames' values it gave.
@@ -21,6 +24,11 @@ pub fn Reader.read(edit self, input: [u8], edit values: [F32]) -> Reading {
   claim old @held + result.bytes == result.frames * @format.frame_size() + @held
   claim if input.size > 0 and values.size > 0 { result.bytes > 0 }
   claim if result.frames > 0 { result.bytes > 0 }
+
+  // Every byte that it has been given is either in one of those frames, or kept.
+  claim @format.reads_as((old self).kept() + input[..result.bytes], values[..result.frames])
+  claim @kept()
+    == ((old self).kept() + input[..result.bytes])[result.frames * @format.frame_size()..]
 
   frame_size = @format.frame_size()
   missing = frame_size - @held

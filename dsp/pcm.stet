@@ -34,7 +34,7 @@ spec fn fits(level: F32) -> Bool { -32_769.0 < level < 32_768.0 }
 pub spec fn sample_of(value: F32, position: Int) -> Int {
   opaque
 
-  claim is_faithful(result, value)
+  claim -32_768 <= result <= 32_767 and is_faithful(result, value)
 
   rounded(value, u32.wrap(position)).to_int_clamped(-32_768, 32_767)
 }
@@ -82,7 +82,7 @@ pub simd fn to_samples(floats: [F32], first: Int, edit samples: [i16]) -> Size {
 pub spec fn unfiltered_sample_of(value: F32, position: Int) -> Int {
   opaque
 
-  claim is_faithful(result, value)
+  claim -32_768 <= result <= 32_767 and is_faithful(result, value)
   claim every sample: i16 {
     if identical(value, F32(sample)) { result == sample }
   } by {
