@@ -1,6 +1,9 @@
 // The promises that take a whole series of calls. Nothing here is in the library.
 
+import ./byte_recording { ByteRecording }
+import ./byte_stream { ByteStream }
 import ./dsp/chain { Progress }
+import ./dsp/encoding { Format }
 import ./dsp/tally
 import ./plan { Plan, Refusal }
 import ./recording { Recording }
@@ -119,4 +122,107 @@ pub fn cuts_change_nothing(
 proof fn less_input_is_due_less(plan: Plan, consumed: Int, input: [i16]) {
   require 0 <= consumed <= input.size
   claim (consumed * plan.output_rate).ceil_div(plan.input_rate) <= due(plan, input)
+}
+
+// The rest of this file says the same of byte streams, whose cuts may be at any byte.
+
+spec fn has_room_for_bytes(
+  plan: Plan,
+  format: Format,
+  workspace: [F32],
+  history: [F32],
+  input: [u8],
+  output: [u8],
+) -> Bool {
+  workspace.size >= plan.workspace_size()
+    and history.size >= plan.history_size()
+    and output.size >= bytes_due(plan, format, input.size) + format.output.width
+}
+
+// An incomplete last frame gives nothing.
+spec fn bytes_due(plan: Plan, format: Format, input_size: Int) -> Int {
+  frames = input_size / format.frame_size()
+  (frames * plan.output_rate).ceil_div(plan.input_rate) * format.output.width
+}
+
+pub fn convert_bytes_in_pieces(
+  plan: Plan,
+  format: Format,
+  workspace: [F32],
+  edit history: [F32],
+  input: [u8],
+  edit output: [u8],
+  cuts: Cuts,
+) -> Progress fails Refusal {
+  proved require has_room_for_bytes(plan, format, workspace, history, input, output)
+  proved require plan.accepts(workspace)
+
+  spec recording = ByteRecording { bytes: input }
+  claim never panics except [tally.add]
+  claim succeeds and result.consumed == input.size
+  claim succeeds and result.produced == bytes_due(plan, format, input.size)
+  claim succeeds
+    and recording.gives(format, plan, workspace, 0, output[..result.produced], result.clamped)
+
+  var stream =
+    ByteStream.new(plan, edit history, Int(format.input), format.channels, Int(format.output))
+  for (size, room) in cuts.converts {
+    invariant stream.plan() == plan and stream.format() == format and not stream.has_ended()
+    invariant stream.totals().consumed <= input.size
+    invariant stream.is_playing(recording, history) and stream.accepts(history)
+    invariant stream.gave(recording, workspace, output, stream.totals())
+
+    done = stream.totals()
+    piece = input[done.consumed..].first_items(size)
+    end = min(done.produced + room, output.size)
+    _ = stream.convert(workspace, edit history, piece, edit output[done.produced..end])
+  }
+
+  so_far = stream.totals()
+  _ = stream.convert(
+    workspace,
+    edit history,
+    input[so_far.consumed..],
+    edit output[so_far.produced..],
+  )
+  proof fewer_bytes_are_due_less(plan, format, stream.totals().consumed, input.size)
+
+  for room in cuts.finishes {
+    invariant stream.plan() == plan and stream.format() == format
+    invariant stream.totals().consumed == input.size
+    invariant stream.is_playing(recording, history) and stream.accepts(history)
+    invariant stream.gave(recording, workspace, output, stream.totals())
+
+    from = stream.totals().produced
+    _ = stream.finish(workspace, edit history, edit output[from..min(from + room, output.size)])
+  }
+
+  _ = stream.finish(workspace, edit history, edit output[stream.totals().produced..])
+  stream.totals()
+}
+
+pub fn byte_cuts_change_nothing(
+  plan: Plan,
+  format: Format,
+  workspace: [F32],
+  edit history: [F32],
+  input: [u8],
+  edit whole: [u8],
+  edit pieces: [u8],
+  cuts: Cuts,
+) -> Bool fails Refusal {
+  proved require has_room_for_bytes(plan, format, workspace, history, input, whole)
+  proved require pieces.size == whole.size and plan.accepts(workspace)
+  claim never panics except [tally.add]
+  claim succeeds and result
+
+  expected =
+    convert_bytes_in_pieces(plan, format, workspace, edit history, input, edit whole, Cuts {})
+  actual = convert_bytes_in_pieces(plan, format, workspace, edit history, input, edit pieces, cuts)
+  actual == expected and pieces[..actual.produced] == whole[..expected.produced]
+}
+
+proof fn fewer_bytes_are_due_less(plan: Plan, format: Format, consumed: Int, size: Int) {
+  require 0 <= consumed <= size
+  claim bytes_due(plan, format, consumed) <= bytes_due(plan, format, size)
 }

@@ -14,3 +14,26 @@ test "a loud recording can be converted in pieces" {
   totals = convert_in_pieces(plan, workspace, edit history, input, edit pieces, cuts)
   expect totals.consumed == 1000 and totals.produced == 182 and totals.clamped > 0
 }
+
+test "so can a loud one in bytes, with a ragged end" {
+  var workspace = List.filled(enough_workspace, F32(0))
+  var history = List.filled(enough_history, F32(0))
+  var whole = [u8(0); 366], pieces = [u8(0); 366]
+  plan = Plan.new(44_100, 8000, Int(Quality.low), edit workspace)
+  format = Format { input: :float_32, channels: 2, output: :signed_16 }
+  input = List.filled(8005, u8(0x40))
+  cuts = Cuts { converts: [(3, 0), (6, 1), (4801, 5), (0, 51)], finishes: [1, 3] }
+
+  expect byte_cuts_change_nothing(
+    plan,
+    format,
+    workspace,
+    edit history,
+    input,
+    edit whole,
+    edit pieces,
+    cuts,
+  )
+  totals = convert_bytes_in_pieces(plan, format, workspace, edit history, input, edit pieces, cuts)
+  expect totals == Progress { consumed: 8005, produced: 364, clamped: 182 }
+}

@@ -35,6 +35,7 @@ pub fn Format.frame_size(self) -> FrameSize { @input.width * @channels }
 // Returns the value of the sample that starts at byte `at`. An F64 holds any of them exactly.
 inline fn Encoding.value_at(self, bytes: [u8], at: Size) -> F64 {
   require at + @width <= bytes.size
+  claim -524_288.0 <= result <= 524_288.0
 
   match self {
     :signed_16 => F64(i16.wrap(bytes.load_le16(at)))
@@ -55,12 +56,20 @@ inline fn Encoding.value_at(self, bytes: [u8], at: Size) -> F64 {
 pub inline fn Format.value_of(self, frame: [u8]) -> F32 {
   require frame.size == @frame_size()
 
+  // No input can put an infinity or a NaN in the filters, where it would spoil its neighbors.
+  claim -524_289.0 <= result <= 524_289.0
+
   // The model calls this too, and the claims about it suppose that the call returns.
   claim never panics
   claim terminates
 
   var sum = 0.0
-  for channel in 0..@channels { sum += @input.value_at(frame, channel * @input.width) }
+  for channel in 0..@channels {
+    invariant -1e7 <= sum <= 1e7 and sum.abs() <= F64(channel) * 524_288.5
+
+    sum += @input.value_at(frame, channel * @input.width)
+  }
+
   F32(sum / F64(@channels))
 }
 
