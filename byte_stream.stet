@@ -289,8 +289,6 @@ export fn ByteStream.finish(
 
   var progress = Progress {}
   loop {
-    invariant @has_setup_of(old self)
-    invariant is_sum(@totals, old @totals, progress) and progress.consumed == 0
     invariant is_kept_past(progress.produced, output, old output)
     invariant is_kept_past(@plan().history_size(), history, old history)
     invariant every recording: ByteRecording {
@@ -366,7 +364,6 @@ fn ByteStream.convert_block(
   } by {
     before = (old @inner).totals()
     given = (old @reader).kept() + input[..step.consumed]
-    prove recording.has(before.consumed * @format().frame_size(), given)
     decoding_is_right(recording, @format(), before.consumed, given, values[..reading.frames])
     encoding_is_right(
       recording,

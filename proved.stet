@@ -168,7 +168,6 @@ pub fn convert_bytes_in_pieces(
     ByteStream.new(plan, edit history, Int(format.input), format.channels, Int(format.output))
   for (size, room) in cuts.converts {
     invariant stream.plan() == plan and stream.format() == format and not stream.has_ended()
-    invariant stream.totals().consumed <= input.size
     invariant stream.is_playing(recording, history) and stream.accepts(history)
     invariant stream.gave(recording, workspace, output, stream.totals())
 
@@ -188,7 +187,6 @@ pub fn convert_bytes_in_pieces(
   proof fewer_bytes_are_due_less(plan, format, stream.totals().consumed, input.size)
 
   for room in cuts.finishes {
-    invariant stream.plan() == plan and stream.format() == format
     invariant stream.totals().consumed == input.size
     invariant stream.is_playing(recording, history) and stream.accepts(history)
     invariant stream.gave(recording, workspace, output, stream.totals())

@@ -98,19 +98,3 @@ pub proof fn unfiltered_block_is_counted(
     unfiltered_block_is_counted(recording, first, values, size - 1)
   }
 }
-
-// At equal rates, 16-bit samples are their own outputs.
-pub proof fn copying_is_right(recording: Recording, first: Int, samples: [i16]) {
-  require recording.has(first, samples)
-  decreases samples.size
-  claim recording.clamped_unfiltered(first + samples.size) == recording.clamped_unfiltered(first)
-  claim every i in 0..samples.size {
-    samples[i] == pcm.unfiltered_sample_of(recording.samples[first + i], first + i)
-  }
-
-  if samples.size > 0 {
-    last = samples.size - 1
-    copying_is_right(recording, first, samples[..last])
-    prove identical(recording.samples[first + last], F32(samples[last]))
-  }
-}

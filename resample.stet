@@ -14,7 +14,7 @@ import ./dsp/pcm
 import ./dsp/tally
 import ./mark { Mark, mark_size }
 import ./plan { Plan, Refusal }
-import ./recording { Recording, copying_is_right, unfiltered_block_is_counted }
+import ./recording { Recording, unfiltered_block_is_counted }
 
 pub type ByteStream = byte_stream.ByteStream
 
@@ -210,8 +210,6 @@ export fn Stream.convert(
       if recording.has(old @totals.consumed, input[..progress.consumed]) {
         recording.gives(@plan, workspace, old @totals.produced, output[..progress.produced], 0)
       }
-    } by {
-      copying_is_right(recording, old @totals.consumed, input[..progress.consumed])
     }
   }
 

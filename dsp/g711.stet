@@ -79,11 +79,6 @@ pub proof fn a_higher_sample_never_gets_a_lower_level(low: i16, high: i16) {
 
 proof fn the_sample_below_is_no_higher(sample: i16) {
   require sample > -32_768
-  claim a_law_level(a_law_code(sample - 1)) <= a_law_level(a_law_code(sample)) by {
-    cases sample >> 12
-  }
-
-  claim mu_law_level(mu_law_code(sample - 1)) <= mu_law_level(mu_law_code(sample)) by {
-    cases sample >> 12
-  }
+  claim a_law_level(a_law_code(sample - 1)) <= a_law_level(a_law_code(sample))
+  claim mu_law_level(mu_law_code(sample - 1)) <= mu_law_level(mu_law_code(sample))
 }

@@ -129,9 +129,6 @@ pub simd fn to_unfiltered_samples(floats: [F32], first: Int, edit samples: [i16]
       samples[done] == unfiltered_sample_of(floats[done], first + done)
     }
 
-    invariant clamped
-      == range_list(0, i).count(done => is_clamped_unfiltered(floats[done], first + done))
-
     whole = i32(value.round().to_int_clamped(lowest - 1, highest + 1))
     level = if F32(whole) == value { whole } else { dithered(value, start +% u32.wrap(i)) }
     prove (level < lowest or level > highest) == is_clamped_unfiltered(value, first + i)
