@@ -49,3 +49,5 @@ These are for both kinds of stream: the one for 16-bit samples, and the byte str
 - Limiting a float to ±16, or taking one that isn't a number as 0, isn't counted as clamping.
 - A byte stream takes the bytes of an incomplete frame even if its output is full, once it has taken
   all the whole frames before them.
+- If the small caller is told the encodings, it drops an incomplete last frame and succeeds. If it
+  isn't, half a sample at the end is an error.

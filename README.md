@@ -1,7 +1,9 @@
 # resample
 
-Converts 16-bit mono audio between any two whole-number sample rates, for a program in C. It plans
-the stages, designs their filters, and writes dithered samples, all in buffers that you provide.
+Converts audio between any two whole-number sample rates, for a program in C. It plans the stages,
+designs their filters, and writes dithered mono samples, all in buffers that you provide. A stream
+takes 16-bit mono samples. A byte stream takes seven encodings in up to eight channels, and can write
+A-law or mu-law.
 
 ## Try it
 
@@ -12,6 +14,14 @@ the stages, designs their filters, and writes dithered samples, all in buffers t
 That turns a second of raw samples at 44.1 kHz into 8 kHz, and prints
 `consumed 44100, produced 8000, clamped 0`. hosts/c/convert.c is the small caller to start from, and
 dist/c/resample.h documents each function.
+
+Give it the input's encoding, its channels and the output's encoding, and it uses a byte stream. This
+takes a second of stereo 24-bit to A-law:
+
+    head -c 264600 /dev/zero | dist/convert 44100 8000 high s24 2 alaw > dist/prompt.alaw
+
+It prints `consumed 264600, produced 8000, clamped 0`. On one core, the library does that conversion at
+about 2,900 × real time on high, 3,700 × on medium and 4,100 × on low.
 
 ## Calling it
 
@@ -25,8 +35,8 @@ dist/c/resample.h documents each function.
 
 **If the output comes back full, call again,** with whatever input wasn't consumed. The first four
 return either `ok` or a refusal, which changes nothing. If a buffer was too small, the refusal says
-how many floats would do. There's nothing to free. A call takes about 7 KB of stack, and Stet asks
-you to leave it `resample_stet_stack` (80 KB).
+how many floats would do. There's nothing to free. A call takes about 7 KB of stack, or 10 KB for a
+byte stream, and Stet asks you to leave it `resample_stet_stack` (80 KB).
 
 | Buffer, in floats | Always enough | What a plan uses |
 |-|-|-|
@@ -46,12 +56,12 @@ these that's true:
 | `workspace_too_small` | It's smaller than `resample_Plan_workspace_size`. |
 | `history_too_small` | It's smaller than `resample_Plan_history_size`. |
 | `wrong_workspace` | No plan was made in it, or the last that wrote there had other rates, another quality or the other kind of table. Making the same plan there again makes it good again. |
-| `wrong_history` | No stream was started in it, or the last that started or ran there had another such plan, or left it at other totals than this stream's. |
+| `wrong_history` | No stream was started in it, or the last that started or ran there had another such plan, other encodings or channels, was of the other kind, or left it at other totals than this stream's. |
 
-**Two mix-ups aren't noticed,** and give wrong sound: a history from another stream with the same plan
-and the same totals, and a buffer that you've partly overwritten, if its mark is intact. Calls that
-start together and take equal frames can have the same totals throughout. Equal rates use neither
-buffer, and accept any.
+**Two mix-ups aren't noticed,** and give wrong sound: a history from another stream with the same plan,
+kind, encodings, channels and totals, and a buffer that you've partly overwritten, if its mark is
+intact. Calls that start together and take equal frames can have the same totals throughout. Equal
+rates use neither buffer, and accept any.
 
 **An output or a history that overlaps another of the call's buffers aborts the process.** So don't
 convert in place. To keep a history in the unused rest of a workspace, pass each call only the first
@@ -66,6 +76,40 @@ convert in place. To keep a history in the unused rest of a workspace, pass each
 Those are the numbers 0, 1 and 2, and any other is refused as `unknown_quality`. The speeds are from
 hosts/c/bench.c, on an AMD EPYC.
 
+## Byte streams
+
+A byte stream reads and writes bytes at any address. It uses the same plans, workspaces and sizes of
+history, and all of the above holds for it too.
+
+    resample_ByteStreamOrRefusal started = resample_ByteStream_new(
+        &plan, history, resample_Encoding_signed_24, 2, resample_Encoding_a_law);
+
+Then call `resample_ByteStream_convert`, `_finish` and `_totals`, as you would a stream's. The two kinds
+are separate types, so the compiler objects if one is passed to the other's calls. Don't cast that
+away, and use `-Werror=incompatible-pointer-types` if your compiler only warns.
+
+| Number | `resample_Encoding_…` | In the small caller | Little-endian | Value in 16-bit steps |
+|-|-|-|-|-|
+| 0 | `signed_16` | `s16` | signed 16-bit | itself |
+| 1 | `a_law` | `alaw` | A-law | its G.711 level, up to 32,256 |
+| 2 | `mu_law` | `mulaw` | mu-law | its G.711 level, up to 32,124 |
+| 3 | `unsigned_8` | `u8` | unsigned 8-bit | (byte − 128) × 256 |
+| 4 | `signed_24` | `s24` | signed 24-bit, in three bytes | ÷ 256 |
+| 5 | `signed_32` | `s32` | signed 32-bit | ÷ 65,536 |
+| 6 | `float_32` | `f32` | 32-bit float | × 32,768 |
+
+- **Starting** is refused with the first that's true of `unknown_encoding` (for either side),
+  `bad_channel_count` and `history_too_small`.
+- **The input** has 1 to 8 interleaved channels. A frame's value is their mean, which goes to the filters
+  as a float, with no rounding to 16 bits or clamping. A float that isn't a number counts as 0, and one
+  beyond ±16 as ±16.
+- **The output** is mono, in encoding 0, 1 or 2. Each sample is dithered, clamped and counted at 16
+  bits. For A-law and mu-law, it then gets the code of the G.711 interval that holds it, or the top code
+  beyond those. At equal rates, a value that's a whole number of steps isn't dithered.
+- **Consumed and produced count bytes,** and clamped counts samples. The input may be cut at any byte.
+  The stream keeps an incomplete frame for the next call, and `finish` drops it.
+- **A sample is never split,** so a 16-bit output with one byte left is full, and you have to call again.
+
 ## How it works
 
 While the input's rate is at least three times the output's, a half-band stage halves it
@@ -73,44 +117,54 @@ While the input's rate is at least three times the output's, a half-band stage h
 a whole number and an exact fraction. Its table has a row for every phase if that fits the workspace,
 and otherwise a few rows that it interpolates (dsp/bank.stet, plan.stet). The dither is a hash of each
 output's number (dsp/pcm.stet). A buffer's mark spells out its plan, and for a history the stream's
-totals, in full and not as a hash (mark.stet).
+format and totals, in full and not as a hash (mark.stet).
+
+A byte stream (byte_stream.stet) finds the frames in its input (dsp/frames.stet), decodes them to floats
+(dsp/encoding.stet, dsp/g711.stet), runs those through an ordinary stream, and encodes what comes out.
 
 ## What's proved
 
-The proofs about samples compare a stream with a model (recording.stet and dsp/model.stet), which
-works out each output from the whole recording, with no buffers. They suppose that each call gets the
-plan's workspace, unchanged, and the history as the last call left it.
+The proofs about samples compare a stream with a model (recording.stet, byte_recording.stet and
+dsp/model.stet), which works out each output from the whole recording, with no buffers. They suppose
+that each call gets the plan's workspace, unchanged, and the history as the last call left it. They
+cover both kinds of stream. For a byte stream, "n samples in" means n whole frames.
 
-- **Block sizes don't change the output.** However the input and the output are cut, and whatever the
-  history held before `Stream_new`, `convert` and `finish` give exactly the model's samples and its
-  count of clamped ones. proved.stet states that for a whole series of calls. Equal rates give the
-  input back.
+- **Block sizes don't change the output.** However the input and the output are cut, even inside a
+  sample, and whatever the history held at the start, `convert` and `finish` give exactly the model's
+  samples or bytes, and its count of clamped ones. proved.stet states that for a whole series of calls.
+  At equal rates, a stream of 16-bit samples gives the input back. A byte stream never splits an
+  output sample.
 - **The count never drifts.** Once `finish` leaves room in its output, n samples in have given exactly
   n × output rate ÷ input rate out, rounded up, and there are never more than that. While `convert` has
   room, it takes all its input, and is less than 256 samples of the lower rate behind. The totals are
   the sums of what the calls reported. Each output's window and phase are those of exactly its own
   instant, with silence before and after the recording.
-- **Peaks are clamped and counted, and never wrap.** Each sample that you get is within 3 of the
-  filters' value, or at the nearer limit if that value is 2 or more out of range. It counts as clamped
-  exactly when the value is out of range once it's dithered and rounded, or isn't a number.
+- **Peaks are clamped and counted, and never wrap.** Each 16-bit sample is within 3 of the
+  filters' value (or at equal rates, the frame's), or at the nearer limit if that value is 2 or more
+  out of range. It counts as clamped exactly when the value is out of range after any dither and
+  rounding, or isn't a number. In A-law and mu-law you get that sample's code, and a higher sample never
+  gets the code of a lower level. No frame's value is infinite or not a number, whatever its bytes.
 - **A plan fits or is refused.** It has exactly the ratio of the two rates. The sizes called "always
   enough" are, for any rates above zero and each quality. Any other rate or quality is refused.
 - **A refusal gives a true reason, and changes nothing.** If a buffer is too small, it names the
   smallest that will do. `convert` and `finish` are refused only for the reasons in the table above,
-  and give the first. After `finish` succeeds, `convert` is always refused as `already_ended`.
+  and give the first. After `finish` succeeds, `convert` is always refused as `already_ended`. A byte
+  stream starts exactly if none of its three refusals is true, and otherwise gives the first.
 - **A stream's own buffers are never refused as wrong,** if they're as they were left, however the
   input and the output are cut, and however long it runs.
 - **Another's buffers are refused.** A workspace that `Plan_new` last wrote is accepted exactly if that
   plan had the stream's rates, quality and kind of table. A history that a stream last wrote is accepted
-  exactly if that stream had such a plan, and the same totals. Equal rates aren't held to either.
+  exactly if that stream had such a plan, and the same kind, encodings, channels and totals. Equal rates
+  aren't held to either.
 - **A call writes only its own part of each buffer.** It leaves alone the output past what it reports
   as produced, and the workspace and the history past the sizes that the plan uses.
 - **Every valid call ends, stays inside its buffers, and doesn't allocate or panic,** short of a
-  stream's 2^63rd sample.
+  stream's 2^63rd sample or byte.
 
 **Where the proofs stop.** The model shares the filters' taps, the last stage's dot product
-(`Bank.value_at` and `Bank.center`) and the dither's hash with the code, so it would share a mistake
-in them. No proof says that the filters' value is the right sound. The proofs are about the Stet
+(`Bank.value_at` and `Bank.center`), the dither's hash, the sizes and values of frames
+(`Format.frame_size` and `Format.value_of`) and the G.711 codes with the code, so it would share a
+mistake in them. No proof says that the filters' value is the right sound. The proofs are about the Stet
 source, and not the machine code or the C in hosts/c.
 
 ## What's only tested
@@ -120,6 +174,12 @@ source, and not the machine code or the C in hosts/c.
   table, at 17 chosen pairs of rates and 72 random ones. After an hour of audio, a tone is still in
   step with the ideal one. The last stage is also tried alone at drawn ratios, where tones just under
   half the lower rate have to leave no images.
+- **A frame's value** is the mean of its channels, as in the table of encodings. Drawn frames are
+  compared with a plain version of that table.
+- **Widening changes nothing.** All 65,536 samples keep exactly their value as 24-bit, 32-bit and float,
+  in 1 to 8 channels. Both kinds of stream are proved to give the same model's samples for the same
+  values, and drawn recordings are also compared end to end.
+- **The G.711 codes and levels** are the standard's, for every sample and every code.
 - **The dither** has no bias, the same power at every level, and no short repeat. Silence gets it too.
 - A plan's filters don't depend on what its workspace held before, so making it again restores them.
 - **Buffers that nothing marked** are refused: one that's filled with any one byte or float, and a
@@ -127,7 +187,8 @@ source, and not the machine code or the C in hosts/c.
 - How long each level holds back, as in the table above.
 - **The built library,** from C. Four threads share a plan, and each cuts noise and prompts with long
   silences at random. They get the same samples and the same count of clamped ones. No number
-  that's passed to `Plan_new` aborts it.
+  that's passed to `Plan_new` or `ByteStream_new` aborts it. Byte streams of all 168 formats share
+  plans on four threads too, with their buffers at any address and against the end of mapped memory.
 
 ## What's checked as it runs
 
