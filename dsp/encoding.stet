@@ -65,12 +65,28 @@ pub inline fn Format.value_of(self, frame: [u8]) -> F32 {
 
   var sum = 0.0
   for channel in 0..@channels {
-    invariant -1e7 <= sum <= 1e7 and sum.abs() <= F64(channel) * 524_288.5
+    invariant is_sum_of(channel, sum)
 
-    sum += @input.value_at(frame, channel * @input.width)
+    value = @input.value_at(frame, channel * @input.width)
+
+    // This keeps the decoding out of the search, which is several times faster.
+    proof one_more_channel(channel, sum, value)
+    sum += value
   }
 
   F32(sum / F64(@channels))
+}
+
+// Says that a sum is small enough to be of this many samples, with a margin for rounding.
+spec fn is_sum_of(count: Int, sum: F64) -> Bool {
+  opaque
+
+  -1e7 <= sum <= 1e7 and sum.abs() <= F64(count) * 524_288.5
+}
+
+proof fn one_more_channel(count: Int, sum: F64, value: F64) {
+  require 0 <= count < max_channels, is_sum_of(count, sum), -524_288.0 <= value <= 524_288.0
+  claim is_sum_of(count + 1, sum + value)
 }
 
 // Returns the value of frame number `n`.
