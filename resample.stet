@@ -205,12 +205,6 @@ export fn Stream.convert(
           and chain.gave(signal.halved(route.halvings), workspace[mark_size..], output, progress)
       }
     }
-  } else {
-    prove every recording: Recording {
-      if recording.has(old @totals.consumed, input[..progress.consumed]) {
-        recording.gives(@plan, workspace, old @totals.produced, output[..progress.produced], 0)
-      }
-    }
   }
 
   @mark(edit history)

@@ -65,6 +65,7 @@ pub inline fn Format.value_of(self, frame: [u8]) -> F32 {
 
   var sum = 0.0
   for channel in 0..@channels {
+    // Each channel adds at most 16 times full scale.
     invariant is_sum_of(channel, sum)
 
     value = @input.value_at(frame, channel * @input.width)
