@@ -1,7 +1,11 @@
 # Notes
 
 ## Open questions about the spec
-None.
+- **Is it enough that a pause is silent from a few milliseconds after a word until as long before the
+  next?** I asked for silence back whenever I pass a buffer of silence, or end a stream after one. Next
+  to sound, that clashes with rule 1, since the samples would depend on where my buffers were cut, and
+  with rule 12, since the filters are still giving out the sound. So silence goes by the recording and
+  not by the buffer, and the first silent buffer after a word still gives the end of that word.
 
 ## Rules that must always hold
 These are for both kinds of stream: the one for 16-bit samples, and the byte stream.
@@ -24,6 +28,9 @@ These are for both kinds of stream: the one for 16-bit samples, and the byte str
    changes nothing: no stream, history or output.
 10. A 16-bit mono recording that's widened exactly to 24-bit, 32-bit or float, or copied to every
     channel, gives exactly the samples that it gives as it is.
+11. A recording that's all silence comes out as all silence: 0 in 16-bit, D5 in A-law and FF in mu-law.
+    Silence is samples or frames whose value is exactly 0.
+12. Sound, however quiet, is never muted, and keeps its dither.
 
 ## Other rules
 - A rate is any `uint32_t` but zero. If a rate is zero and the quality is unknown too, the refusal
@@ -31,8 +38,11 @@ These are for both kinds of stream: the one for 16-bit samples, and the byte str
 - If the two rates are equal, there's no filter, workspace or history. A value that's a whole number of
   steps isn't dithered, so 16-bit samples are copied unchanged. Any other value is dithered. Either is
   clamped and counted if it's then out of range.
-- Otherwise even silence is dithered, so it comes out as -1, 0 and 1. The dither is the same on every
-  run. A sample that only the dither pushed out of range counts as clamped.
+- Otherwise an output is silent if all the input within the filters' reach of it is silence. It then has
+  no dither, and counts as produced and never as clamped. Any other output is dithered, even if the
+  filters remove all of its sound, or their value is exactly 0.
+- The dither is the same on every run, and a pause doesn't change the dither of what follows. A sample
+  that only the dither pushed out of range counts as clamped.
 - The filters' delay is taken out: the first output is at the instant of the first input. A recording
   is taken to have silence before and after it, and its ringing outside its own length is dropped.
 - `convert` may consume input whose output doesn't fit yet. That output comes from the next call.
