@@ -1,4 +1,5 @@
 import codec
+import crc
 import math { tau }
 import random
 import ./dsp/encoding { float_bytes, widened }
@@ -311,6 +312,47 @@ test "ending while output is still waiting loses none of it" {
   expect hasty.offer(input, 1) == Progress { consumed: 300, produced: 0, clamped: 0 }
   hasty.hang_up()
   expect hasty.heard == patient.heard
+}
+
+// The tests from here on are of silence and quiet sound. Their checksums are from the version that
+// dithered everything.
+
+fn repeated(frames: Str, times: Size) -> List<u8> { hex(frames.repeat(times)) }
+
+fn counts(samples: [i16], levels: [i16]) -> List<Int> {
+  levels.map(level => samples.count(sample => sample == level))
+}
+
+test "a level of one step is sound" {
+  call = Call(:signed_16, rates: (44_100, 8000))
+  ended = call.after(repeated("01 00", 44_100))
+  expect counts(ended.samples(), [0, 1, 2]) == [971, 6037, 992]
+  expect crc.crc32(0, ended.heard) == 0x3fdc_fbb8
+  expect call.as_samples(List.filled(44_100, i16(1))) == (ended.samples(), 0)
+}
+
+test "so is the lowest level of 32-bit, and the lowest float" {
+  encoding = each(Encoding.signed_32, :float_32)
+  call = Call(encoding, rates: (44_100, 8000)).after(repeated("01 00 00 00", 44_100))
+  expect counts(call.samples(), [-1, 0, 1]) == [971, 6037, 992]
+  expect crc.crc32(0, call.heard) == 0x3b53_29a9
+}
+
+test "so is A-law's idle code" {
+  call = Call(:a_law, rates: (16_000, 8000)).after(repeated("D5", 16_000))
+  expect counts(call.samples()[200..7800], [7, 8, 9]) == [921, 5730, 949]
+  expect crc.crc32(0, call.heard) == 0xc5f3_cc3d
+}
+
+test "sound keeps its dither even if nothing is left of it in the filters" {
+  // Among these are a tone at half the input's rate, and clicks that underflow.
+  (first, second, gap) = each((1e-20, -1e-20, 0), (1e-45, -1e-45, 0), (1e-45, 0.0, 200))
+  rate = each(u32(16_000), 44_100, 768_000)
+  cycle = [F32(first), F32(second)].list() + List.filled(gap, F32(0))
+  input = List.filled_by(rate / 20, i => cycle[i % cycle.size])
+
+  call = Call(:float_32, rates: (rate, 8000))
+  expect crc.crc32(0, call.after(float_bytes(input)).heard) == 0x4de5_e3d6
 }
 
 // The tests from here on are of refusals.
