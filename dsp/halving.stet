@@ -8,6 +8,7 @@ part proofs/halving
 
 import ./lowpass { Lowpass }
 import ./model { Signal, half_band, outer_pairs }
+import ./silence { as_sound, is_all_silence, next_pause }
 
 // The most samples that are filtered at once.
 pub const block_size = 512
@@ -156,23 +157,26 @@ simd fn halve(edit history: [F32], odd: Int, edit block: [F32]) -> Size {
   // Most blocks have dwindled to nothing before the end of a long chain.
   if block.is_empty() { return 0 }
 
+  // In the middle of a pause, the block and the history are already what they'd become.
+  size = (block.size + odd) / 2
+  if is_all_silence(block) and is_all_silence(history) { return size }
+
   var joined = [F32(0); stage_history + block_size + 2]
   joined[..stage_history].copy_from(history)
   joined[stage_history..stage_history + block.size].copy_from(block)
-  history.copy_from(joined[block.size..block.size + stage_history])
 
   // These are the filter's two phases. One meets all the pairs of taps, and one just the center.
-  size = (block.size + odd) / 2
   var sides = [F32(0); 2 * pairs + block_size / 2], centers = [F32(0); 2 * pairs + block_size / 2]
   for i in 0..size + 2 * pairs - 1 {
     sides[i] = joined[2 * i + 1 - odd]
     centers[i] = joined[2 * i + 2 - odd]
   }
 
-  // The last row may run past `size`, so that every output is worked out by the same code.
+  // The last row may run past `size`, so that every output is worked out by the same code. Each
+  // row's outputs replace the sides that no later row needs.
   for row in 0..size.ceil_div(lanes) {
     invariant every i in 0..min(row * lanes, size) {
-      identical(joined[i], half_band(window(input, odd, i)))
+      identical(sides[i], half_band(window(input, odd, i)))
     }
 
     at = row * lanes
@@ -187,9 +191,39 @@ simd fn halve(edit history: [F32], odd: Int, edit block: [F32]) -> Size {
       }
     }
 
-    for k in 0..lanes { joined[at + k] = sums[k] + 0.5 * centers[at + pairs - 1 + k] }
+    for k in 0..lanes { sides[at + k] = sums[k] + 0.5 * centers[at + pairs - 1 + k] }
   }
 
-  block[..size].copy_from(joined[..size])
+  var zeros: u32 = 0
+  for i in 0..size {
+    block[i] = sides[i]
+    zeros += u32(Int(sides[i] == 0.0))
+  }
+
+  // Sound seldom gives a zero, so most blocks are spared the search.
+  if zeros > 0 {
+    mark_zeros(joined[1 - odd..stage_history + block.size], edit block[..size])
+  }
+
+  // This comes last, since the processor stalls if it reads back what it has only just copied.
+  history.copy_from(joined[block.size..block.size + stage_history])
   size
+}
+
+// Makes each output silence if its whole window is, and otherwise sound. Output i's window starts
+// at input 2 * i.
+simd fn mark_zeros(input: [F32], edit output: [F32]) {
+  require output.size == (input.size - stage_history + 1) / 2
+
+  for edit value in output { value = as_sound(value) }
+
+  var from: Size = 0
+  loop {
+    decreases input.size - from
+
+    pause = next_pause(input, from, stage_history + 1)
+    if pause.start == pause.end { return }
+    output[pause.start.ceil_div(2)..(pause.end - stage_history).ceil_div(2)].fill(0.0)
+    from = pause.end
+  }
 }

@@ -1,3 +1,4 @@
+import ./silence { is_silence }
 import ./tones { below, gain_at, noise, tone, tone_at }
 
 type Stages = Int where 0 <= it <= 4
@@ -81,4 +82,25 @@ test "a chain's delay is exactly what it says" {
   for i in 25..35 {
     expect F64(output[i + delay(stages)]).is_near(tone_at(0.3, F64(i)), below(100))
   }
+}
+
+// Says which of a stage's outputs are sound, if these inputs are.
+fn plain_sound(is_sound: [Bool]) -> List<Bool> {
+  width = all_taps().size
+  List.filled_by(
+    (is_sound.size + width - 1) / 2,
+    i => is_sound[max(2 * i + 2 - width, 0)..min(2 * i + 2, is_sound.size)].has(true),
+  )
+}
+
+test "an output is silence exactly if its whole window is, however faint the sound" (
+  stages: Stages,
+  gaps: [u8; 5],
+  cut: Cut,
+) {
+  click = each(F32(1000), F32.from_bits(1), -0.0)
+  signal = gaps.flat_map(gap => List.filled(Int(gap) * stages, F32(0)) + [click])
+  var expected = List.filled(lead_in % (1 << stages), false) + signal.map(x => not is_silence(x))
+  for _ in 0..stages { expected = plain_sound(expected) }
+  expect halved(signal, stages, cut).map(value => not is_silence(value)) == expected
 }

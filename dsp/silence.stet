@@ -1,0 +1,40 @@
+// Tells silence from sound, on its way through the filters.
+//
+// A filter can give exactly zero for sound: where a tone cancels or crosses zero, or is so faint
+// that it underflows. So only plus zero is silence, and a zero that comes from sound is made minus
+// zero. The sign changes no sum but a zero's, and it stays with the sample however the input is
+// cut.
+
+pub inline fn is_silence(value: F32) -> Bool { value.bits() == 0 }
+
+pub inline fn is_all_silence(values: [F32]) -> Bool { values.all(is_silence) }
+
+// Returns the same number, as sound.
+pub inline fn as_sound(value: F32) -> F32 {
+  if value == 0.0 { -0.0 } else { value }
+}
+
+// Some silence in a row, from `start` up to but not including `end`.
+pub data Pause { start: Size, end: Size }
+
+// Returns the first pause from `from` on that can hold a window of `width` values, to its end. If
+// there's none, it returns an empty one at the end of the values.
+pub simd fn next_pause(values: [F32], from: Size, width: Size) -> Pause {
+  require from <= values.size, width > 0
+
+  var start = from
+  while start + width <= values.size {
+    decreases values.size - start
+
+    // By looking from the window's end, this gets through sound in one step for each window.
+    if values[start..start + width].find_last_where(value => not is_silence(value)) is some(last) {
+      start += last + 1
+    } else {
+      rest = values[start + width..]
+      more = rest.find_where(value => not is_silence(value)) else rest.size
+      return Pause { start, end: start + width + more }
+    }
+  }
+
+  Pause { start: values.size, end: values.size }
+}
