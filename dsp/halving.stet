@@ -8,7 +8,7 @@ part proofs/halving
 
 import ./lowpass { Lowpass }
 import ./model { Signal, half_band, outer_pairs }
-import ./silence { as_sound, is_all_silence, next_pause }
+import ./silence { is_all_silence, make_sound, next_pause }
 
 // The most samples that are filtered at once.
 pub const block_size = 512
@@ -212,10 +212,10 @@ simd fn halve(edit history: [F32], odd: Int, edit block: [F32]) -> Size {
 
 // Makes each output silence if its whole window is, and otherwise sound. Output i's window starts
 // at input 2 * i.
-simd fn mark_zeros(input: [F32], edit output: [F32]) {
+fn mark_zeros(input: [F32], edit output: [F32]) {
   require output.size == (input.size - stage_history + 1) / 2
 
-  for edit value in output { value = as_sound(value) }
+  make_sound(edit output)
 
   var from: Size = 0
   loop {

@@ -4,6 +4,7 @@
 import ./bank { Bank }
 import ./halving { block_size }
 import ./model { Signal }
+import ./silence { make_sound, next_pause }
 import ./tally { Tally }
 
 // Returns how many floats a stage needs for its line, which is the input that it's still using.
@@ -80,8 +81,9 @@ pub fn Stage.push(edit self, edit line: [F32], input: [F32]) {
   @filled += input.size
 }
 
-// Writes outputs until there's no more room or it needs input, and returns how many it wrote.
-pub simd fn Stage.run(edit self, table: [F32], line: [F32], edit output: [F32]) -> Size {
+// Writes outputs until there's no more room or it needs input, and returns how many it wrote. An
+// output is silence if its whole window is, and otherwise sound.
+pub fn Stage.run(edit self, table: [F32], line: [F32], edit output: [F32]) -> Size {
   require table.size == @bank.table_size(), line.size == line_size(@bank)
   claim @bank == old @bank and @made == old @made + result
   claim result <= output.size and (result == output.size or @needs_input())
@@ -95,11 +97,56 @@ pub simd fn Stage.run(edit self, table: [F32], line: [F32], edit output: [F32]) 
     }
   }
 
+  // Looking for silence at each output would make a short filter a fifth slower, so this goes by
+  // whole stretches of silence and of sound.
+  var made: Size = 0
+  while made < output.size and not @needs_input() {
+    decreases output.size - made
+
+    pause = next_pause(line[..@filled], @start, @bank.taps)
+    if pause.start == @start {
+      made += @skip(pause.end, edit output[made..])
+    } else {
+      end = min(pause.start + @bank.taps - 1, @filled)
+      size = @filter(table, line, end, edit output[made..])
+      make_sound(edit output[made..made + size])
+      made += size
+    }
+  }
+
+  made
+}
+
+// Writes silence for each output whose window is in the line's first `end` floats, as far as
+// there's room, and returns how many that is.
+fn Stage.skip(edit self, end: Size, edit output: [F32]) -> Size {
+  require @start + @bank.taps <= end <= @filled
+
+  // These are in `up`ths of a sample.
+  span = (end - @bank.taps + 1 - @start) * @bank.up - @phase
+  made = min(span.ceil_div(@bank.down), output.size)
+  moved = @phase + made * @bank.down
+
+  output[..made].fill(0.0)
+  self = Stage {
+    ..self,
+    start: @start + moved / @bank.up,
+    phase: moved % @bank.up,
+    made: tally.add(@made, made),
+  }
+
+  made
+}
+
+// This is like `skip`, but it writes the filter's values.
+simd fn Stage.filter(edit self, table: [F32], line: [F32], end: Size, edit output: [F32]) -> Size {
+  require table.size == @bank.table_size(), line.size == line_size(@bank), end <= @filled
+
   bank = @bank
   whole_step = bank.down / bank.up
   phase_step = bank.down % bank.up
   var start = @start, phase = @phase, made: Size = 0
-  while made < output.size and start + bank.taps <= @filled {
+  while made < output.size and start + bank.taps <= end {
     invariant start * bank.up + phase == @start * bank.up + @phase + made * bank.down
     invariant phase == (@made + made) * bank.down % bank.up
     invariant start - @start == window_start(bank, @made + made) - window_start(bank, @made)

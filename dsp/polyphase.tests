@@ -1,4 +1,5 @@
 import ./quality { recipe }
+import ./silence { is_silence }
 import ./tones { noise }
 
 type Ratio { up: Small, down: Small } where down < 3 * up
@@ -14,7 +15,9 @@ fn plain(bank: Bank, table: [F32], signal: [F32], delay: Size) -> List<F32> {
     instant = output.size * bank.down
     start = delay + instant / bank.up
     if start + bank.taps > padded.size { return output }
-    output.push(bank.value_at(table, padded[start..start + bank.taps], instant % bank.up))
+    window = padded[start..start + bank.taps]
+    value = bank.value_at(table, window, instant % bank.up)
+    output.push(if window.all(is_silence) { 0.0 } else if value == 0.0 { -0.0 } else { value })
   }
 }
 
@@ -24,6 +27,7 @@ test "however its input and output are cut, a stage gives exactly the plain vers
   delay: Delay,
   input_cut: Cut,
   output_cut: Cut,
+  gaps: [u8; 3],
 ) {
   bank = if is_exact {
     Bank.exact(ratio.up, ratio.down, recipe(:low))
@@ -35,7 +39,7 @@ test "however its input and output are cut, a stage gives exactly the plain vers
   bank.design(recipe(:low), edit table)
 
   // This is longer than the line, which then has to be moved down.
-  signal = noise(input_cut, 800)
+  signal = noise(input_cut, 800) + gaps.flat_map(gap => List.filled(gap, F32(0)) + [-0.0])
   var stage = Stage.new(bank, delay), line = List.filled(line_size(bank), F32(0))
   var output = List<F32>(), block = List.filled(output_cut, F32(0))
   for chunk in signal.chunks(input_cut) {
@@ -46,5 +50,5 @@ test "however its input and output are cut, a stage gives exactly the plain vers
     }
   }
 
-  expect output == plain(bank, table, signal, delay)
+  expect output.map(x => x.bits()) == plain(bank, table, signal, delay).map(x => x.bits())
 }

@@ -14,6 +14,10 @@ pub inline fn as_sound(value: F32) -> F32 {
   if value == 0.0 { -0.0 } else { value }
 }
 
+pub simd fn make_sound(edit values: [F32]) {
+  for edit value in values { value = as_sound(value) }
+}
+
 // Some silence in a row, from `start` up to but not including `end`.
 pub data Pause { start: Size, end: Size }
 
@@ -21,6 +25,8 @@ pub data Pause { start: Size, end: Size }
 // there's none, it returns an empty one at the end of the values.
 pub simd fn next_pause(values: [F32], from: Size, width: Size) -> Pause {
   require from <= values.size, width > 0
+  claim from <= result.start <= result.end <= values.size
+  claim result.start == values.size or result.end - result.start >= width
 
   var start = from
   while start + width <= values.size {
