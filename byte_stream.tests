@@ -349,7 +349,10 @@ test "sound keeps its dither even if nothing is left of it in the filters" {
   (first, second, gap) = each((1e-20, -1e-20, 0), (1e-45, -1e-45, 0), (1e-45, 0.0, 200))
   rate = each(u32(16_000), 44_100, 768_000)
   cycle = [F32(first), F32(second)].list() + List.filled(gap, F32(0))
-  input = List.filled_by(rate / 20, i => cycle[i % cycle.size])
+  var input = List.filled_by(rate / 20, i => cycle[i % cycle.size])
+
+  // Otherwise the last gap would run into the silence after the recording, and be a real pause.
+  input[input.size - 1] = F32(first)
 
   call = Call(:float_32, rates: (rate, 8000))
   expect crc.crc32(0, call.after(float_bytes(input)).heard) == 0x4de5_e3d6

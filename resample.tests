@@ -1,3 +1,6 @@
+import crc
+import math { tau }
+import ./dsp/encoding { widened }
 import ./dsp/quality { Quality }
 import ./dsp/tones { noise, tone_at }
 import ./plan { ample_workspace, enough_history, enough_workspace }
@@ -27,9 +30,9 @@ const unwritten: i16 = 12_345
 // A stream with its buffers, as a daemon would keep them.
 type Call { workspace: List<F32>, history: List<F32>, stream: Stream, heard: List<i16> = [] }
 
-fn Call.new(rates: (u32, u32), quality: Quality = :low) -> Call {
+fn Call.new(rates: (u32, u32), quality: Quality = :low, room: Size = enough_workspace) -> Call {
   // Neither buffer has to be cleared first.
-  var workspace = List.filled(enough_workspace, F32.nan())
+  var workspace = List.filled(room, F32.nan())
   var history = List.filled(enough_history, F32.nan())
   plan = Plan.new(rates.0, rates.1, Int(quality), edit workspace)
   workspace.truncate(plan.workspace_size())
@@ -166,15 +169,70 @@ test "a pause of several blocks is the same in small frames as in one piece" {
   expect_cuts_change_nothing(rates, input, List.filled(600, (160, 160)))
 }
 
-test "silence is dithered from its first sample to its last" {
-  rates = each(rate_pairs[1..])
+test "silence is silent from its first sample to its last" {
+  rates = each(rate_pairs)
   var call = Call(rates)
   call.play(prompt([:silence], lasting(2000, rates)))
   call.hang_up()
+  expect call.heard.size >= 2000 and call.heard.all(sample => sample == 0)
+}
 
-  // A quarter of triangular dither rounds away from zero.
-  expect call.heard.all(sample => -1 <= sample <= 1)
-  for part in call.heard[..2000].chunks(100) { expect 10 < part.count(sample => sample != 0) < 40 }
+test "the quietest sound is dithered from its first sample to its last" {
+  rates = each(rate_pairs[1..])
+  var call = Call(rates)
+
+  // Between these clicks, nothing but the dither is loud enough to give a sample below zero.
+  gap = max(lasting(20, rates), 2)
+  call.play(List.filled_by(lasting(2000, rates), i => i16(Int(i % gap == 0))))
+  call.hang_up()
+  for part in call.heard[..2000].chunks(100) { expect part.count(sample => sample < 0) > 3 }
+}
+
+test "a silent recording gives zeros that count as produced, however short it is" {
+  (rates, size, due) = each(
+    ((u32(44_100), u32(8000)), 44_100, 8000),
+    ((8000, 48_000), 8000, 48_000),
+    ((44_100, 8000), 441, 80),
+  )
+
+  var call = Call(rates, each(Quality.all), ample_workspace)
+  for piece in prompt([:silence], size).chunks(882) { call.play(piece) }
+  call.hang_up()
+  expect call.heard == prompt([:silence], due)
+  expect call.stream.totals() == Progress { consumed: size, produced: due, clamped: 0 }
+}
+
+// The checksums are from the version that dithered everything.
+test "a pause between words is silent, and the words are as they were" {
+  word = List.filled_by(
+    48_000,
+    i => i16((10_000.0 * (tau * F64(i) / 48.0).sin()).round().to_int_clamped()),
+  )
+
+  var call = Call((48_000, 8000), :high, ample_workspace)
+  for piece in (word + prompt([:silence], 48_000) + word).chunks(960) { call.play(piece) }
+  call.hang_up()
+
+  expect call.heard.size == 24_000 and call.heard[10_000..14_000].all(sample => sample == 0)
+  expect crc.crc32(0, widened(call.heard[2000..6000], :signed_16)) == 0x01b6_97a4
+  expect crc.crc32(0, widened(call.heard[18_000..22_000], :signed_16)) == 0x1c8f_7f4c
+}
+
+test "a silent buffer after a word still gives the word's end, and so does ending after it" {
+  word = prompt([:held(10_000)], 882)
+  var call = Call((44_100, 8000), :high)
+  call.play(word)
+  held = 160 - call.heard.size
+  call.play(prompt([:silence], each(1, 882)))
+  call.hang_up()
+  expect held > 70 and call.heard[160 - held..158].all(sample => sample > 9000)
+}
+
+test "equal rates leave short pauses alone" {
+  var call = Call((8000, 8000), :high)
+  call.play([0, 5, 0, 0, -5])
+  call.hang_up()
+  expect call.heard == [0, 5, 0, 0, -5]
 }
 
 test "equal rates copy every sample unchanged" (input: List<i16>) {

@@ -1,6 +1,8 @@
 // Turns samples into floats for the filters, and the filters' floats back into dithered
 // 16-bit samples. A float is in the same units as a sample, so full scale is 32,768.
 
+import ./silence { is_silence }
+
 const lowest = -32_768
 const highest = 32_767
 
@@ -26,7 +28,9 @@ spec fn is_faithful(sample: Int, value: F32) -> Bool {
 }
 
 // The level that output number `position` would have for this value, if samples had no limits.
-spec fn rounded(value: F32, position: u32) -> F32 { (value + dither(position)).round_half_even() }
+spec fn rounded(value: F32, position: u32) -> F32 {
+  if identical(value, F32(0)) { 0.0 } else { (value + dither(position)).round_half_even() }
+}
 
 spec fn fits(level: F32) -> Bool { -32_769.0 < level < 32_768.0 }
 
@@ -50,8 +54,8 @@ pub spec fn is_clamped(value: F32, position: Int) -> Bool {
   not fits(rounded(value, u32.wrap(position)))
 }
 
-// Dithers and rounds each float, and returns how many had to be clamped. `first` is the position of
-// the first one in the whole output.
+// Dithers each float that isn't silence, rounds them all, and returns how many had to be clamped.
+// `first` is the position of the first one in the whole output.
 pub simd fn to_samples(floats: [F32], first: Int, edit samples: [i16]) -> Size {
   require samples.size == floats.size
   claim every i in 0..floats.size { is_faithful(samples[i], floats[i]) }
@@ -139,8 +143,9 @@ pub simd fn to_unfiltered_samples(floats: [F32], first: Int, edit samples: [i16]
   clamped
 }
 
-// Dithers a value, and rounds it to the nearest level. All that are out of range become the first
-// level past their end of it, which is enough to tell that they have to be clamped.
+// Dithers a value unless it's silence, and rounds it to the nearest level. All that are out of
+// range become the first level past their end of it, which is enough to tell that they have to be
+// clamped.
 inline fn dithered(value: F32, position: u32) -> i32 {
   claim if is_too_high(value) { result > highest }
   claim if is_too_low(value) { result < lowest }
@@ -148,7 +153,8 @@ inline fn dithered(value: F32, position: u32) -> i32 {
   claim is_faithful(Int(result).clamp(lowest, highest), value)
   claim (lowest <= result <= highest) == fits(rounded(value, position))
 
-  i32((value + dither(position)).round_half_even().to_int_clamped(lowest - 1, highest + 1))
+  noise = if is_silence(value) { 0.0 } else { dither(position) }
+  i32((value + noise).round_half_even().to_int_clamped(lowest - 1, highest + 1))
 }
 
 // Returns triangular noise between -1 and 1, as the difference of two uniform numbers. It's a hash

@@ -26,10 +26,17 @@ test "a sample is within one step of a whole value" (value: i16, first: Int) {
   expect (Int(samples[0]) - Int(value)).abs() <= 1
 }
 
+test "silence isn't dithered, and the sound around it keeps its own dither" (first: Int) {
+  (sound, _) = quantized([F32(-0.0); 100], first)
+  floats = List.filled_by(100, i => if i % 3 == 0 { F32(0) } else { -0.0 })
+  expected = List.filled_by(100, i => if i % 3 == 0 { 0 } else { sound[i] })
+  expect quantized(floats, first) == (expected, 0)
+}
+
 // These are what triangular dither is for. Plain rounding fails the first, and uniform dither the
 // second.
 test "the error has no bias, the same power at every level, and no pattern" {
-  value = each(0.0, 0.25, 0.5, -1000.75)
+  value = each(-0.0, 0.25, 0.5, -1000.75)
   (samples, _) = quantized(List.filled(40_000, F32(value)))
   errors = samples.map(sample => F64(sample) - value)
 
@@ -48,9 +55,10 @@ test "the error has no bias, the same power at every level, and no pattern" {
 // Dither that repeats is a hum or a tick, and not a hiss.
 test "the dither doesn't repeat, after a few samples or any power of two" {
   lag = each(each(1..32), 1 << each(5..32))
-  silence = List.filled(4000, F32(0))
-  (early, _) = quantized(silence)
-  (late, _) = quantized(silence, lag)
+  faint = List.filled(4000, F32(-0.0))
+  (early, _) = quantized(faint)
+  (late, _) = quantized(faint, lag)
+  expect early.count(sample => sample != 0) > 900
 
   var likeness = 0
   for i, sample in early { likeness += Int(sample) * Int(late[i]) }
