@@ -323,6 +323,26 @@ fn counts(samples: [i16], levels: [i16]) -> List<Int> {
   levels.map(level => samples.count(sample => sample == level))
 }
 
+test "an idle line gets nothing but its idle code" {
+  (output, code) = each((Encoding.a_law, "D5"), (:mu_law, "FF"))
+  call = Call(:signed_24, 2, output, (44_100, 8000)).after(repeated("00", 264_600))
+  expect call.heard == repeated(code, 8000)
+  expect call.stream.totals() == Progress { consumed: 264_600, produced: 8000, clamped: 0 }
+}
+
+test "each way to write silence gives zeros" {
+  (encoding, channels, input) = each(
+    (Encoding.unsigned_8, 1, repeated("80", 16_000)),
+    (Encoding.mu_law, 1, repeated("FF 7F", 8000)),
+    (Encoding.float_32, 1, repeated("00 00 00 80", 16_000)),
+    (Encoding.float_32, 1, repeated("00 00 C0 7F", 16_000)),
+    (Encoding.signed_16, 2, repeated("E8 03 18 FC", 16_000)),
+  )
+
+  call = Call(encoding, channels, rates: (16_000, 8000)).after(input)
+  expect call.samples() == List.filled(8000, i16(0)) and call.stream.totals().clamped == 0
+}
+
 test "a level of one step is sound" {
   call = Call(:signed_16, rates: (44_100, 8000))
   ended = call.after(repeated("01 00", 44_100))
@@ -356,6 +376,51 @@ test "sound keeps its dither even if nothing is left of it in the filters" {
 
   call = Call(:float_32, rates: (rate, 8000))
   expect crc.crc32(0, call.after(float_bytes(input)).heard) == 0x4de5_e3d6
+}
+
+// Returns how many inputs an output is from the nearest one that's sound.
+fn distance_to_sound(sounds: [Int], rates: (u32, u32), output: Int) -> F64 {
+  instant = F64(output) * F64(rates.0) / F64(rates.1)
+  sounds.map(at => (F64(at) - instant).abs()).min() else F64.infinity()
+}
+
+test "a pause is silent as near to sound as the README says, and all else is as if it were a hiss" {
+  rates = each(rate_pairs[1..] + [(44_100, 8000), (24_000, 8000), (11_025, 16_000)])
+  (quality, near, far) = each((Quality.low, 23.0, 48.0), (:medium, 39.0, 64.0), (:high, 71.0, 96.0))
+  click = each(F32(0.9), F32.from_bits(1))
+
+  // This many inputs last as long as a sample of the lower rate.
+  unit = max(F64(rates.0) / F64(rates.1), 1.0)
+  sounds = [150.0, 151.0, 195.0, 333.0, 600.0].map(at => (at * unit).to_int_clamped())
+  size = (750.0 * unit).to_int_clamped()
+
+  call = Call(:float_32, rates: rates, quality: quality)
+  heard = call.after(clicks(size, sounds, click, 0.0)).samples()
+  hissing = call.after(clicks(size, sounds, click, 1e-25)).samples()
+  for i, sample in heard {
+    distance = distance_to_sound(sounds, rates, i) / unit
+    if distance <= near { expect sample == hissing[i] }
+    if distance >= far { expect sample == 0 }
+    expect sample == hissing[i] or (sample == 0 and -1 <= hissing[i] <= 1)
+  }
+}
+
+fn clicks(size: Size, places: [Int], click: F32, between: F32) -> List<u8> {
+  float_bytes(List.filled_by(size, i => if places.has(i) { click } else { between }))
+}
+
+test "cutting a recording with pauses at any bytes changes nothing" (
+  pair: Pair,
+  places: [Cut; 4],
+  size: Cut,
+  room: Cut,
+) {
+  input = clicks(3000, places.map(at => Int(at)), each(F32(0.9), F32.from_bits(1)), 0.0)
+  var pieces = Call.drawn(Format { input: :float_32, channels: 1, output: :a_law }, pair)
+  whole = pieces.after(input)
+  for piece in input.chunks(size + 1) { pieces.play(piece, room + 1) }
+  pieces.hang_up(room + 1)
+  expect pieces.heard == whole.heard and pieces.stream.totals() == whole.stream.totals()
 }
 
 // The tests from here on are of refusals.

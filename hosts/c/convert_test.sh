@@ -17,6 +17,7 @@ expect() {
 
 head -c 88200 /dev/zero | expect 0 "consumed 44100, produced 8000, clamped 0" 44100 8000 high
 [ "$(wc -c < "$folder/out")" -eq 16000 ]
+head -c 16000 /dev/zero | cmp - "$folder/out"
 head -c 16384 /dev/zero | expect 0 "consumed 8192, produced 49152, clamped 0" 8000 48000 low
 expect 0 "consumed 0, produced 0, clamped 0" 44100 8000 medium < /dev/null
 
@@ -33,6 +34,7 @@ done
 # Told the encodings and channels, it counts bytes.
 head -c 264600 /dev/zero | expect 0 "consumed 264600, produced 8000, clamped 0" 44100 8000 high s24 2 alaw
 [ "$(wc -c < "$folder/out")" -eq 8000 ]
+head -c 8000 /dev/zero | tr '\0' '\325' | cmp - "$folder/out"
 head -c 2651 /dev/zero | expect 0 "consumed 2651, produced 160, clamped 0" 44100 8000 high s24 2 s16
 head -c 8192 /dev/zero | tr '\0' '\377' |
   expect 0 "consumed 8192, produced 98304, clamped 0" 8000 48000 low mulaw 1 s16
