@@ -56,6 +56,9 @@ These are for both kinds of stream: the one for 16-bit samples, and the byte str
 - A frame's value is rounded to a float once, after its channels are averaged. So at equal rates, a
   loud 32-bit sample that's within a float's precision of a whole step isn't dithered, and the very
   highest are 32,768, which is clamped and counted.
+- Whether a frame is silence goes by the exact sum of its channels, however far apart their sizes are.
+  A faint float beside loud ones that cancel is sound. If it cancels too, the frame is silence, at equal
+  rates as well.
 - Limiting a float to ±16, or taking one that isn't a number as 0, isn't counted as clamping.
 - A byte stream takes the bytes of an incomplete frame even if its output is full, once it has taken
   all the whole frames before them.

@@ -343,6 +343,17 @@ test "each way to write silence gives zeros" {
   expect call.samples() == List.filled(8000, i16(0)) and call.stream.totals().clamped == 0
 }
 
+test "a faint channel is sound beside loud ones that cancel, unless it cancels too" {
+  (last, is_silent) = each((0.0, false), (-1e-30, true))
+  input = float_bytes(List.filled_by(3200, i => F32([0.5, 1e-30, -0.5, last][i % 4])))
+  call = Call(:float_32, 4, rates: (16_000, 8000)).after(input)
+  expect if is_silent {
+    call.heard == repeated("00", 800)
+  } else {
+    crc.crc32(0, call.heard) == 0x4de5_e3d6
+  }
+}
+
 test "a level of one step is sound" {
   call = Call(:signed_16, rates: (44_100, 8000))
   ended = call.after(repeated("01 00", 44_100))

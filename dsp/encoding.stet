@@ -2,6 +2,7 @@
 // in 16-bit steps, whatever it was read from.
 
 import ./g711
+import ./silence { as_sound }
 
 // How a sample is laid out in little-endian bytes.
 pub table Encoding | width: Width {
@@ -51,8 +52,7 @@ inline fn Encoding.value_at(self, bytes: [u8], at: Size) -> F64 {
   }
 }
 
-// Returns the mean of a frame's channels. It's only rounded to an F32 at the end, so channels that
-// are all the same give exactly their own value.
+// Returns the mean of a frame's channels, which is silence only if they cancel exactly.
 pub inline fn Format.value_of(self, frame: [u8]) -> F32 {
   require frame.size == @frame_size()
 
@@ -60,6 +60,24 @@ pub inline fn Format.value_of(self, frame: [u8]) -> F32 {
   claim -524_289.0 <= result <= 524_289.0
 
   // The model calls this too, and the claims about it suppose that the call returns.
+  claim never panics
+  claim terminates
+
+  // The mean's error near zero is under 4e-9. Nobody can hear that, but it mustn't decide what's
+  // silence.
+  mean = @mean_of(frame)
+  if @may_lose_sound() and mean.abs() < 1e-8 and has_faint_float(frame) {
+    if cancels(frame) { 0.0 } else { as_sound(mean) }
+  } else {
+    mean
+  }
+}
+
+// The mean is only rounded to an F32 at the end, so channels that
+// are all the same give exactly their own value.
+inline fn Format.mean_of(self, frame: [u8]) -> F32 {
+  require frame.size == @frame_size()
+  claim -524_289.0 <= result <= 524_289.0
   claim never panics
   claim terminates
 
@@ -77,6 +95,47 @@ pub inline fn Format.value_of(self, frame: [u8]) -> F32 {
 
   F32(sum / F64(@channels))
 }
+
+// Returns true if adding up a frame may lose a faint channel beside loud ones that cancel.
+fn Format.may_lose_sound(self) -> Bool { @input is :float_32 and @channels > 2 }
+
+// Returns true if a frame has a float that's under 2^-22, and isn't zero. Without one, its sum is
+// exact.
+inline fn has_faint_float(frame: [u8]) -> Bool {
+  for i in 0..frame.size / 4 {
+    if 0 < (frame.load_le32(4 * i) & 0x7fff_ffff) < (127 - 22) << 23 { return true }
+  }
+
+  false
+}
+
+// Returns true if a frame of floats adds up to exactly zero. It adds them one digit at a time, from
+// the highest, and the digits are short enough that nothing is rounded.
+fn cancels(frame: [u8]) -> Bool {
+  require frame.size <= max_frame_size
+
+  channels = frame.size / 4
+  var rests = [0.0; max_channels], total = 0.0
+  for i in 0..channels { rests[i] = Encoding.float_32.value_at(frame, 4 * i) }
+
+  // The faintest value is 2^-134, which five digits reach.
+  for _ in 0..5 {
+    if rests.all(rest => rest == 0.0) { break }
+    total *= digit_base
+    for edit rest in rests {
+      digit = (rest * digit_base).trunc()
+      rest = rest * digit_base - digit
+      total += digit
+    }
+
+    // Each channel's rest is less than 1, so they can't make up for this much.
+    if total.abs() >= F64(max_channels) { return false }
+  }
+
+  total == 0.0
+}
+
+const digit_base = F64(1 << 30)
 
 // Says that a sum is small enough to be of this many samples, with a margin for rounding.
 spec fn is_sum_of(count: Int, sum: F64) -> Bool {
@@ -108,7 +167,12 @@ pub simd fn Format.decode(self, frames: [u8], edit values: [F32]) {
   claim @reads_as(frames, values)
 
   size = @frame_size()
-  for i in 0..values.size { values[i] = @value_of(frames[i * size..(i + 1) * size]) }
+  if @may_lose_sound() {
+    for i in 0..values.size { values[i] = @value_of(frames[i * size..(i + 1) * size]) }
+  } else {
+    // This gives the same values, and is a little faster.
+    for i in 0..values.size { values[i] = @mean_of(frames[i * size..(i + 1) * size]) }
+  }
 }
 
 // Returns one of the bytes that a sample is written as.
