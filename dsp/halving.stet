@@ -7,8 +7,8 @@
 part proofs/halving
 
 import ./lowpass { Lowpass }
-import ./model { Signal, half_band, outer_pairs }
-import ./silence { is_all_silence, make_sound, next_pause }
+import ./model { Signal, half_band, halved_value, outer_pairs }
+import ./silence { as_sound, is_all_silence, is_silent_at, make_sound, next_pause }
 
 // The most samples that are filtered at once.
 pub const block_size = 512
@@ -144,7 +144,7 @@ simd fn halve(edit history: [F32], odd: Int, edit block: [F32]) -> Size {
 
   claim result == (block.size + odd) / 2
   claim identical(history, input[block.size..])
-  claim every i in 0..result { identical(block[i], half_band(window(input, odd, i))) }
+  claim every i in 0..result { identical(block[i], halved_value(window(input, odd, i))) }
   claim every place: Place {
     if place.signal.has(old history, place.next - stage_history)
         and place.signal.has(old block, place.next)
@@ -179,6 +179,10 @@ simd fn halve(edit history: [F32], odd: Int, edit block: [F32]) -> Size {
       identical(sides[i], half_band(window(input, odd, i)))
     }
 
+    invariant every i in row * lanes..size + 2 * pairs - 1 {
+      identical(sides[i], joined[2 * i + 1 - odd])
+    }
+
     at = row * lanes
     var sums = [F32(0); lanes]
     for t in 0..pairs {
@@ -196,6 +200,12 @@ simd fn halve(edit history: [F32], odd: Int, edit block: [F32]) -> Size {
 
   var zeros: u32 = 0
   for i in 0..size {
+    invariant every done in 0..i { identical(block[done], sides[done]) }
+    invariant zeros <= i
+    invariant if zeros == 0 {
+      every done in 0..i { sides[done] != 0.0 }
+    }
+
     block[i] = sides[i]
     zeros += u32(Int(sides[i] == 0.0))
   }
@@ -203,6 +213,18 @@ simd fn halve(edit history: [F32], odd: Int, edit block: [F32]) -> Size {
   // Sound seldom gives a zero, so most blocks are spared the search.
   if zeros > 0 {
     mark_zeros(joined[1 - odd..stage_history + block.size], edit block[..size])
+  }
+
+  prove every i in 0..size { identical(block[i], halved_value(window(input, odd, i))) } by {
+    spec seen = window(input, odd, i)
+    prove identical(sides[i], half_band(seen))
+    prove identical(joined[..stage_history + block.size], input)
+    spec given = joined[1 - odd..stage_history + block.size]
+    prove identical(given[2 * i..2 * i + stage_history + 1], seen)
+    model.is_marked(sides[i], given, 2 * i, seen)
+    if zeros == 0 and is_silent_at(given, 2 * i, stage_history + 1) {
+      model.silence_stays_silent(seen)
+    }
   }
 
   // This comes last, since the processor stalls if it reads back what it has only just copied.
@@ -214,11 +236,24 @@ simd fn halve(edit history: [F32], odd: Int, edit block: [F32]) -> Size {
 // at input 2 * i.
 fn mark_zeros(input: [F32], edit output: [F32]) {
   require output.size == (input.size - stage_history + 1) / 2
+  spec width = stage_history + 1
+  claim every i in 0..output.size {
+    identical(
+      output[i],
+      if is_silent_at(input, 2 * i, width) { 0.0 } else { as_sound((old output)[i]) },
+    )
+  }
 
   make_sound(edit output)
 
   var from: Size = 0
   loop {
+    invariant from == 0 or from == input.size or not identical(input[from], F32(0))
+    invariant every i in 0..output.size {
+      is_cleared = 2 * i < from and is_silent_at(input, 2 * i, width)
+      identical(output[i], if is_cleared { 0.0 } else { as_sound((old output)[i]) })
+    }
+
     decreases input.size - from
 
     pause = next_pause(input, from, stage_history + 1)

@@ -7,6 +7,7 @@ part proofs/model
 import ./bank { Bank }
 import ./halving { taps }
 import ./pcm
+import ./silence { as_sound, is_silent_at }
 
 // A recording, after its rate has been halved some number of times.
 pub spec data Signal { samples: List<F32>, halvings: Int = 0 } where halvings >= 0
@@ -20,7 +21,7 @@ pub spec fn Signal.at(self, index: Int) -> F32 {
 
   if @halvings == 0 { return @samples.get(index) else 0.0 }
   faster = @doubled()
-  half_band(range_list(2 * index - 23, 2 * index + 24).map(i => faster.at(i)))
+  halved_value(range_list(2 * index - 23, 2 * index + 24).map(i => faster.at(i)))
 }
 
 // Returns the signal that this one is halved from.
@@ -49,7 +50,16 @@ pub spec fn Signal.filtered(self, bank: Bank, table: [F32], n: Int) -> F32 {
 
   from = n * bank.down / bank.up - bank.center()
   window = range_list(from, from + bank.taps).map(i => @at(i))
-  bank.value_at(table, window, n * bank.down % bank.up)
+  marked(bank.value_at(table, window, n * bank.down % bank.up), window)
+}
+
+// Returns what's passed on for a filter's value. That's plus zero, which is silence, exactly if the
+// whole window is. Otherwise it's the same number.
+pub spec fn marked(value: F32, window: [F32]) -> F32 {
+  opaque
+
+  if every sample in window { identical(sample, F32(0)) } { return 0.0 }
+  if value == 0.0 { -0.0 } else { value }
 }
 
 // Returns how many of a bank's first `count` outputs are clamped.
@@ -76,6 +86,15 @@ pub spec fn Signal.gives(
     and every i in 0..samples.size {
       samples[i] == pcm.sample_of(@filtered(bank, table, first + i), first + i)
     }
+}
+
+// Returns a halving's output for a window.
+pub spec fn halved_value(window: [F32]) -> F32 {
+  opaque
+
+  require window.size == 47
+
+  marked(half_band(window), window)
 }
 
 // Returns the half-band filter's value at the center of a window, which is its sample 23.

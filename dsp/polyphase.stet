@@ -4,7 +4,7 @@
 import ./bank { Bank }
 import ./halving { block_size }
 import ./model { Signal }
-import ./silence { make_sound, next_pause }
+import ./silence { as_sound, is_silent_at, make_sound, next_pause }
 import ./tally { Tally }
 
 // Returns how many floats a stage needs for its line, which is the input that it's still using.
@@ -101,16 +101,25 @@ pub fn Stage.run(edit self, table: [F32], line: [F32], edit output: [F32]) -> Si
   // whole stretches of silence and of sound.
   var made: Size = 0
   while made < output.size and not @needs_input() {
+    invariant @bank == old @bank and @made == old @made + made and made <= output.size
+    invariant if made == 0 { self == old self }
+    invariant @reach() == (old self).reach() and @next() == (old self).next()
+    invariant every signal: Signal {
+      if (old self).is_on(signal, line) {
+        @is_on(signal, line) and every i in 0..made {
+          identical(output[i], signal.filtered(@bank, table, old @made + i))
+        }
+      }
+    }
+
     decreases output.size - made
 
     pause = next_pause(line[..@filled], @start, @bank.taps)
     if pause.start == @start {
-      made += @skip(pause.end, edit output[made..])
+      made += @skip(table, line, pause.end, edit output[made..])
     } else {
       end = min(pause.start + @bank.taps - 1, @filled)
-      size = @filter(table, line, end, edit output[made..])
-      make_sound(edit output[made..made + size])
-      made += size
+      made += @filter(table, line, end, edit output[made..])
     }
   }
 
@@ -119,14 +128,38 @@ pub fn Stage.run(edit self, table: [F32], line: [F32], edit output: [F32]) -> Si
 
 // Writes silence for each output whose window is in the line's first `end` floats, as far as
 // there's room, and returns how many that is.
-fn Stage.skip(edit self, end: Size, edit output: [F32]) -> Size {
-  require @start + @bank.taps <= end <= @filled
+fn Stage.skip(edit self, table: [F32], line: [F32], end: Size, edit output: [F32]) -> Size {
+  require table.size == @bank.table_size(), line.size == line_size(@bank)
+  require @start + @bank.taps <= end <= @filled, output.size > 0
+  proved require is_silent_at(line, @start, end - @start)
+  claim @bank == old @bank and @made == old @made + result and 0 < result <= output.size
+  claim @reach() == (old self).reach() and @next() == (old self).next()
+  claim every signal: Signal {
+    if (old self).is_on(signal, line) {
+      @is_on(signal, line) and every i in 0..result {
+        identical(output[i], signal.filtered(@bank, table, old @made + i))
+      }
+    }
+  }
 
   // These are in `up`ths of a sample.
   span = (end - @bank.taps + 1 - @start) * @bank.up - @phase
   made = min(span.ceil_div(@bank.down), output.size)
   moved = @phase + made * @bank.down
 
+  prove every signal: Signal {
+    if @is_on(signal, line) {
+      every i in 0..made { identical(signal.filtered(@bank, table, @made + i), F32(0)) }
+    }
+  } by {
+    prove every i in 0..made { identical(signal.filtered(@bank, table, @made + i), F32(0)) } by {
+      steps_add_up(@bank, @made, i)
+      prove i * @bank.down < span
+      prove @start + (@phase + i * @bank.down) / @bank.up + @bank.taps <= end
+    }
+  }
+
+  proof steps_add_up(@bank, @made, made)
   output[..made].fill(0.0)
   self = Stage {
     ..self,
@@ -138,9 +171,29 @@ fn Stage.skip(edit self, end: Size, edit output: [F32]) -> Size {
   made
 }
 
-// This is like `skip`, but it writes the filter's values.
+// Several outputs move the position as far at once as they would one by one.
+proof fn steps_add_up(bank: Bank, made: Int, more: Int) {
+  require made >= 0, more >= 0
+
+  spec moved = made * bank.down % bank.up + more * bank.down
+  claim window_start(bank, made + more) == window_start(bank, made) + moved / bank.up
+  claim (made + more) * bank.down % bank.up == moved % bank.up
+}
+
+// This is like `skip`, but for windows that all have sound in them.
 simd fn Stage.filter(edit self, table: [F32], line: [F32], end: Size, edit output: [F32]) -> Size {
-  require table.size == @bank.table_size(), line.size == line_size(@bank), end <= @filled
+  require table.size == @bank.table_size(), line.size == line_size(@bank)
+  require @start + @bank.taps <= end <= @filled, output.size > 0
+  proved require every at in @start..=end - @bank.taps { not is_silent_at(line, at, @bank.taps) }
+  claim @bank == old @bank and @made == old @made + result and 0 < result <= output.size
+  claim @reach() == (old self).reach() and @next() == (old self).next()
+  claim every signal: Signal {
+    if (old self).is_on(signal, line) {
+      @is_on(signal, line) and every i in 0..result {
+        identical(output[i], signal.filtered(@bank, table, old @made + i))
+      }
+    }
+  }
 
   bank = @bank
   whole_step = bank.down / bank.up
@@ -153,12 +206,22 @@ simd fn Stage.filter(edit self, table: [F32], line: [F32], end: Size, edit outpu
     invariant every signal: Signal {
       if @is_on(signal, line) {
         every i in 0..made {
-          identical(output[i], signal.filtered(bank, table, @made + i))
+          identical(as_sound(output[i]), signal.filtered(bank, table, @made + i))
         }
       }
     }
 
     output[made] = bank.value_at(table, line[start..start + bank.taps], phase)
+    proof model.is_marked(output[made], line, start, line[start..start + bank.taps])
+    prove every signal: Signal {
+      if @is_on(signal, line) {
+        identical(
+          model.marked(output[made], line[start..start + bank.taps]),
+          signal.filtered(bank, table, @made + made),
+        )
+      }
+    }
+
     made += 1
 
     carry = Int(phase + phase_step >= bank.up)
@@ -166,6 +229,7 @@ simd fn Stage.filter(edit self, table: [F32], line: [F32], end: Size, edit outpu
     phase = phase + phase_step - carry * bank.up
   }
 
+  make_sound(edit output[..made])
   self = Stage { ..self, start, phase, made: tally.add(@made, made) }
   made
 }

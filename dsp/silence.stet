@@ -5,9 +5,24 @@
 // zero. The sign changes no sum but a zero's, and it stays with the sample however the input is
 // cut.
 
-pub inline fn is_silence(value: F32) -> Bool { value.bits() == 0 }
+// Says that the `width` values from `start` on are all silence.
+pub spec fn is_silent_at(values: [F32], start: Int, width: Int) -> Bool {
+  0 <= start
+    and start + width <= values.size
+    and every i in start..start + width { identical(values[i], F32(0)) }
+}
 
-pub inline fn is_all_silence(values: [F32]) -> Bool { values.all(is_silence) }
+pub inline fn is_silence(value: F32) -> Bool {
+  claim result == identical(value, F32(0))
+
+  value.bits() == 0
+}
+
+pub inline fn is_all_silence(values: [F32]) -> Bool {
+  claim result == is_silent_at(values, 0, values.size)
+
+  values.all(is_silence)
+}
 
 // Returns the same number, as sound.
 pub inline fn as_sound(value: F32) -> F32 {
@@ -15,6 +30,8 @@ pub inline fn as_sound(value: F32) -> F32 {
 }
 
 pub simd fn make_sound(edit values: [F32]) {
+  claim every i in 0..values.size { identical(values[i], as_sound((old values)[i])) }
+
   for edit value in values { value = as_sound(value) }
 }
 
@@ -27,9 +44,13 @@ pub simd fn next_pause(values: [F32], from: Size, width: Size) -> Pause {
   require from <= values.size, width > 0
   claim from <= result.start <= result.end <= values.size
   claim result.start == values.size or result.end - result.start >= width
+  claim is_silent_at(values, result.start, result.end - result.start)
+  claim result.end == values.size or not is_silence(values[result.end])
+  claim every earlier in from..result.start { not is_silent_at(values, earlier, width) }
 
   var start = from
   while start + width <= values.size {
+    invariant every earlier in from..start { not is_silent_at(values, earlier, width) }
     decreases values.size - start
 
     // By looking from the window's end, this gets through sound in one step for each window.

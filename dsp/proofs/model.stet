@@ -29,15 +29,11 @@ pub proof fn is_silent_outside(signal: Signal, index: Int) {
     } by {
       is_silent_outside(signal.doubled(), i)
     }
-
-    silence_stays_silent(
-      range_list(2 * index - 23, 2 * index + 24).map(i => signal.doubled().at(i))
-    )
   }
 }
 
 // The zero that comes out has the same sign too, so it's just what a cleared history holds.
-proof fn silence_stays_silent(window: [F32]) {
+pub proof fn silence_stays_silent(window: [F32]) {
   require window.size == 47, every value in window { identical(value, F32(0)) }
   claim identical(half_band(window), F32(0))
 
@@ -48,6 +44,16 @@ proof fn silence_stays_silent(window: [F32]) {
   prove identical(outer_pairs(window, 12) + 0.5 * window[23], F32(0))
 
   unfold half_band(window)
+}
+
+// Says what the code has to pass on for a window that starts partway through its values.
+pub proof fn is_marked(value: F32, values: [F32], start: Int, window: [F32]) {
+  require 0 <= start <= values.size - window.size
+  require identical(window, values[start..start + window.size])
+  claim identical(
+    marked(value, window),
+    if is_silent_at(values, start, window.size) { 0.0 } else { as_sound(value) },
+  )
 }
 
 // Counts a block's clamped samples from their values.
