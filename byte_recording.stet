@@ -59,6 +59,15 @@ pub spec fn ByteRecording.output(
   format.byte_of(i16(@decoded(format).output(plan, workspace, at / width)), at % width)
 }
 
+// A sample of 0 is written as the idle code.
+pub proof fn zero_is_idle(format: Format, index: Int) {
+  claim format.byte_of(0, index) == match format.output {
+    :a_law => 0xd5
+    :mu_law => 0xff
+    else => 0
+  }
+}
+
 // Values that are read from the start of a frame on are the recording's.
 pub proof fn decoding_is_right(
   recording: ByteRecording,

@@ -6,7 +6,7 @@ import ./dsp/chain { Progress }
 import ./dsp/encoding { Format }
 import ./dsp/tally
 import ./plan { Plan, Refusal }
-import ./recording { Recording }
+import ./recording { Recording, silence_gives_silence }
 import ./resample { Stream }
 
 // How a daemon cuts up a recording.
@@ -50,6 +50,11 @@ pub fn convert_in_pieces(
   claim never panics except [tally.add]
   claim succeeds and result.consumed == input.size and result.produced == due(plan, input)
   claim succeeds and recording.gives(plan, workspace, 0, output[..result.produced], result.clamped)
+  claim if succeeds and input.all(sample => sample == 0) {
+    result.clamped == 0 and output[..result.produced].all(sample => sample == 0)
+  } by {
+    silence_gives_silence(recording, plan, workspace, result.produced)
+  }
 
   var stream = Stream.new(plan, edit history)
   for (size, room) in cuts.converts {

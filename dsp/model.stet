@@ -42,6 +42,11 @@ pub spec fn Signal.has(self, values: [F32], from: Int) -> Bool {
   every i in 0..values.size { identical(values[i], @at(from + i)) }
 }
 
+// Says that samples `first` to `last` are all silence.
+pub spec fn Signal.is_silent(self, first: Int, last: Int) -> Bool {
+  every i in first..=last { identical(@at(i), F32(0)) }
+}
+
 // Returns output number `n` of a bank, which is the signal at exactly n * down / up of its samples.
 pub spec fn Signal.filtered(self, bank: Bank, table: [F32], n: Int) -> F32 {
   opaque

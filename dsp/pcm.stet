@@ -34,6 +34,25 @@ spec fn rounded(value: F32, position: u32) -> F32 {
 
 spec fn fits(level: F32) -> Bool { -32_769.0 < level < 32_768.0 }
 
+// The sample for a value with its dither, whether or not it's silence.
+pub spec fn dithered_sample_of(value: F32, position: Int) -> Int {
+  opaque
+
+  (value + dither(u32.wrap(position))).round_half_even().to_int_clamped(-32_768, 32_767)
+}
+
+// Silence is 0 and isn't clamped, with or without filters. Any other filtered value is dithered.
+pub proof fn only_silence_is_undithered(value: F32, position: Int) {
+  claim if identical(value, F32(0)) {
+    sample_of(value, position) == 0
+      and unfiltered_sample_of(value, position) == 0
+      and not is_clamped(value, position)
+      and not is_clamped_unfiltered(value, position)
+  } else {
+    sample_of(value, position) == dithered_sample_of(value, position)
+  }
+}
+
 // The sample that's written for a value, as output number `position`.
 pub spec fn sample_of(value: F32, position: Int) -> Int {
   opaque

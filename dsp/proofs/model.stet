@@ -56,6 +56,61 @@ pub proof fn is_marked(value: F32, values: [F32], start: Int, window: [F32]) {
   )
 }
 
+// A halving's outputs are silence exactly if all their windows are.
+proof fn halving_keeps_silence(signal: Signal, first: Int, last: Int) {
+  require signal.halvings > 0, first <= last
+  decreases last - first
+
+  spec faster = signal.doubled()
+  claim signal.is_silent(first, last) == faster.is_silent(2 * first - 23, 2 * last + 23)
+
+  spec window = range_list(2 * last - 23, 2 * last + 24).map(i => faster.at(i))
+  prove identical(signal.at(last), marked(half_band(window), window))
+  silence_is_marked(faster, 2 * last - 23, half_band(window), window)
+  if first < last { halving_keeps_silence(signal, first, last - 1) }
+}
+
+proof fn silence_is_marked(signal: Signal, from: Int, value: F32, window: [F32]) {
+  require signal.has(window, from)
+  claim identical(marked(value, window), F32(0)) == signal.is_silent(from, from + window.size - 1)
+
+  prove every i in from..from + window.size { identical(signal.at(i), window[i - from]) }
+}
+
+// Each halving reaches 23 of its own inputs further to each side.
+proof fn halvings_keep_silence(signal: Signal, first: Int, last: Int) {
+  require first <= last
+  decreases signal.halvings
+
+  spec factor = 1 << signal.halvings
+  claim signal.is_silent(first, last) == Signal { samples: signal.samples }.is_silent(
+    (first - 23) * factor + 23,
+    (last + 23) * factor - 23,
+  )
+
+  if signal.halvings > 0 {
+    halving_keeps_silence(signal, first, last)
+    halvings_keep_silence(signal.doubled(), 2 * first - 23, 2 * last + 23)
+  }
+}
+
+// So a bank's output is silence exactly if a whole stretch of the recording is.
+pub proof fn filters_keep_silence(signal: Signal, bank: Bank, table: [F32], n: Int) {
+  require table.size == bank.table_size(), n >= 0
+
+  spec factor = 1 << signal.halvings
+  spec from = n * bank.down / bank.up - bank.center()
+  claim identical(signal.filtered(bank, table, n), F32(0))
+    == Signal { samples: signal.samples }.is_silent(
+      (from - 23) * factor + 23,
+      (from + bank.taps + 22) * factor - 23,
+    )
+
+  spec window = range_list(from, from + bank.taps).map(i => signal.at(i))
+  silence_is_marked(signal, from, bank.value_at(table, window, n * bank.down % bank.up), window)
+  halvings_keep_silence(signal, from, from + bank.taps - 1)
+}
+
 // Counts a block's clamped samples from their values.
 pub proof fn block_is_counted(
   signal: Signal,
