@@ -80,9 +80,6 @@ pub proof fn decoding_is_right(
     recording.has(first * format.frame_size(), bytes),
     format.reads_as(bytes, values)
   claim recording.decoded(format).has(first, values)
-
-  size = format.frame_size()
-  prove first + values.size <= recording.bytes.size / size
 }
 
 // The right samples are written as the right bytes.

@@ -116,9 +116,6 @@ pub proof fn only_pauses_are_silent(recording: Recording, plan: Plan, workspace:
     spec signal = Signal { samples: recording.samples }
     spec table = workspace[mark_size..plan.workspace_size()]
     model.filters_keep_silence(signal.halved(route.halvings), route.bank, table, n)
-    prove every at in reach(plan, n).0..=reach(plan, n).1 {
-      identical(signal.at(at), F32(0)) == not recording.is_sound(at)
-    }
 
     prove identical(value, F32(0)) == signal.is_silent(reach(plan, n).0, reach(plan, n).1)
   }

@@ -133,7 +133,6 @@ pub fn Cascade.end_first_stage(edit self, edit history: [F32], edit block: [F32]
   block[..stage_history].fill(0.0)
   size = halve(edit history[at..at + stage_history], @pending % 2, edit block[..stage_history])
   self = Cascade { stages: @stages - 1, pending: @pending / 2 }
-  prove identical(history[..at], (old history)[..at])
   size
 }
 
@@ -200,8 +199,6 @@ simd fn halve(edit history: [F32], odd: Int, edit block: [F32]) -> Size {
 
   var zeros: u32 = 0
   for i in 0..size {
-    invariant every done in 0..i { identical(block[done], sides[done]) }
-    invariant zeros <= i
     invariant if zeros == 0 {
       every done in 0..i { sides[done] != 0.0 }
     }
@@ -218,9 +215,7 @@ simd fn halve(edit history: [F32], odd: Int, edit block: [F32]) -> Size {
   prove every i in 0..size { identical(block[i], halved_value(window(input, odd, i))) } by {
     spec seen = window(input, odd, i)
     prove identical(sides[i], half_band(seen))
-    prove identical(joined[..stage_history + block.size], input)
     spec given = joined[1 - odd..stage_history + block.size]
-    prove identical(given[2 * i..2 * i + stage_history + 1], seen)
     model.is_marked(sides[i], given, 2 * i, seen)
     if zeros == 0 and is_silent_at(given, 2 * i, stage_history + 1) {
       model.silence_stays_silent(seen)
@@ -248,7 +243,7 @@ fn mark_zeros(input: [F32], edit output: [F32]) {
 
   var from: Size = 0
   loop {
-    invariant from == 0 or from == input.size or not identical(input[from], F32(0))
+    // The silent windows that start before `from` have been cleared, and no others.
     invariant every i in 0..output.size {
       is_cleared = 2 * i < from and is_silent_at(input, 2 * i, width)
       identical(output[i], if is_cleared { 0.0 } else { as_sound((old output)[i]) })

@@ -102,15 +102,6 @@ pub fn Stage.run(edit self, table: [F32], line: [F32], edit output: [F32]) -> Si
   var made: Size = 0
   while made < output.size and not @needs_input() {
     invariant @bank == old @bank and @made == old @made + made and made <= output.size
-    invariant if made == 0 { self == old self }
-    invariant @reach() == (old self).reach() and @next() == (old self).next()
-    invariant every signal: Signal {
-      if (old self).is_on(signal, line) {
-        @is_on(signal, line) and every i in 0..made {
-          identical(output[i], signal.filtered(@bank, table, old @made + i))
-        }
-      }
-    }
 
     decreases output.size - made
 

@@ -50,7 +50,6 @@ pub simd fn next_pause(values: [F32], from: Size, width: Size) -> Pause {
 
   var start = from
   while start + width <= values.size {
-    invariant every earlier in from..start { not is_silent_at(values, earlier, width) }
     decreases values.size - start
 
     // By looking from the window's end, this gets through sound in one step for each window.

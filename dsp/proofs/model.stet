@@ -73,8 +73,6 @@ proof fn halving_keeps_silence(signal: Signal, first: Int, last: Int) {
 proof fn silence_is_marked(signal: Signal, from: Int, value: F32, window: [F32]) {
   require signal.has(window, from)
   claim identical(marked(value, window), F32(0)) == signal.is_silent(from, from + window.size - 1)
-
-  prove every i in from..from + window.size { identical(signal.at(i), window[i - from]) }
 }
 
 // Each halving reaches 23 of its own inputs further to each side.
