@@ -63,18 +63,18 @@ pub inline fn Format.value_of(self, frame: [u8]) -> F32 {
   claim never panics
   claim terminates
 
-  // The mean's error near zero is under 4e-9. Nobody can hear that, but it mustn't decide what's
-  // silence.
+  // A sum of three or more floats can lose a faint one beside loud ones that cancel. The error is
+  // under 4e-9, which nobody can hear, but it mustn't decide what's silence.
   mean = @mean_of(frame)
-  if @may_lose_sound() and mean.abs() < 1e-8 and has_faint_float(frame) {
+  if @input is :float_32 and @channels > 2 and mean.abs() < 1e-8 and has_faint_float(frame) {
     if cancels(frame) { 0.0 } else { as_sound(mean) }
   } else {
     mean
   }
 }
 
-// The mean is only rounded to an F32 at the end, so channels that
-// are all the same give exactly their own value.
+// The mean is only rounded to an F32 at the end, so channels that are all the same give exactly
+// their own value.
 inline fn Format.mean_of(self, frame: [u8]) -> F32 {
   require frame.size == @frame_size()
   claim -524_289.0 <= result <= 524_289.0
@@ -96,9 +96,6 @@ inline fn Format.mean_of(self, frame: [u8]) -> F32 {
   F32(sum / F64(@channels))
 }
 
-// Returns true if adding up a frame may lose a faint channel beside loud ones that cancel.
-fn Format.may_lose_sound(self) -> Bool { @input is :float_32 and @channels > 2 }
-
 // Returns true if a frame has a float that's under 2^-22, and isn't zero. Without one, its sum is
 // exact.
 inline fn has_faint_float(frame: [u8]) -> Bool {
@@ -108,6 +105,8 @@ inline fn has_faint_float(frame: [u8]) -> Bool {
 
   false
 }
+
+const digit_base = F64(1 << 30)
 
 // Returns true if a frame of floats adds up to exactly zero. It adds them one digit at a time, from
 // the highest, and the digits are short enough that nothing is rounded.
@@ -134,8 +133,6 @@ fn cancels(frame: [u8]) -> Bool {
 
   total == 0.0
 }
-
-const digit_base = F64(1 << 30)
 
 // Says that a sum is small enough to be of this many samples, with a margin for rounding.
 spec fn is_sum_of(count: Int, sum: F64) -> Bool {
@@ -166,13 +163,24 @@ pub simd fn Format.decode(self, frames: [u8], edit values: [F32]) {
   require frames.size == values.size * @frame_size()
   claim @reads_as(frames, values)
 
-  size = @frame_size()
-  if @may_lose_sound() {
-    for i in 0..values.size { values[i] = @value_of(frames[i * size..(i + 1) * size]) }
-  } else {
-    // This gives the same values, and is a little faster.
-    for i in 0..values.size { values[i] = @mean_of(frames[i * size..(i + 1) * size]) }
+  // This gives each encoding a loop of its own, which has none of the others' tests and jumps.
+  match @input {
+    :signed_16 => Format { ..self, input: :signed_16 }.decode_each(frames, edit values)
+    :a_law => Format { ..self, input: :a_law }.decode_each(frames, edit values)
+    :mu_law => Format { ..self, input: :mu_law }.decode_each(frames, edit values)
+    :unsigned_8 => Format { ..self, input: :unsigned_8 }.decode_each(frames, edit values)
+    :signed_24 => Format { ..self, input: :signed_24 }.decode_each(frames, edit values)
+    :signed_32 => Format { ..self, input: :signed_32 }.decode_each(frames, edit values)
+    :float_32 => Format { ..self, input: :float_32 }.decode_each(frames, edit values)
   }
+}
+
+inline fn Format.decode_each(self, frames: [u8], edit values: [F32]) {
+  require frames.size == values.size * @frame_size()
+  claim @reads_as(frames, values)
+
+  size = @frame_size()
+  for i in 0..values.size { values[i] = @value_of(frames[i * size..(i + 1) * size]) }
 }
 
 // Returns one of the bytes that a sample is written as.
