@@ -85,6 +85,15 @@ static void test_cuts_of(const Conversion *conversion, const int16_t *input, siz
   free(expected);
 }
 
+static void test_silence(const Conversion *conversion, size_t size) {
+  int16_t *input = memset(allocate(size * sizeof *input), 0, size * sizeof *input);
+  int16_t *output = convert_whole(conversion, input, size);
+  for (size_t i = 0; i < output_size(conversion, size); i++)
+    CHECK(output[i] == 0, "%u to %u, at sample %zu", conversion->from, conversion->to, i);
+  free(input);
+  free(output);
+}
+
 static void test_cuts(uint32_t from, uint32_t to, resample_Quality quality, size_t room) {
   Conversion conversion = plan_conversion(from, to, quality, room);
   size_t size = to > from ? 1 + (size_t)(40000.0 * from / to) : 40000;
@@ -93,6 +102,7 @@ static void test_cuts(uint32_t from, uint32_t to, resample_Quality quality, size
     test_cuts_of(&conversion, inputs[i], size);
     free(inputs[i]);
   }
+  test_silence(&conversion, size);
   free(conversion.workspace);
 }
 
