@@ -3,7 +3,7 @@
 Converts audio between any two whole-number sample rates, for a program in C. It plans the stages,
 designs their filters, and writes dithered mono samples, all in buffers that you provide. A stream
 takes 16-bit mono samples. A byte stream takes seven encodings in up to eight channels, and can write
-A-law or mu-law.
+A-law or mu-law. Silence comes out silent, with no dither.
 
 ## Try it
 
@@ -21,7 +21,7 @@ takes a second of stereo 24-bit to A-law:
     head -c 264600 /dev/zero | dist/convert 44100 8000 high s24 2 alaw > dist/prompt.alaw
 
 It prints `consumed 264600, produced 8000, clamped 0`. On one core, the library does that conversion at
-about 2,900 × real time on high, 3,700 × on medium and 4,100 × on low.
+about 2,900 × real time on high, 3,700 × on medium and 4,100 × on low, for sound. Silence is faster.
 
 ## Calling it
 
@@ -76,6 +76,28 @@ convert in place. To keep a history in the unused rest of a workspace, pass each
 Those are the numbers 0, 1 and 2, and any other is refused as `unknown_quality`. The speeds are from
 hosts/c/bench.c, on an AMD EPYC.
 
+## Silence
+
+Silence comes out as 0 in 16-bit, D5 in A-law and FF in mu-law, from both kinds of stream, at all rates
+and qualities, and from `finish` too. It counts as produced, and never as clamped.
+
+**Silence is samples or frames whose value is exactly 0.** That includes 80 in unsigned 8-bit, FF and 7F
+in mu-law, a float that's minus zero or not a number, and channels that cancel exactly. Any other value
+is sound, however small, and keeps its dither. A-law has no level of 0, so mono A-law is always sound.
+
+**It goes by the recording, and not by the buffer.** An output is silent if all the input that the
+filters reach, before and after its instant, is silence. So the first silent buffer after a word still
+gives the end of that word, and so does ending the stream soon after one. A pause is dithered for a few
+milliseconds at each end, and throughout if it's too short to have a middle.
+
+| Quality | The reach to each side, in samples of the lower rate | At 8 kHz |
+|-|-|-|
+| low | 23 to 48 | 3 to 6 ms |
+| medium | 39 to 64 | 5 to 8 ms |
+| high | 71 to 96 | 9 to 12 ms |
+
+Equal rates have no filters, so there each silent sample comes out silent.
+
 ## Byte streams
 
 A byte stream reads and writes bytes at any address. It uses the same plans, workspaces and sizes of
@@ -103,8 +125,8 @@ away, and use `-Werror=incompatible-pointer-types` if your compiler only warns.
 - **The input** has 1 to 8 interleaved channels. A frame's value is their mean, which goes to the filters
   as a float, with no rounding to 16 bits or clamping. A float that isn't a number counts as 0, and one
   beyond ±16 as ±16.
-- **The output** is mono, in encoding 0, 1 or 2. Each sample is dithered, clamped and counted at 16
-  bits. For A-law and mu-law, it then gets the code of the G.711 interval that holds it, or the top code
+- **The output** is mono, in encoding 0, 1 or 2. Sound is dithered, clamped and counted at 16
+  bits. For A-law and mu-law, a sample then gets the code of the G.711 interval that holds it, or the top code
   beyond those. At equal rates, a value that's a whole number of steps isn't dithered.
 - **Consumed and produced count bytes,** and clamped counts samples. The input may be cut at any byte.
   The stream keeps an incomplete frame for the next call, and `finish` drops it.
@@ -118,6 +140,9 @@ a whole number and an exact fraction. Its table has a row for every phase if tha
 and otherwise a few rows that it interpolates (dsp/bank.stet, plan.stet). The dither is a hash of each
 output's number (dsp/pcm.stet). A buffer's mark spells out its plan, and for a history the stream's
 format and totals, in full and not as a hash (mark.stet).
+
+Between the stages, plus zero is silence, and sound that comes to zero is minus zero, so it keeps its
+dither (dsp/silence.stet). The filters are skipped in a pause.
 
 A byte stream (byte_stream.stet) finds the frames in its input (dsp/frames.stet), decodes them to floats
 (dsp/encoding.stet, dsp/g711.stet), runs those through an ordinary stream, and encodes what comes out.
@@ -144,6 +169,11 @@ cover both kinds of stream. For a byte stream, "n samples in" means n whole fram
   out of range. It counts as clamped exactly when the value is out of range after any dither and
   rounding, or isn't a number. In A-law and mu-law you get that sample's code, and a higher sample never
   gets the code of a lower level. No frame's value is infinite or not a number, whatever its bytes.
+- **Silence stays silent, and sound keeps its dither.** An output with no sound in the filters' reach is
+  0, or the idle code, and isn't clamped. So a recording that's all silence comes out as all silence.
+  If the rates differ, every other output is the filters' value with its dither, however faint the
+  sound. The reach is at least 7 samples of the lower rate to each side, and at most 256. Which frames
+  of bytes are silence is only tested.
 - **A plan fits or is refused.** It has exactly the ratio of the two rates. The sizes called "always
   enough" are, for any rates above zero and each quality. Any other rate or quality is refused.
 - **A refusal gives a true reason, and changes nothing.** If a buffer is too small, it names the
@@ -180,7 +210,11 @@ source, and not the machine code or the C in hosts/c.
   in 1 to 8 channels. Both kinds of stream are proved to give the same model's samples for the same
   values, and drawn recordings are also compared end to end.
 - **The G.711 codes and levels** are the standard's, for every sample and every code.
-- **The dither** has no bias, the same power at every level, and no short repeat. Silence gets it too.
+- **The dither** has no bias, the same power at every level, and no short repeat.
+- **Which frames are silence:** each way to write it, the lowest levels of 16-bit, 32-bit and float, and
+  drawn floats of all sizes that do or don't cancel exactly.
+- **Sound has the samples that it had when silence was dithered too,** by the checksums of a few
+  recordings. The filters' reach is as in the table under Silence, at nine pairs of rates.
 - A plan's filters don't depend on what its workspace held before, so making it again restores them.
 - **Buffers that nothing marked** are refused: one that's filled with any one byte or float, and a
   workspace that's passed as a history. An exact copy of a good buffer gives the same samples.
