@@ -149,53 +149,61 @@ A byte stream (byte_stream.stet) finds the frames in its input (dsp/frames.stet)
 
 ## What's proved
 
-The proofs about samples compare a stream with a model (recording.stet, byte_recording.stet and
-dsp/model.stet), which works out each output from the whole recording, with no buffers. They suppose
-that each call gets the plan's workspace, unchanged, and the history as the last call left it. They
-cover both kinds of stream. For a byte stream, "n samples in" means n whole frames.
+These hold for both kinds of stream. For a byte stream, "n samples in" means n whole frames. The rules
+about samples suppose that each call gets the plan's workspace, unchanged, and the history as the last
+call left it.
 
 - **Block sizes don't change the output.** However the input and the output are cut, even inside a
-  sample, and whatever the history held at the start, `convert` and `finish` give exactly the model's
-  samples or bytes, and its count of clamped ones. proved.stet states that for a whole series of calls.
-  At equal rates, a stream of 16-bit samples gives the input back. A byte stream never splits an
-  output sample.
+  sample, and whatever the history held at the start, you get the same samples or bytes, and the same
+  totals. A byte stream never splits an output sample.
+- **At equal rates, a `Stream` gives its input back.** That a 16-bit mono byte stream does is only tested.
 - **The count never drifts.** Once `finish` leaves room in its output, n samples in have given exactly
-  n × output rate ÷ input rate out, rounded up, and there are never more than that. While `convert` has
-  room, it takes all its input, and is less than 256 samples of the lower rate behind. The totals are
-  the sums of what the calls reported. Each output's window and phase are those of exactly its own
-  instant, with silence before and after the recording.
-- **Peaks are clamped and counted, and never wrap.** Each 16-bit sample is within 3 of the
-  filters' value (or at equal rates, the frame's), or at the nearer limit if that value is 2 or more
-  out of range. It counts as clamped exactly when the value is out of range after any dither and
+  n × output rate ÷ input rate out, rounded up, and there are never more than that. Each output is
+  worked out from the input around exactly its own instant, with silence before and after the
+  recording. The totals are the sums of what the calls reported.
+- **`convert` keeps up.** If it leaves room in its output, it has taken all its input, and holds back
+  less than 256 samples of the lower rate. The shorter times in the table of qualities are only tested.
+- **Peaks are clamped and counted, and never wrap.** Each 16-bit sample is within 3 steps of the
+  filters' value, or at equal rates the frame's. If that value is 2 or more out of range, the sample is
+  the nearer limit. It counts as clamped exactly when the value is out of range after any dither and
   rounding, or isn't a number. In A-law and mu-law you get that sample's code, and a higher sample never
   gets the code of a lower level. No frame's value is infinite or not a number, whatever its bytes.
-- **Silence stays silent, and sound keeps its dither.** An output with no sound in the filters' reach is
-  0, or the idle code, and isn't clamped. So a recording that's all silence comes out as all silence.
-  If the rates differ, every other output is the filters' value with its dither, however faint the
-  sound. The reach is at least 7 samples of the lower rate to each side, and at most 256. Which frames
-  of bytes are silence is only tested.
+- **Silence stays silent.** An output with no sound in the filters' reach is 0, or the idle code, and
+  isn't clamped. So a recording that's all silence comes out as all silence. The reach to each side is
+  proved to be from 7 to 256 samples of the lower rate. The table under Silence is only tested.
+- **If the rates differ, sound keeps its dither.** An output with any sound in reach is the filters'
+  value with its dither, however faint the sound. At equal rates, very faint sound in three or more
+  float channels can come out as silence (see REVIEWS.md).
 - **A plan fits or is refused.** It has exactly the ratio of the two rates. The sizes called "always
-  enough" are, for any rates above zero and each quality. Any other rate or quality is refused.
+  enough" will do for every pair of rates and each quality. A rate of zero or an unknown quality is
+  refused.
 - **A refusal gives a true reason, and changes nothing.** If a buffer is too small, it names the
   smallest that will do. `convert` and `finish` are refused only for the reasons in the table above,
   and give the first. After `finish` succeeds, `convert` is always refused as `already_ended`. A byte
   stream starts exactly if none of its three refusals is true, and otherwise gives the first.
 - **A stream's own buffers are never refused as wrong,** if they're as they were left, however the
   input and the output are cut, and however long it runs.
-- **Another's buffers are refused.** A workspace that `Plan_new` last wrote is accepted exactly if that
-  plan had the stream's rates, quality and kind of table. A history that a stream last wrote is accepted
-  exactly if that stream had such a plan, and the same kind, encodings, channels and totals. Equal rates
-  aren't held to either.
+- **Another's buffers are refused, unless they look like the stream's own.** Another plan's workspace is
+  accepted only if the rates, quality and kind of table all match. Another stream's history is accepted
+  only if those match, and so do the kind of stream, encodings, channels and totals. A stream at equal
+  rates accepts any buffers. Refusing a buffer that no plan or stream has used is only tested.
 - **A call writes only its own part of each buffer.** It leaves alone the output past what it reports
   as produced, and the workspace and the history past the sizes that the plan uses.
 - **Every valid call ends, stays inside its buffers, and doesn't allocate or panic,** short of a
-  stream's 2^63rd sample or byte.
+  stream's 2^63rd sample or byte. A valid call has true sizes, buffers that don't overlap, and a plan or
+  stream that the library made. A stream that was never started, such as one of zero bytes, can crash.
 
-**Where the proofs stop.** The model shares the filters' taps, the last stage's dot product
-(`Bank.value_at` and `Bank.center`), the dither's hash, the sizes and values of frames
-(`Format.frame_size` and `Format.value_of`) and the G.711 codes with the code, so it would share a
-mistake in them. No proof says that the filters' value is the right sound. The proofs are about the Stet
-source, and not the machine code or the C in hosts/c.
+**Where the proofs stop.** They compare a stream with a model that works out each output from the whole
+recording (recording.stet, byte_recording.stet and dsp/model.stet), and proved.stet states that for a
+whole series of calls. The model shares three jobs with the code, so those are only tested:
+
+- **Filtering.** No proof says that the filters' value is the right sound, or has no delay of its own.
+- **Reading and writing bytes.** The rules above start from a frame's value. No proof says that its bytes
+  give the right value, so none says which frames are silence, or that a peak is read as a peak. Nor
+  does any say that the A-law and mu-law codes and levels are the standard's.
+- **The dither's noise.** It's proved to be at most one step, and not to be good noise, or any at all.
+
+The proofs are about the Stet source, and not the machine code or the C in hosts/c.
 
 ## What's only tested
 
