@@ -48,3 +48,41 @@ All of it was on the released C library, through the small caller and callers of
 5. **Very faint floats got slower with the silence ticket,** which asks for the same speed. Six channels
    of noise, from 44,100 to 8,000 Hz on high through the small caller, went from 1,060 to 470 × real time
    at a level of 1e-20, and from 800 to 220 × at 1e-40. At an ordinary level they're no slower.
+
+## 2027-01-09, a second look, at ae74d8b
+
+I found no new bug. The one above is still there, and its five questions are still open.
+
+### What I tried
+All of it was on the released C library, where the review above didn't look.
+
+- **Other processors, and earlier versions.** 335,000 random recordings, in random formats, rates and
+  cuts, gave the same tables, bytes and clamped counts with the AVX-512, AVX2 and plain code, each forced
+  on one machine. Beside the version before the silence ticket, they differed only where an output is now
+  silent. That version's 16-bit samples are also those of the two tickets before it.
+- **Known answers.** 18,000 short bursts at random rates were within 4.8, 1.7 and 1.5 steps of the ideal
+  on low, medium and high, from the first sample to the last. Tones were kept or removed at rates up to
+  130,000 times apart, and a steady level held at a million times. The G.711 levels match Python's.
+- **Silence in floats,** against exact fractions, in 2 to 8 channels. 110,000 frames that cancel were
+  silent, and where the rates differ, none of 10,500 that nearly cancel was muted.
+- **The README's figures.** At 6,000 rates for each quality, a stream held back 2.9 to 5.2, 4.9 to 7.3 and
+  8.9 to 11.4 ms, which the README rounds. A largest plan took 1 ms, or 5 without AVX2, and a byte
+  stream took under 11 KB of stack.
+- **Other daemons:** a loaded module, static linking, `-ffast-math`, valgrind and the sanitizers; calls
+  from a signal handler; one byte for each call; and a stream that was saved inside a frame, and resumed
+  by another process. The header compiles as C99 and C++.
+- **The small caller,** with a full disk, unreadable input, a slow pipe, half a sample, and its own output.
+
+### For the owner to decide
+1. **Every stream has the same dither, so it adds up where prompts are mixed.** NOTES.md says that it's
+   the same on every run. I took different tones from 48,000 to 8,000 Hz on high, and added the outputs
+   from their first samples. The noise was 1.7 steps RMS for 4 streams, 6.6 for 16 and 26 for 64, where
+   separate dithers would give 1, 2 and 4. Converting one recording again and again does the same: 10
+   round trips between 8,000 and 44,100 Hz left 4.5 steps. I'd keep it, unless the daemon mixes many.
+2. **Nearly silent 16-bit recordings got slower with the silence ticket,** which asks for the same speed.
+   Take zeros in which about one sample in 30, at random, is 1 or -1, in 20 ms frames for 8,000 Hz. From
+   48,000 Hz that went from 12,700 to 7,500 × real time on low, and from 7,500 to 5,800 × on high. The
+   worst that I saw took 1.8 times as long, from 192,000 Hz. Ordinary sound is about as fast as it was.
+3. **Equal rates don't quite "accept any" buffers,** as README.md twice says. From 8,000 to 8,000 Hz, I
+   passed one spare array of four floats as both the workspace and the history, and `convert` aborted the
+   process. That's the overlap of rule 6, but a daemon might not expect it of buffers that aren't used.
