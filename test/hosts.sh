@@ -21,6 +21,9 @@ sh hosts/c/convert_test.sh dist/convert
 compile arguments_test
 dist/arguments_test
 
+compile zero_bytes_test
+dist/zero_bytes_test
+
 compile tones_test
 dist/tones_test
 
