@@ -25,12 +25,12 @@ pub type ByteStream {
   inner: Stream,
   totals: Progress = Progress {},
 }
-  claim @totals.consumed == @inner.totals().consumed * @reader.format.frame_size() + @reader.held
-  claim @totals.produced == @inner.totals().produced * @reader.format.output.width
+  claim @totals.consumed == @inner.totals().consumed * @reader.format().frame_size() + @reader.held
+  claim @totals.produced == @inner.totals().produced * @reader.format().output.width
   claim @totals.clamped == @inner.totals().clamped
 
 pub fn ByteStream.plan(self) -> Plan { @inner.plan }
-pub fn ByteStream.format(self) -> Format { @reader.format }
+pub fn ByteStream.format(self) -> Format { @reader.format() }
 pub fn ByteStream.has_ended(self) -> Bool { @inner.has_ended }
 
 // Says that the stream and its history are as they should be, if what it has consumed is the start
@@ -65,6 +65,7 @@ spec fn ByteStream.frames(self) -> Int { @totals.consumed / @format().frame_size
 
 // How many bytes of output those call for.
 spec fn ByteStream.due(self) -> Int {
+  if not @plan().is_made() { return 0 }
   (@frames() * @plan().output_rate).ceil_div(@plan().input_rate) * @format().output.width
 }
 
@@ -101,9 +102,10 @@ spec fn ByteStream.owns(self, history: [F32]) -> Bool {
     }
 }
 
-// The first thing that's wrong with a call's buffers, if anything is.
+// The first thing that's wrong with a call's stream or buffers, if anything is.
 spec fn ByteStream.fault(self, workspace: [F32], history: [F32]) -> Refusal? {
   plan = @plan()
+  if not plan.is_made() { return :never_made }
   if workspace.size < plan.workspace_size() { return :workspace_too_small(plan.workspace_size()) }
   if history.size < plan.history_size() { return :history_too_small(plan.history_size()) }
   if not plan.accepts(workspace) { return :wrong_workspace }
@@ -125,10 +127,12 @@ export fn ByteStream.new(
   spec has_channels = 1 <= channel_count <= 8
   claim never allocates
   claim never panics
-  claim succeeds == (has_encodings and has_channels and history.size >= plan.history_size())
-  claim (fails :unknown_encoding) == (not has_encodings)
-  claim (fails :bad_channel_count) == (has_encodings and not has_channels)
-  claim if fails and has_encodings and has_channels {
+  claim succeeds
+    == (plan.is_made() and has_encodings and has_channels and history.size >= plan.history_size())
+  claim (fails :never_made) == (not plan.is_made())
+  claim (fails :unknown_encoding) == (plan.is_made() and not has_encodings)
+  claim (fails :bad_channel_count) == (plan.is_made() and has_encodings and not has_channels)
+  claim if fails and plan.is_made() and has_encodings and has_channels {
     fails :history_too_small(least) and least == plan.history_size()
   }
 
@@ -174,6 +178,7 @@ export fn ByteStream.convert(
   claim never allocates
   claim never panics except [tally.add]
   claim succeeds == (not (old self).has_ended() and fault is none)
+  claim (fails :never_made) == (not @plan().is_made())
   claim if (old self).has_ended() { fails :already_ended }
   claim if fails refusal { (old self).has_ended() or fault == refusal }
 
@@ -255,6 +260,7 @@ export fn ByteStream.finish(
   claim never allocates
   claim never panics except [tally.add]
   claim succeeds == (fault is none)
+  claim (fails :never_made) == (not @plan().is_made())
   claim if fails refusal { fault == refusal }
   claim @has_setup_of(old self) and (fails or @has_ended())
   claim if succeeds { @owns(history) }
@@ -347,7 +353,7 @@ fn ByteStream.convert_block(
   room = min(output.size / width, block_size)
   reading = @reader.read(input, edit values[..@inner.appetite(room)])
   made = @inner.advance(workspace, edit history, values[..reading.frames], edit samples[..room])
-  @reader.format.encode(samples[..made.produced], edit output[..made.produced * width])
+  @format().encode(samples[..made.produced], edit output[..made.produced * width])
 
   step = Progress {
     consumed: reading.bytes,
@@ -403,7 +409,7 @@ fn ByteStream.finish_block(
   var samples = [i16(0); block_size]
   width = @format().output.width
   made = @inner.drain(workspace, edit history, edit samples[..min(output.size / width, block_size)])
-  @reader.format.encode(samples[..made.produced], edit output[..made.produced * width])
+  @format().encode(samples[..made.produced], edit output[..made.produced * width])
 
   step = Progress { produced: made.produced * width, clamped: made.clamped }
   @totals.add(step)

@@ -1,16 +1,16 @@
 // The floats at the start of a buffer that say whose it is. A mark has to come first, since that's
 // the only part that every later owner overwrites, however little of the buffer it uses.
 
-import ./dsp/bank { Term }
 import ./dsp/chain { Progress }
 import ./dsp/encoding { Format }
 import ./dsp/quality { Quality }
+import ./plan { PlanRate }
 
 // This is 64 bytes, so what follows a mark is as well aligned as the buffer.
 pub const mark_size = 16
 
 // All that a plan's filters depend on.
-pub data PlanId { input_rate: Term, output_rate: Term, quality: Quality, is_exact: Bool }
+pub data PlanId { input_rate: PlanRate, output_rate: PlanRate, quality: Quality, is_exact: Bool }
 
 // A history's mark has the totals of the stream that left it, and its format if it's a byte stream.
 pub type Mark = workspace(PlanId) | history(PlanId, Format?, Progress)

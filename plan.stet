@@ -21,6 +21,7 @@ export const highest_quality: Quality = :high
 
 // Why a call did nothing. A buffer that's too small comes with the fewest floats that would do. A
 // wrong workspace isn't this plan's, and a wrong history isn't as this stream's last call left it.
+// A plan or a stream that was never made is one that's all zero bytes.
 pub type Refusal =
   | zero_rate
   | workspace_too_small(Size)
@@ -31,18 +32,28 @@ pub type Refusal =
   | wrong_history
   | unknown_encoding
   | bad_channel_count
+  | never_made
+
+// In hertz, or 0 in a plan that was never made.
+pub type PlanRate = Int where 0 <= it < 1 << 32
 
 // How to convert between two rates. It goes with the workspace that it was made in, and neither
 // changes afterward, so any number of streams can share them.
 pub type Plan {
-  pub readonly input_rate: Term,
-  pub readonly output_rate: Term,
+  // C may pass zero bytes for a plan or a stream. So at any depth, zero has to be a value of each
+  // of their fields, or the compiler and the proofs would take it that it never comes.
+  pub readonly input_rate: PlanRate,
+  pub readonly output_rate: PlanRate,
   pub readonly quality: Quality,
   // This is none if the rates are equal, and the samples are just copied.
   pub readonly route: Route?,
 }
+  claim (@input_rate == 0) == (@output_rate == 0)
   claim (@route is none) == (@input_rate == @output_rate)
   claim if @route is some(route) { converts(route, @input_rate, @output_rate) }
+
+// Returns false for a plan that's all zero bytes.
+pub fn Plan.is_made(self) -> Bool { @input_rate > 0 }
 
 // The stages' ratios multiply to exactly that of the rates, and no halving goes below 1.5 times the
 // output rate, where its filter would let tones alias into the output's band.
@@ -82,7 +93,8 @@ export fn Plan.new(input_rate: u32, output_rate: u32, level: Int, edit workspace
 
   // The plan is for these rates, it fits, and nothing past its part of the workspace is written.
   claim if succeeds {
-    result.input_rate == input_rate
+    result.is_made()
+      and result.input_rate == input_rate
       and result.output_rate == output_rate
       and Int(result.quality) == level
       and result.workspace_size() <= min(workspace.size, ample_workspace)
@@ -144,6 +156,7 @@ export fn Plan.new(input_rate: u32, output_rate: u32, level: Int, edit workspace
 export fn Plan.workspace_size(self) -> Size {
   claim never allocates
   claim never panics
+  claim @is_made() or result == 0
 
   if @route is some(route) { mark_size + route.bank.table_size() } else { 0 }
 }
@@ -152,6 +165,7 @@ export fn Plan.workspace_size(self) -> Size {
 export fn Plan.history_size(self) -> Size {
   claim never allocates
   claim never panics
+  claim @is_made() or result == 0
 
   if @route is some(route) { mark_size + route.history_size() } else { 0 }
 }

@@ -30,6 +30,9 @@ pub type Stream {
   // The output never lasts longer than the input, rounded up to a whole sample.
   claim @totals.produced <= @due()
 
+  // One that was never made has taken nothing and given nothing.
+  claim @plan.is_made() or (@totals == Progress {} and not @has_ended)
+
   // The chain is the plan's, and until the end, its position is exactly what the totals call for.
   claim if @chain is some(chain) {
     @plan.route is some(route)
@@ -43,6 +46,7 @@ pub type Stream {
 
 // How many outputs the input so far calls for.
 internal spec fn Stream.due(self) -> Int {
+  if not @plan.is_made() { return 0 }
   (@totals.consumed * @plan.output_rate).ceil_div(@plan.input_rate)
 }
 
@@ -75,8 +79,9 @@ spec fn Stream.owns(self, history: [F32]) -> Bool {
     }
 }
 
-// The first thing that's wrong with a call's buffers, if anything is.
+// The first thing that's wrong with a call's stream or buffers, if anything is.
 spec fn Stream.fault(self, workspace: [F32], history: [F32]) -> Refusal? {
+  if not @plan.is_made() { return :never_made }
   if workspace.size < @plan.workspace_size() { return :workspace_too_small(@plan.workspace_size()) }
   if history.size < @plan.history_size() { return :history_too_small(@plan.history_size()) }
   if not @plan.accepts(workspace) { return :wrong_workspace }
@@ -99,9 +104,10 @@ internal spec fn is_sum(total: Progress, before: Progress, step: Progress) -> Bo
 export fn Stream.new(plan: Plan, edit history: [F32]) -> Stream fails Refusal {
   claim never allocates
   claim never panics
-  claim succeeds == (history.size >= plan.history_size())
+  claim succeeds == (plan.is_made() and history.size >= plan.history_size())
+  claim (fails :never_made) == (not plan.is_made())
   claim is_kept_past(if succeeds { plan.history_size() } else { 0 }, history, old history)
-  claim if fails {
+  claim if fails and plan.is_made() {
     fails :history_too_small(least) and least == plan.history_size()
   }
 
@@ -136,6 +142,7 @@ export fn Stream.convert(
   claim never allocates
   claim never panics except [tally.add]
   claim succeeds == (not old @has_ended and fault is none)
+  claim (fails :never_made) == (not @plan.is_made())
   claim if old @has_ended { fails :already_ended }
   claim if fails refusal { old @has_ended or fault == refusal }
 
@@ -224,6 +231,7 @@ export fn Stream.finish(
   claim never allocates
   claim never panics except [tally.add]
   claim succeeds == (fault is none)
+  claim (fails :never_made) == (not @plan.is_made())
   claim if fails refusal { fault == refusal }
   claim @plan == old @plan and (fails or @has_ended)
   claim if succeeds { @owns(history) }
