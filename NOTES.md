@@ -20,7 +20,8 @@ These are for both kinds of stream: the one for 16-bit samples, and the byte str
    gets the code of a lower level.
 5. Tones that the lower rate can't carry are removed, and speech comes through at its own level.
 6. A call never crashes or hangs my daemon, and never allocates. Keeping buffers apart is my daemon's
-   own duty, like passing true sizes, and an overlap stops the process.
+   own duty, like passing true sizes, and an overlap stops the process. So is passing only a plan or a
+   stream that the library made, or one that's all zero bytes. Any other bytes aren't noticed.
 7. A call that's refused tells me the true reason, and changes nothing.
 8. A stream that's given its own workspace and history, as they were left, is never refused as wrong,
    however I cut the input and the output, and however long it runs.
@@ -31,6 +32,8 @@ These are for both kinds of stream: the one for 16-bit samples, and the byte str
 11. A recording that's all silence comes out as all silence: 0 in 16-bit, D5 in A-law and FF in mu-law.
     Silence is samples or frames whose value is exactly 0.
 12. Sound, however quiet, is never muted, and keeps its dither.
+13. A plan or a stream that's all zero bytes never crashes my daemon and never gives sound, and one that
+    the library made is never refused as `never_made`.
 
 ## Other rules
 - A rate is any `uint32_t` but zero. If a rate is zero and the quality is unknown too, the refusal

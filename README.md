@@ -46,12 +46,19 @@ byte stream, and Stet asks you to leave it `resample_stet_stack` (80 KB).
 Any number of streams, on any threads, can share a plan and its workspace. Each needs its own history,
 and is for one thread at a time.
 
+**A plan or a stream that's all zero bytes is refused as `never_made`,** so you can end the stream of a
+call that never started one. That goes for starting, converting and ending, and comes before every
+other refusal. Such a stream's totals and such a plan's sizes are 0. Passing any other bytes that the
+library didn't make is your mistake, and can crash or give wrong sound. That includes a record that's
+uninitialized or only partly cleared, and the `ok` of a refusal.
+
 **A mixed-up buffer is refused.** The first 16 floats of each are a mark that says whose it is, so an
 exact copy of the plan's part is as good as the original. `convert` and `finish` give the first of
 these that's true:
 
 | Refusal | Why |
 |-|-|
+| `never_made` | The stream is all zero bytes. |
 | `already_ended` | `convert` was called after `finish` succeeded. |
 | `workspace_too_small` | It's smaller than `resample_Plan_workspace_size`. |
 | `history_too_small` | It's smaller than `resample_Plan_history_size`. |
@@ -120,7 +127,7 @@ away, and use `-Werror=incompatible-pointer-types` if your compiler only warns.
 | 5 | `signed_32` | `s32` | signed 32-bit | ÷ 65,536 |
 | 6 | `float_32` | `f32` | 32-bit float | × 32,768 |
 
-- **Starting** is refused with the first that's true of `unknown_encoding` (for either side),
+- **Starting** is refused with the first that's true of `never_made`, `unknown_encoding` (for either side),
   `bad_channel_count` and `history_too_small`.
 - **The input** has 1 to 8 interleaved channels. A frame's value is their mean, which goes to the filters
   as a float, with no rounding to 16 bits or clamping. A float that isn't a number counts as 0, and one
@@ -180,7 +187,10 @@ call left it.
 - **A refusal gives a true reason, and changes nothing.** If a buffer is too small, it names the
   smallest that will do. `convert` and `finish` are refused only for the reasons in the table above,
   and give the first. After `finish` succeeds, `convert` is always refused as `already_ended`. A byte
-  stream starts exactly if none of its three refusals is true, and otherwise gives the first.
+  stream starts exactly if none of its four refusals is true, and otherwise gives the first.
+- **A plan or a stream that was never made is refused as `never_made`, and no other is.** Its sizes or
+  its totals are 0. The proofs know it by its rates of 0. That zero bytes are such a plan or stream is
+  only tested, from C.
 - **A stream's own buffers are never refused as wrong,** if they're as they were left, however the
   input and the output are cut, and however long it runs.
 - **Another's buffers are refused, unless they look like the stream's own.** Another plan's workspace is
@@ -191,7 +201,7 @@ call left it.
   as produced, and the workspace and the history past the sizes that the plan uses.
 - **Every valid call ends, stays inside its buffers, and doesn't allocate or panic,** short of a
   stream's 2^63rd sample or byte. A valid call has true sizes, buffers that don't overlap, and a plan or
-  stream that the library made. A stream that was never started, such as one of zero bytes, can crash.
+  stream that the library made or that's all zero bytes.
 
 **Where the proofs stop.** They compare a stream with a model that works out each output from the whole
 recording (recording.stet, byte_recording.stet and dsp/model.stet), and proved.stet states that for a

@@ -151,6 +151,8 @@ export fn ByteStream.new(
     if succeeds { result.is_playing(recording, history) }
   }
 
+  if not plan.is_made() { fail :never_made }
+
   // If the parameters had these types, any other number from C would abort the daemon.
   input = Encoding.all.get(input_encoding) else fail :unknown_encoding
   known = Encoding.all.get(output_encoding) else fail :unknown_encoding
@@ -214,6 +216,7 @@ export fn ByteStream.convert(
     }
   }
 
+  if not @plan().is_made() { fail :never_made }
   if @has_ended() { fail :already_ended }
   @check_buffers(workspace, history)
 
@@ -291,6 +294,7 @@ export fn ByteStream.finish(
     }
   }
 
+  if not @plan().is_made() { fail :never_made }
   @check_buffers(workspace, history)
 
   var progress = Progress {}
@@ -311,6 +315,7 @@ export fn ByteStream.finish(
     if step.produced == 0 { break }
   }
 
+  prove @frames() == @inner.totals().consumed
   @mark(edit history)
   progress
 }
@@ -332,7 +337,7 @@ fn ByteStream.convert_block(
   edit output: [u8],
 ) -> Progress {
   require workspace.size >= @plan().workspace_size(), history.size >= @plan().history_size()
-  require not @has_ended()
+  require @plan().is_made(), not @has_ended()
   claim @has_setup_of(old self) and not @has_ended()
   claim is_sum(@totals, old @totals, result) and result.consumed <= input.size
   claim is_kept_past(result.produced, output, old output)
@@ -353,7 +358,7 @@ fn ByteStream.convert_block(
   room = min(output.size / width, block_size)
   reading = @reader.read(input, edit values[..@inner.appetite(room)])
   made = @inner.advance(workspace, edit history, values[..reading.frames], edit samples[..room])
-  @format().encode(samples[..made.produced], edit output[..made.produced * width])
+  @reader.format().encode(samples[..made.produced], edit output[..made.produced * width])
 
   step = Progress {
     consumed: reading.bytes,
@@ -394,6 +399,7 @@ fn ByteStream.finish_block(
   edit output: [u8],
 ) -> Progress {
   require workspace.size >= @plan().workspace_size(), history.size >= @plan().history_size()
+  require @plan().is_made()
   claim @has_setup_of(old self) and @has_ended()
   claim is_sum(@totals, old @totals, result) and result.consumed == 0
   claim is_kept_past(result.produced, output, old output)
@@ -409,7 +415,7 @@ fn ByteStream.finish_block(
   var samples = [i16(0); block_size]
   width = @format().output.width
   made = @inner.drain(workspace, edit history, edit samples[..min(output.size / width, block_size)])
-  @format().encode(samples[..made.produced], edit output[..made.produced * width])
+  @reader.format().encode(samples[..made.produced], edit output[..made.produced * width])
 
   step = Progress { produced: made.produced * width, clamped: made.clamped }
   @totals.add(step)

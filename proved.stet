@@ -17,7 +17,7 @@ pub data Cuts {
   finishes: List<Size> = [],
 }
 
-// Says that the buffers are large enough, and the output has a sample to spare.
+// Says that the plan was made, the buffers are large enough, and the output has a sample to spare.
 spec fn has_room(
   plan: Plan,
   workspace: [F32],
@@ -25,7 +25,8 @@ spec fn has_room(
   input: [i16],
   output: [i16],
 ) -> Bool {
-  workspace.size >= plan.workspace_size()
+  plan.is_made()
+    and workspace.size >= plan.workspace_size()
     and history.size >= plan.history_size()
     and output.size > due(plan, input)
 }
@@ -125,7 +126,7 @@ pub fn cuts_change_nothing(
 }
 
 proof fn less_input_is_due_less(plan: Plan, consumed: Int, input: [i16]) {
-  require 0 <= consumed <= input.size
+  require plan.is_made(), 0 <= consumed <= input.size
   claim (consumed * plan.output_rate).ceil_div(plan.input_rate) <= due(plan, input)
 }
 
@@ -139,7 +140,8 @@ spec fn has_room_for_bytes(
   input: [u8],
   output: [u8],
 ) -> Bool {
-  workspace.size >= plan.workspace_size()
+  plan.is_made()
+    and workspace.size >= plan.workspace_size()
     and history.size >= plan.history_size()
     and output.size >= bytes_due(plan, format, input.size) + format.output.width
 }
@@ -226,6 +228,6 @@ pub fn byte_cuts_change_nothing(
 }
 
 proof fn fewer_bytes_are_due_less(plan: Plan, format: Format, consumed: Int, size: Int) {
-  require 0 <= consumed <= size
+  require plan.is_made(), 0 <= consumed <= size
   claim bytes_due(plan, format, consumed) <= bytes_due(plan, format, size)
 }

@@ -120,6 +120,7 @@ export fn Stream.new(plan: Plan, edit history: [F32]) -> Stream fails Refusal {
     if succeeds { result.is_playing(recording, history) }
   }
 
+  if not plan.is_made() { fail :never_made }
   if history.size < plan.history_size() { fail :history_too_small(plan.history_size()) }
 
   route = plan.route else return Stream { plan, chain: none }
@@ -191,6 +192,7 @@ export fn Stream.convert(
     }
   }
 
+  if not @plan.is_made() { fail :never_made }
   if @has_ended { fail :already_ended }
   @check_buffers(workspace, history)
 
@@ -267,6 +269,7 @@ export fn Stream.finish(
     }
   }
 
+  if not @plan.is_made() { fail :never_made }
   @check_buffers(workspace, history)
 
   progress = @drain(workspace, edit history, edit output)
@@ -290,7 +293,7 @@ internal fn Stream.advance(
   edit output: [i16],
 ) -> Progress {
   require workspace.size >= @plan.workspace_size(), history.size >= @plan.history_size()
-  require not @has_ended, values.size <= @appetite(output.size)
+  require @plan.is_made(), not @has_ended, values.size <= @appetite(output.size)
   claim @plan == old @plan and not @has_ended
   claim is_sum(@totals, old @totals, result)
   claim result.consumed == values.size and result.produced <= output.size
@@ -361,6 +364,7 @@ internal fn Stream.drain(
   edit output: [i16],
 ) -> Progress {
   require workspace.size >= @plan.workspace_size(), history.size >= @plan.history_size()
+  require @plan.is_made()
   claim @plan == old @plan and @has_ended
   claim is_sum(@totals, old @totals, result) and result.consumed == 0
   claim result.produced == min(output.size, (old self).due() - old @totals.produced)
@@ -390,6 +394,7 @@ internal fn Stream.drain(
 
 // Returns how many more outputs it takes to last as long as the input so far.
 fn Stream.owed(self) -> i128 {
+  require @plan.is_made()
   claim result == @due() - @totals.produced
 
   scaled = i128(@totals.consumed) * @plan.output_rate

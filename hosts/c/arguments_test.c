@@ -13,7 +13,7 @@ _Static_assert(resample_Refusal_zero_rate == 0 && resample_Refusal_workspace_too
                    resample_Refusal_history_too_small == 2 && resample_Refusal_already_ended == 3 &&
                    resample_Refusal_unknown_quality == 4 && resample_Refusal_wrong_workspace == 5 &&
                    resample_Refusal_wrong_history == 6 && resample_Refusal_unknown_encoding == 7 &&
-                   resample_Refusal_bad_channel_count == 8,
+                   resample_Refusal_bad_channel_count == 8 && resample_Refusal_never_made == 9,
                "a refusal's number has changed");
 _Static_assert(resample_Encoding_signed_16 == 0 && resample_Encoding_a_law == 1 && resample_Encoding_mu_law == 2 &&
                    resample_Encoding_unsigned_8 == 3 && resample_Encoding_signed_24 == 4 &&

@@ -62,6 +62,7 @@ static _Noreturn void refuse(resample_Refusal refusal) {
       [resample_Refusal_wrong_history] = "the history isn't this stream's",
       [resample_Refusal_unknown_encoding] = "the output's encoding is s16, alaw or mulaw",
       [resample_Refusal_bad_channel_count] = "there can be 1 to 8 channels",
+      [resample_Refusal_never_made] = "the plan or the stream was never made",
   };
   quit(2, reasons[refusal.kind]);
 }

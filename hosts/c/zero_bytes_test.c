@@ -2,7 +2,7 @@
 #include "harness.h"
 #include <string.h>
 
-enum { never_made = 9, frame = 882, untouched = 0xa5 };
+enum { frame = 882, untouched = 0xa5 };
 
 static bool is_filled(const void *memory, size_t size, uint8_t byte) {
   for (size_t i = 0; i < size; i++)
@@ -31,18 +31,19 @@ static void test_hanging_up_early(const Conversion *conversion, bool has_buffers
   resample_MutableF32Slice past = {history, has_buffers ? COUNT(history) : 0};
 
   resample_Stream stream = {0};
+  resample_I16Slice samples = {input, size};
   resample_MutableI16Slice room = {output, size};
-  CHECK_REFUSED(resample_Stream_finish(&stream, filters, past, room), never_made);
-  CHECK_REFUSED(resample_Stream_convert(&stream, filters, past, (resample_I16Slice){input, size}, room), never_made);
-  CHECK_REFUSED(resample_Stream_finish(&stream, filters, past, room), never_made);
+  CHECK_REFUSED(resample_Stream_finish(&stream, filters, past, room), resample_Refusal_never_made);
+  CHECK_REFUSED(resample_Stream_convert(&stream, filters, past, samples, room), resample_Refusal_never_made);
+  CHECK_REFUSED(resample_Stream_finish(&stream, filters, past, room), resample_Refusal_never_made);
   CHECK(is_filled(&stream, sizeof stream, 0) && is_nothing(resample_Stream_totals(&stream)), "the stream changed");
 
   resample_ByteStream line = {0};
   resample_Bytes bytes = {(const uint8_t *)input, 2 * size};
   resample_MutableBytes byte_room = {(uint8_t *)output, 2 * size};
-  CHECK_REFUSED(resample_ByteStream_finish(&line, filters, past, byte_room), never_made);
-  CHECK_REFUSED(resample_ByteStream_convert(&line, filters, past, bytes, byte_room), never_made);
-  CHECK_REFUSED(resample_ByteStream_finish(&line, filters, past, byte_room), never_made);
+  CHECK_REFUSED(resample_ByteStream_finish(&line, filters, past, byte_room), resample_Refusal_never_made);
+  CHECK_REFUSED(resample_ByteStream_convert(&line, filters, past, bytes, byte_room), resample_Refusal_never_made);
+  CHECK_REFUSED(resample_ByteStream_finish(&line, filters, past, byte_room), resample_Refusal_never_made);
   CHECK(is_filled(&line, sizeof line, 0) && is_nothing(resample_ByteStream_totals(&line)), "the byte stream changed");
 
   CHECK(is_filled(history, sizeof history, untouched), "the history changed");
@@ -60,10 +61,10 @@ static void test_plan_that_was_never_made(const Conversion *conversion) {
   Call call = start_call(conversion);
   size_t made = (size_t)convert(&call, input, frame, output, COUNT(output)).produced;
 
-  CHECK_REFUSED(resample_Stream_new(&plan, call.history), never_made);
+  CHECK_REFUSED(resample_Stream_new(&plan, call.history), resample_Refusal_never_made);
   CHECK_REFUSED(resample_ByteStream_new(&plan, call.history, resample_Encoding_signed_16, 1, resample_Encoding_a_law),
-                never_made);
-  CHECK_REFUSED(resample_ByteStream_new(&plan, call.history, 99, 0, 99), never_made);
+                resample_Refusal_never_made);
+  CHECK_REFUSED(resample_ByteStream_new(&plan, call.history, 99, 0, 99), resample_Refusal_never_made);
 
   made += (size_t)convert(&call, input + frame, frame, output + made, COUNT(output) - made).produced;
   made += (size_t)finish(&call, output + made, COUNT(output) - made).produced;
@@ -80,7 +81,7 @@ static void test_starting_afterward(const Conversion *conversion) {
   Call call = {.conversion = conversion, .history = {history, COUNT(history)}};
   resample_F32Slice filters = {conversion->workspace, conversion->workspace_size};
   resample_MutableI16Slice room = {output, COUNT(output)};
-  CHECK_REFUSED(resample_Stream_finish(&call.stream, filters, call.history, room), never_made);
+  CHECK_REFUSED(resample_Stream_finish(&call.stream, filters, call.history, room), resample_Refusal_never_made);
 
   call.stream = resample_Stream_new(&conversion->plan, call.history).ok;
   size_t made = (size_t)convert(&call, input, COUNT(input), output, COUNT(output)).produced;
