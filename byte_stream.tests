@@ -354,6 +354,48 @@ test "a faint channel is sound beside loud ones that cancel, unless it cancels t
   }
 }
 
+// Returns the call after a second of one frame of floats, at equal rates.
+fn after_steady(frame: [F32], output: Encoding = :signed_16) -> Call {
+  input = List.filled_by(8000 * frame.size, i => frame[i % frame.size])
+  Call(:float_32, frame.size, output).after(float_bytes(input))
+}
+
+fn orders(frame: [F32]) -> List<List<F32>> {
+  var all: List<List<F32>> = [[]]
+  for float in frame {
+    all = all.flat_map(
+      order => List.filled_by(order.size + 1, at => order[..at] + [float] + order[at..])
+    )
+  }
+
+  all
+}
+
+test "at equal rates, faint sound is dithered wherever it is among loud channels that cancel" {
+  frame = each(
+    each(orders([0.5, 1e-30, -0.5])),
+    [0.5, 1e-17, -0.5],
+    [16.0, 1e-45, -16.0],
+    [0.5, -1e-30, 0.0, 0.0, 0.0, 0.0, 0.0, -0.5],
+  )
+
+  samples = after_steady(frame).samples()
+  expect samples == after_steady([1e-30]).samples()
+  expect counts(samples, [-1, 0, 1]) == [971, 6037, 992]
+  codes = after_steady(frame, :a_law).heard
+  expect codes.count(code => code == 0x55) == 971 and codes.count(code => code == 0xd5) == 7029
+}
+
+test "at equal rates, channels that cancel or give a whole step aren't dithered" {
+  (frame, sample) = each(
+    (each(orders([0.5, 0.0, -0.5])), 0),
+    (each(orders([0.5, 1e-30, -0.5, -1e-30])), 0),
+    ([0.25, 0.25, 0.25], 8192),
+  )
+
+  expect after_steady(frame).samples() == List.filled(8000, i16(sample))
+}
+
 test "a level of one step is sound" {
   call = Call(:signed_16, rates: (44_100, 8000))
   ended = call.after(repeated("01 00", 44_100))
