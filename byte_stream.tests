@@ -4,6 +4,7 @@ import math { tau }
 import random
 import ./dsp/encoding { float_bytes, widened }
 import ./dsp/g711
+import ./dsp/pcm
 import ./dsp/quality { Quality }
 import ./plan { ample_workspace, enough_history }
 
@@ -394,6 +395,34 @@ test "at equal rates, channels that cancel or give a whole step aren't dithered"
   )
 
   expect after_steady(frame).samples() == List.filled(8000, i16(sample))
+}
+
+// A float up to this size is too faint to change any sample, but for giving it dither.
+type FaintExponent = Int where 0 <= it <= 80
+
+test "faint sound has its dither, at any rates, among any channels that cancel, in any order" (
+  pair: Pair,
+  channels: Channels,
+  others: [F32; 3],
+  faint: (FaintExponent, u32),
+  seed: Int,
+) {
+  sound = F32.from_bits(u32(faint.0 << 23) | (faint.1 & 0x807f_ffff) | 1)
+  var frame = others[..(channels - 1) / 2].flat_map(float => [float, -float].list()) + [sound]
+  frame.grow_to(channels, 0.0)
+
+  // Each frame has an order of its own.
+  var rng = random.new(seed), input = List<F32>()
+  for _ in 0..600 {
+    rng.shuffle(edit frame)
+    input.extend(frame)
+  }
+
+  format = Format { input: :float_32, channels, output: :signed_16 }
+  samples = Call.drawn(format, pair).after(float_bytes(input)).samples()
+  var dithered = List.filled(samples.size, i16(0))
+  _ = pcm.to_samples(List.filled(samples.size, F32(1e-30)), 0, edit dithered)
+  expect samples == dithered
 }
 
 test "a level of one step is sound" {

@@ -97,8 +97,9 @@ spec fn reach(plan: Plan, n: Int) -> (Int, Int) {
   ((middle - half - 22) * factor + 23, (middle + half + 23) * factor - 23)
 }
 
-// An output with no sound in its reach is 0, and isn't clamped. Any other that's filtered has its
-// dither, however faint the sound, and whatever the filters leave of it.
+// An output with no sound in its reach is 0, and isn't clamped. Any other has its dither, however
+// faint the sound, and whatever the filters leave of it. Only a whole step or more can do without,
+// at equal rates, where it needs no rounding.
 pub proof fn only_pauses_are_silent(recording: Recording, plan: Plan, workspace: [F32], n: Int) {
   require workspace.size >= plan.workspace_size(), n >= 0
 
@@ -108,7 +109,7 @@ pub proof fn only_pauses_are_silent(recording: Recording, plan: Plan, workspace:
     sample == 0
       and recording.clamped(plan, workspace, n + 1) == recording.clamped(plan, workspace, n)
   } else {
-    plan.route is none or sample == pcm.dithered_sample_of(value, n)
+    sample == pcm.dithered_sample_of(value, n) or (plan.route is none and pcm.is_whole_steps(value))
   }
 
   pcm.only_silence_is_undithered(value, n)

@@ -41,7 +41,11 @@ pub spec fn dithered_sample_of(value: F32, position: Int) -> Int {
   (value + dither(u32.wrap(position))).round_half_even().to_int_clamped(-32_768, 32_767)
 }
 
-// Silence is 0 and isn't clamped, with or without filters. Any other filtered value is dithered.
+// Says that a value is a whole number of steps, and at least one.
+pub spec fn is_whole_steps(value: F32) -> Bool { value.abs() >= 1.0 and value.round() == value }
+
+// Silence is 0 and isn't clamped, with or without filters. Any other value is dithered, unless it's
+// whole steps that weren't filtered.
 pub proof fn only_silence_is_undithered(value: F32, position: Int) {
   claim if identical(value, F32(0)) {
     sample_of(value, position) == 0
@@ -50,6 +54,8 @@ pub proof fn only_silence_is_undithered(value: F32, position: Int) {
       and not is_clamped_unfiltered(value, position)
   } else {
     sample_of(value, position) == dithered_sample_of(value, position)
+      and (is_whole_steps(value)
+        or unfiltered_sample_of(value, position) == dithered_sample_of(value, position))
   }
 }
 
