@@ -31,7 +31,7 @@ These are for both kinds of stream: the one for 16-bit samples, and the byte str
     channel, gives exactly the samples that it gives as it is.
 11. A recording that's all silence comes out as all silence: 0 in 16-bit, D5 in A-law and FF in mu-law.
     Silence is samples or frames whose value is exactly 0.
-12. Sound, however quiet, is never muted, and keeps its dither.
+12. Sound, however quiet, is never muted, and keeps its dither, whatever the order of its channels.
 13. A plan or a stream that's all zero bytes never crashes my daemon and never gives sound, and one that
     the library made is never refused as `never_made`.
 
@@ -60,8 +60,8 @@ These are for both kinds of stream: the one for 16-bit samples, and the byte str
   loud 32-bit sample that's within a float's precision of a whole step isn't dithered, and the very
   highest are 32,768, which is clamped and counted.
 - Whether a frame is silence goes by the exact sum of its channels, however far apart their sizes are.
-  A faint float beside loud ones that cancel is sound. If it cancels too, the frame is silence, at equal
-  rates as well.
+  A faint float beside loud ones that cancel is sound, and if it cancels too, the frame is silence. Both
+  go for equal rates as well.
 - Limiting a float to ±16, or taking one that isn't a number as 0, isn't counted as clamping.
 - A byte stream takes the bytes of an incomplete frame even if its output is full, once it has taken
   all the whole frames before them.

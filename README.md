@@ -178,9 +178,9 @@ call left it.
 - **Silence stays silent.** An output with no sound in the filters' reach is 0, or the idle code, and
   isn't clamped. So a recording that's all silence comes out as all silence. The reach to each side is
   proved to be from 7 to 256 samples of the lower rate. The table under Silence is only tested.
-- **If the rates differ, sound keeps its dither.** An output with any sound in reach is the filters'
-  value with its dither, however faint the sound. At equal rates, very faint sound in three or more
-  float channels can come out as silence (see REVIEWS.md).
+- **Sound keeps its dither.** An output with any sound in reach is the filters' value with its dither,
+  however faint the sound. So is a frame's value at equal rates, unless it's a whole number of steps
+  other than 0. Telling which frames are sound is only tested.
 - **A plan fits or is refused.** It has exactly the ratio of the two rates. The sizes called "always
   enough" will do for every pair of rates and each quality. A rate of zero or an unknown quality is
   refused.
@@ -230,7 +230,8 @@ The proofs are about the Stet source, and not the machine code or the C in hosts
 - **The G.711 codes and levels** are the standard's, for every sample and every code.
 - **The dither** has no bias, the same power at every level, and no short repeat.
 - **Which frames are silence:** each way to write it, the lowest levels of 16-bit, 32-bit and float, and
-  drawn floats of all sizes that do or don't cancel exactly.
+  drawn floats of all sizes that do or don't cancel exactly. Faint sound among channels that cancel has
+  its dither, in drawn orders and numbers of channels.
 - **Sound has the samples that it had when silence was dithered too,** by the checksums of a few
   recordings. The filters' reach is as in the table under Silence, at nine pairs of rates.
 - A plan's filters don't depend on what its workspace held before, so making it again restores them.

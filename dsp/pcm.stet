@@ -41,8 +41,10 @@ pub spec fn dithered_sample_of(value: F32, position: Int) -> Int {
   (value + dither(u32.wrap(position))).round_half_even().to_int_clamped(-32_768, 32_767)
 }
 
-// Says that a value is a whole number of steps, and at least one.
-pub spec fn is_whole_steps(value: F32) -> Bool { value.abs() >= 1.0 and value.round() == value }
+// Says that a value is a whole number of steps other than 0.
+pub spec fn is_whole_steps(value: F32) -> Bool {
+  any steps in -32_769..=32_768 { steps != 0 and F32(steps) == value }
+}
 
 // Silence is 0 and isn't clamped, with or without filters. Any other value is dithered, unless it's
 // whole steps that weren't filtered.
@@ -136,15 +138,15 @@ pub spec fn is_clamped_unfiltered(value: F32, position: Int) -> Bool {
   if is_whole(value) { not fits(value) } else { is_clamped(value, position) }
 }
 
-// This leaves out the whole numbers that are further out of range, where dither makes no
-// difference.
-spec fn is_whole(value: F32) -> Bool { F32(nearest(value)) == value }
+// This leaves out zero, which is silence or faint sound by its sign. It also leaves out the whole
+// numbers that are further out of range, where dither makes no difference.
+spec fn is_whole(value: F32) -> Bool { nearest(value) != 0 and F32(nearest(value)) == value }
 
 spec fn nearest(value: F32) -> Int { value.round().to_int_clamped(-32_769, 32_768) }
 
 proof fn a_sample_is_whole(sample: i16) { claim nearest(F32(sample)) == sample }
 
-// This is like `to_samples`, but it doesn't dither a whole number.
+// This is like `to_samples`, but it doesn't dither a whole number of steps.
 pub simd fn to_unfiltered_samples(floats: [F32], first: Int, edit samples: [i16]) -> Size {
   require samples.size == floats.size
   claim result <= floats.size
@@ -158,8 +160,14 @@ pub simd fn to_unfiltered_samples(floats: [F32], first: Int, edit samples: [i16]
       samples[done] == unfiltered_sample_of(floats[done], first + done)
     }
 
+    // A zero may be sound, so it's left to `dithered`.
     whole = i32(value.round().to_int_clamped(lowest - 1, highest + 1))
-    level = if F32(whole) == value { whole } else { dithered(value, start +% u32.wrap(i)) }
+    level = if whole != 0 and F32(whole) == value {
+      whole
+    } else {
+      dithered(value, start +% u32.wrap(i))
+    }
+
     prove (level < lowest or level > highest) == is_clamped_unfiltered(value, first + i)
     samples[i] = i16(level.clamp(lowest, highest))
     clamped += Int(level < lowest or level > highest)
