@@ -6,6 +6,7 @@ import ./dsp/encoding { float_bytes, widened }
 import ./dsp/g711
 import ./dsp/pcm
 import ./dsp/quality { Quality }
+import ./dsp/tones { noise }
 import ./plan { ample_workspace, enough_history }
 
 // What the output holds before each call. A call has to leave it past what it produces.
@@ -458,6 +459,16 @@ test "sound keeps its dither even if nothing is left of it in the filters" {
 
   call = Call(:float_32, rates: (rate, 8000))
   expect crc.crc32(0, call.after(float_bytes(input)).heard) == 0x4de5_e3d6
+}
+
+test "six channels of very faint noise give just the dither, whole or in 20 ms buffers" {
+  level = each(1e-20, 1e-40)
+  input = float_bytes(noise(1, 6 * 2205).map(value => F32(level * F64(value))))
+  var call = Call(:float_32, 6, rates: (44_100, 8000), quality: each(Quality.all))
+  for piece in input.chunks(each(input.size, 24 * 882)) { call.play(piece) }
+  call.hang_up()
+  expect crc.crc32(0, call.heard) == 0x4de5_e3d6
+  expect call.stream.totals() == Progress { consumed: input.size, produced: 800, clamped: 0 }
 }
 
 // Returns how many inputs an output is from the nearest one that's sound.

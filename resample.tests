@@ -1,5 +1,6 @@
 import crc
 import math { tau }
+import random
 import ./dsp/encoding { widened }
 import ./dsp/quality { Quality }
 import ./dsp/tones { noise, tone_at }
@@ -216,6 +217,26 @@ test "a pause between words is silent, and the words are as they were" {
   expect call.heard.size == 24_000 and call.heard[10_000..14_000].all(sample => sample == 0)
   expect crc.crc32(0, widened(call.heard[2000..6000], :signed_16)) == 0x01b6_97a4
   expect crc.crc32(0, widened(call.heard[18_000..22_000], :signed_16)) == 0x1c8f_7f4c
+}
+
+// These checksums are from before the search for pauses was made faster.
+test "the end of a fade has the samples that it had, whole or in 20 ms buffers" {
+  (rate, quality, checksum) = each(
+    (u32(48_000), Quality.low, 0x191d_d9e9),
+    (48_000, :medium, 0x80c8_d5d8),
+    (48_000, :high, 0x2b50_ab0e),
+    (192_000, :low, 0x6547_9135),
+    (192_000, :medium, 0xd669_afc7),
+    (192_000, :high, 0xf04c_3ae8),
+  )
+
+  var rng = random.new(1), call = Call((rate, 8000), quality, ample_workspace)
+  fade =
+    List.filled_by(rate / 5, _ => i16(if rng.below(30) == 0 { 2 * rng.below(2) - 1 } else { 0 }))
+  for piece in fade.chunks(each(fade.size, rate / 50)) { call.play(piece) }
+  call.hang_up()
+  expect crc.crc32(0, widened(call.heard, :signed_16)) == checksum
+  expect call.stream.totals() == Progress { consumed: fade.size, produced: 1600, clamped: 0 }
 }
 
 test "a silent buffer after a word still gives the word's end, and so does ending after it" {
