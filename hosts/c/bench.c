@@ -1,15 +1,8 @@
 // Times ten minutes of audio at common rates, in the 20 ms frames that a call would use.
-#include "harness.h"
+#include "timing.h"
 #include <string.h>
-#include <time.h>
 
-static double now(void) {
-  struct timespec time;
-  clock_gettime(CLOCK_MONOTONIC, &time);
-  return (double)time.tv_sec + (double)time.tv_nsec / 1e9;
-}
-
-enum { seconds = 600, frames_per_second = 50 };
+enum { seconds = 600 };
 
 static const char *const levels[] = {"low", "medium", "high"};
 
@@ -63,6 +56,33 @@ static void time_bytes(uint32_t from, uint32_t to, resample_Quality quality, For
   free(conversion.workspace);
 }
 
+static void time_recording(uint32_t from, const char *name, Recording recording) {
+  printf("%6u   8000  %-26s", from, name);
+  for (resample_Quality quality = 0; quality < COUNT(levels); quality++) {
+    Conversion conversion = plan_conversion(from, 8000, quality, resample_ample_workspace);
+    double taken = 0;
+    for (int played = 0; played < seconds; played += recording_seconds)
+      taken += recording_seconds / speed_of(&conversion, recording);
+    printf(" %7.0fx", seconds / taken);
+    free(conversion.workspace);
+  }
+  putchar('\n');
+  free_recording(recording);
+}
+
+// Telling silence from sound is the most work where there's little between them.
+static void time_quiet_recordings(void) {
+  puts("\n  from     to  recording                       low   medium     high");
+  for (uint32_t from = 48000; from <= 192000; from *= 4) {
+    time_recording(from, "noise", sample_noise(from, 1, 10000));
+    time_recording(from, "1 or -1, one sample in 30", sample_noise(from, 30, 1));
+  }
+  time_recording(44100, "6 floats of noise at 0.5", float_noise(44100, 6, 0.5));
+  time_recording(44100, "6 floats of noise at 1e-20", float_noise(44100, 6, 1e-20));
+  time_recording(44100, "6 floats of noise at 1e-40", float_noise(44100, 6, 1e-40));
+  time_recording(44100, "6 floats of silence", float_noise(44100, 6, 0));
+}
+
 int main(void) {
   time_samples();
 
@@ -74,4 +94,6 @@ int main(void) {
       time_bytes(44100, 8000, resample_Quality_high, (Format){input, channels, resample_Encoding_mu_law});
   for (resample_Encoding output = 0; output <= resample_highest_output_encoding; output++)
     time_bytes(8000, 8000, resample_Quality_high, (Format){resample_Encoding_signed_16, 1, output});
+
+  time_quiet_recordings();
 }
