@@ -33,6 +33,9 @@ dist/streams_test
 compile bytes_test
 dist/bytes_test
 
+compile speed_test
+dist/speed_test
+
 # Each kind of stream has a type of its own, so the compiler stops one from reaching the other's calls.
 passes() {
   printf '#include "resample.h"\nvoid f(resample_%s *stream) { resample_%s_totals(stream); }\n' "$1" "$2" |

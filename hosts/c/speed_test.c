@@ -1,0 +1,36 @@
+// Tests that quiet sound takes about as long as ordinary sound, timed side by side.
+#include "timing.h"
+#include <math.h>
+
+// This leaves room for other processors. Another program can only make a round slower, so the best
+// round of each recording is the one that counts.
+static const double most_slowdown = 1.4;
+enum { least_rounds = 5, most_rounds = 200 };
+
+// Returns how many times as long the quiet recording takes, and frees it.
+static double slowdown(const Conversion *conversion, Recording ordinary, Recording quiet) {
+  double ordinary_speed = 0, quiet_speed = 0;
+  for (int round = 0; round < most_rounds; round++) {
+    if (round >= least_rounds && ordinary_speed <= most_slowdown * quiet_speed) break;
+    ordinary_speed = fmax(ordinary_speed, speed_of(conversion, ordinary));
+    quiet_speed = fmax(quiet_speed, speed_of(conversion, quiet));
+  }
+  free_recording(quiet);
+  return ordinary_speed / quiet_speed;
+}
+
+// About one sample in `spacing` is 1 or -1.
+static void test_fade(uint32_t from, uint32_t to, resample_Quality quality, uint32_t spacing) {
+  Conversion conversion = plan_conversion(from, to, quality, resample_ample_workspace);
+  Recording ordinary = sample_noise(from, 1, 10000);
+  double times = slowdown(&conversion, ordinary, sample_noise(from, spacing, 1));
+  CHECK(times <= most_slowdown, "%u to %u, quality %d, one in %u: %.2f times as long", from, to, quality, spacing, times);
+  free_recording(ordinary);
+  free(conversion.workspace);
+}
+
+int main(void) {
+  test_fade(48000, 8000, resample_Quality_low, 30);
+  test_fade(192000, 8000, resample_Quality_low, 30);
+  test_fade(192000, 8000, resample_Quality_high, 30);
+}
