@@ -29,8 +29,18 @@ static void test_fade(uint32_t from, uint32_t to, resample_Quality quality, uint
   free(conversion.workspace);
 }
 
+// These go from no pauses to long ones, through 0 to 4 halvings and both kinds of table. On low, the
+// filters are shortest, and so hide the least.
+static void test_all_fades(void) {
+  const uint32_t pairs[][2] = {{8000, 16000}, {11025, 8000}, {16000, 8000}, {24000, 8000},  {44100, 8000},
+                               {44101, 8000}, {48000, 8000}, {96000, 8000}, {192000, 8000}};
+  const uint32_t spacings[] = {3, 10, 30, 100, 300, 1000};
+  for (size_t pair = 0; pair < COUNT(pairs); pair++)
+    for (size_t i = 0; i < COUNT(spacings); i++)
+      test_fade(pairs[pair][0], pairs[pair][1], resample_Quality_low, spacings[i]);
+}
+
 int main(void) {
-  test_fade(48000, 8000, resample_Quality_low, 30);
-  test_fade(192000, 8000, resample_Quality_low, 30);
+  test_all_fades();
   test_fade(192000, 8000, resample_Quality_high, 30);
 }
