@@ -8,7 +8,7 @@ part proofs/halving
 
 import ./lowpass { Lowpass }
 import ./model { Signal, half_band, halved_value, outer_pairs }
-import ./silence { as_sound, is_all_silence, is_silent_at, make_sound, next_pause }
+import ./silence { Margins, as_sound, group_size, is_all_silence, is_silent_at, margins_at }
 
 // The most samples that are filtered at once.
 pub const block_size = 512
@@ -160,7 +160,8 @@ simd fn halve(edit history: [F32], odd: Int, edit block: [F32]) -> Size {
   size = (block.size + odd) / 2
   if is_all_silence(block) and is_all_silence(history) { return size }
 
-  var joined = [F32(0); stage_history + block_size + 2]
+  // This has room for the whole groups that `mark_zeros` reads.
+  var joined = [F32(0); 1 + block_size + 2 * group_size]
   joined[..stage_history].copy_from(history)
   joined[stage_history..stage_history + block.size].copy_from(block)
 
@@ -197,6 +198,7 @@ simd fn halve(edit history: [F32], odd: Int, edit block: [F32]) -> Size {
     for k in 0..lanes { sides[at + k] = sums[k] + 0.5 * centers[at + pairs - 1 + k] }
   }
 
+  spec filtered = sides
   var zeros: u32 = 0
   for i in 0..size {
     invariant if zeros == 0 {
@@ -209,14 +211,15 @@ simd fn halve(edit history: [F32], odd: Int, edit block: [F32]) -> Size {
 
   // Sound seldom gives a zero, so most blocks are spared the search.
   if zeros > 0 {
-    mark_zeros(joined[1 - odd..stage_history + block.size], edit block[..size])
+    mark_zeros(joined[1 - odd..], size, edit sides)
+    block[..size].copy_from(sides[..size])
   }
 
   prove every i in 0..size { identical(block[i], halved_value(window(input, odd, i))) } by {
     spec seen = window(input, odd, i)
-    prove identical(sides[i], half_band(seen))
-    spec given = joined[1 - odd..stage_history + block.size]
-    model.is_marked(sides[i], given, 2 * i, seen)
+    prove identical(filtered[i], half_band(seen))
+    spec given = joined[1 - odd..]
+    model.is_marked(filtered[i], given, 2 * i, seen)
     if zeros == 0 and is_silent_at(given, 2 * i, stage_history + 1) {
       model.silence_stays_silent(seen)
     }
@@ -227,33 +230,40 @@ simd fn halve(edit history: [F32], odd: Int, edit block: [F32]) -> Size {
   size
 }
 
-// Makes each output silence if its whole window is, and otherwise sound. Output i's window starts
-// at input 2 * i.
-fn mark_zeros(input: [F32], edit output: [F32]) {
-  require output.size == (input.size - stage_history + 1) / 2
+// The outputs whose windows start in one group of the input. Each of those windows runs on into the
+// next group, and ends there or in the one after.
+const group_outputs = group_size / 2
+
+// Makes each of the first `size` outputs silence if its whole window is, and otherwise sound.
+// Output i's window starts at input 2 * i. This goes by whole groups, and so may run past `size`.
+inline fn mark_zeros(input: [F32], size: Size, edit output: [F32]) {
+  require size <= block_size / 2 <= output.size, input.size >= block_size + 2 * group_size
   spec width = stage_history + 1
-  claim every i in 0..output.size {
+  claim every i in 0..size {
     identical(
       output[i],
       if is_silent_at(input, 2 * i, width) { 0.0 } else { as_sound((old output)[i]) },
     )
   }
 
-  make_sound(edit output)
+  groups = size.ceil_div(group_outputs)
+  var margins = [Margins { leading: 0, trailing: 0 }; block_size / group_size + 2]
+  for group in 0..groups + 2 { margins[group] = margins_at(input, group * group_size) }
 
-  var from: Size = 0
-  loop {
-    // The silent windows that start before `from` have been cleared, and no others.
-    invariant every i in 0..output.size {
-      is_cleared = 2 * i < from and is_silent_at(input, 2 * i, width)
-      identical(output[i], if is_cleared { 0.0 } else { as_sound((old output)[i]) })
+  for group in 0..groups {
+    // This is the pause around the group's end, counted from the group's start.
+    next = margins[group + 1].leading
+    start = group_size - margins[group].trailing
+    end = group_size + next + i32(Int(next == group_size)) * margins[group + 2].leading
+
+    at = group * group_outputs
+    var row = [F32(0); group_outputs]
+    for k in 0..group_outputs { row[k] = output[at + k] }
+    for k in 0..group_outputs {
+      is_silent = (start <= i32(2 * k)) & (i32(2 * k + stage_history) < end)
+      row[k] = if is_silent { 0.0 } else { as_sound(row[k]) }
     }
 
-    decreases input.size - from
-
-    pause = next_pause(input, from, stage_history + 1)
-    if pause.start == pause.end { return }
-    output[pause.start.ceil_div(2)..(pause.end - stage_history).ceil_div(2)].fill(0.0)
-    from = pause.end
+    for k in 0..group_outputs { output[at + k] = row[k] }
   }
 }

@@ -5,6 +5,8 @@
 // zero. The sign changes no sum but a zero's, and it stays with the sample however the input is
 // cut.
 
+import masks
+
 // Says that the `width` values from `start` on are all silence.
 pub spec fn is_silent_at(values: [F32], start: Int, width: Int) -> Bool {
   0 <= start
@@ -35,6 +37,56 @@ pub simd fn make_sound(edit values: [F32]) {
   for edit value in values { value = as_sound(value) }
 }
 
+// The values that are searched side by side. Sparse sound is slow to search one value at a time,
+// since the processor can't guess where the search will stop.
+pub const group_size = 32
+
+type Margin = i32 where 0 <= it <= group_size
+
+// How many values are silence at each end of a group. Both are its size if it's all silence.
+pub data Margins { leading: Margin, trailing: Margin }
+
+// Says that these are the margins of the group from `start` on.
+pub spec fn Margins.are_of(self, values: [F32], start: Int) -> Bool {
+  end = start + group_size
+  0 <= start
+    and end <= values.size
+    and is_silent_at(values, start, @leading)
+    and is_silent_at(values, end - @trailing, @trailing)
+    and (@leading == group_size or not is_silence(values[start + @leading]))
+    and (@trailing == group_size or not is_silence(values[end - @trailing - 1]))
+}
+
+pub inline fn margins_at(values: [F32], start: Size) -> Margins {
+  require start + group_size <= values.size
+  claim result.are_of(values, start)
+
+  sound = masks.bitmask_x32(k => not is_silence(values[start + k]))
+  Margins { leading: i32(sound.trailing_zeros()), trailing: i32(sound.leading_zeros()) }
+}
+
+// Returns where the silence at the end of the values starts.
+inline fn end_of_sound(values: [F32]) -> Size {
+  claim result <= values.size and is_silent_at(values, result, values.size - result)
+  claim result == 0 or not is_silence(values[result - 1])
+
+  // Ordinary sound needs no search.
+  if values.last() is some(last) and not is_silence(last) { return values.size }
+
+  var end: Size = values.size
+  while end >= group_size {
+    invariant end <= values.size and is_silent_at(values, end, values.size - end)
+
+    decreases end
+
+    silent = margins_at(values, end - group_size).trailing
+    if silent < group_size { return end - silent }
+    end -= group_size
+  }
+
+  if values[..end].find_last_where(value => not is_silence(value)) is some(at) { at + 1 } else { 0 }
+}
+
 // Some silence in a row, from `start` up to but not including `end`.
 pub data Pause { start: Size, end: Size }
 
@@ -53,8 +105,9 @@ pub simd fn next_pause(values: [F32], from: Size, width: Size) -> Pause {
     decreases values.size - start
 
     // By looking from the window's end, this gets through sound in one step for each window.
-    if values[start..start + width].find_last_where(value => not is_silence(value)) is some(last) {
-      start += last + 1
+    skipped = end_of_sound(values[start..start + width])
+    if skipped > 0 {
+      start += skipped
     } else {
       rest = values[start + width..]
       more = rest.find_where(value => not is_silence(value)) else rest.size
