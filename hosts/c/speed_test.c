@@ -40,7 +40,21 @@ static void test_all_fades(void) {
       test_fade(pairs[pair][0], pairs[pair][1], resample_Quality_low, spacings[i]);
 }
 
+static void test_faint_floats(uint32_t from, uint32_t channels, double level) {
+  Conversion conversion = plan_conversion(from, 8000, resample_Quality_high, resample_ample_workspace);
+  Recording ordinary = float_noise(from, channels, 0.5);
+  double times = slowdown(&conversion, ordinary, float_noise(from, channels, level));
+  CHECK(times <= most_slowdown, "from %u, %u channels at %g: %.2f times as long", from, channels, level, times);
+  free_recording(ordinary);
+  free(conversion.workspace);
+}
+
 int main(void) {
   test_all_fades();
   test_fade(192000, 8000, resample_Quality_high, 30);
+
+  // The faintest floats are slow in any filter, by as much as the processor likes. So those are timed
+  // at equal rates, which have none.
+  test_faint_floats(44100, 6, 1e-20);
+  test_faint_floats(8000, 6, 1e-40);
 }
