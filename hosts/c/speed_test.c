@@ -49,12 +49,16 @@ static void test_faint_floats(uint32_t from, uint32_t channels, double level) {
   free(conversion.workspace);
 }
 
+// The faintest floats are slow in any filter, by as much as the processor likes. So these are timed at
+// equal rates, which have none.
+static void test_all_faint_floats(void) {
+  for (uint32_t channels = 1; channels <= resample_max_channels; channels++)
+    for (int exponent = 2; exponent <= 40; exponent += 2) test_faint_floats(8000, channels, pow(10, -exponent));
+}
+
 int main(void) {
   test_all_fades();
   test_fade(192000, 8000, resample_Quality_high, 30);
-
-  // The faintest floats are slow in any filter, by as much as the processor likes. So those are timed
-  // at equal rates, which have none.
+  test_all_faint_floats();
   test_faint_floats(44100, 6, 1e-20);
-  test_faint_floats(8000, 6, 1e-40);
 }
