@@ -63,25 +63,27 @@ pub inline fn Format.value_of(self, frame: [u8]) -> F32 {
   claim never panics
   claim terminates
 
-  // A sum of three or more floats can lose a faint one beside loud ones that cancel. The error is
-  // under 4e-9, which nobody can hear, but it mustn't decide what's silence.
   mean = @mean_of(frame)
-  if @input is :float_32 and @channels > 2 and mean.abs() < 1e-8 and has_faint_float(frame) {
-    if cancels(frame) { 0.0 } else { as_sound(mean) }
+  if mean.is_in_doubt and has_faint_float(frame) {
+    if cancels(frame) { 0.0 } else { as_sound(mean.value) }
   } else {
-    mean
+    mean.value
   }
 }
 
+// A sum of three or more floats can lose a faint one beside loud ones that cancel. Nobody can hear
+// the error, but it mustn't decide what's silence. So a mean is in doubt if it's that near to zero.
+data Mean { value: F32, is_in_doubt: Bool }
+
 // The mean is only rounded to an F32 at the end, so channels that are all the same give exactly
 // their own value.
-inline fn Format.mean_of(self, frame: [u8]) -> F32 {
+inline fn Format.mean_of(self, frame: [u8]) -> Mean {
   require frame.size == @frame_size()
-  claim -524_289.0 <= result <= 524_289.0
+  claim -524_289.0 <= result.value <= 524_289.0
   claim never panics
   claim terminates
 
-  var sum = 0.0
+  var sum = 0.0, sizes = 0.0
   for channel in 0..@channels {
     // Each channel adds at most 16 times full scale.
     invariant is_sum_of(channel, sum)
@@ -91,9 +93,13 @@ inline fn Format.mean_of(self, frame: [u8]) -> F32 {
     // This keeps the decoding out of the search, which is several times faster.
     proof one_more_channel(channel, sum, value)
     sum += value
+    sizes += value.abs()
   }
 
-  F32(sum / F64(@channels))
+  // Each of up to seven additions is off by at most 2^-53 of the sizes, which is under 1e-15 in
+  // all.
+  can_round = @input is :float_32 and @channels > 2
+  Mean { value: F32(sum / F64(@channels)), is_in_doubt: can_round and sum.abs() < 1e-14 * sizes }
 }
 
 // Returns true if a frame has a float that's under 2^-22, and isn't zero. Without one, its sum is
@@ -171,7 +177,26 @@ pub simd fn Format.decode(self, frames: [u8], edit values: [F32]) {
     :unsigned_8 => Format { ..self, input: :unsigned_8 }.decode_each(frames, edit values)
     :signed_24 => Format { ..self, input: :signed_24 }.decode_each(frames, edit values)
     :signed_32 => Format { ..self, input: :signed_32 }.decode_each(frames, edit values)
-    :float_32 => Format { ..self, input: :float_32 }.decode_each(frames, edit values)
+    :float_32 => @decode_floats(frames, edit values)
+  }
+}
+
+// With a fixed number of channels, frames are decoded side by side. That pays for adding up their
+// sizes.
+inline fn Format.decode_floats(self, frames: [u8], edit values: [F32]) {
+  require @input is :float_32, frames.size == values.size * @frame_size()
+  claim @reads_as(frames, values)
+
+  floats = Format { ..self, input: :float_32 }
+  match @channels {
+    1 => Format { ..floats, channels: 1 }.decode_each(frames, edit values)
+    2 => Format { ..floats, channels: 2 }.decode_each(frames, edit values)
+    3 => Format { ..floats, channels: 3 }.decode_each(frames, edit values)
+    4 => Format { ..floats, channels: 4 }.decode_each(frames, edit values)
+    5 => Format { ..floats, channels: 5 }.decode_each(frames, edit values)
+    6 => Format { ..floats, channels: 6 }.decode_each(frames, edit values)
+    7 => Format { ..floats, channels: 7 }.decode_each(frames, edit values)
+    else => Format { ..floats, channels: 8 }.decode_each(frames, edit values)
   }
 }
 
@@ -179,8 +204,36 @@ inline fn Format.decode_each(self, frames: [u8], edit values: [F32]) {
   require frames.size == values.size * @frame_size()
   claim @reads_as(frames, values)
 
+  // A frame that's in doubt is left at zero, so that this loop has no jumps.
   size = @frame_size()
-  for i in 0..values.size { values[i] = @value_of(frames[i * size..(i + 1) * size]) }
+  var doubts = 0
+  for i in 0..values.size {
+    invariant every n in 0..i {
+      identical(values[n], @value_in(frames, n)) or (doubts > 0 and values[n] == 0.0)
+    }
+
+    mean = @mean_of(frames[i * size..(i + 1) * size])
+    values[i] = if mean.is_in_doubt { 0.0 } else { mean.value }
+    doubts += Int(mean.is_in_doubt)
+  }
+
+  if doubts > 0 { @decode_zeros(frames, edit values) }
+}
+
+// Works out each value that's zero again, exactly.
+fn Format.decode_zeros(self, frames: [u8], edit values: [F32]) {
+  require frames.size == values.size * @frame_size()
+  claim every n in 0..values.size {
+    identical(
+      values[n],
+      if (old values)[n] == 0.0 { @value_in(frames, n) } else { (old values)[n] },
+    )
+  }
+
+  size = @frame_size()
+  for i in 0..values.size {
+    if values[i] == 0.0 { values[i] = @value_of(frames[i * size..(i + 1) * size]) }
+  }
 }
 
 // Returns one of the bytes that a sample is written as.

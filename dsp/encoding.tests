@@ -118,6 +118,19 @@ test "floats are silence exactly if they cancel, whatever their sizes and their 
   expect is_silence(decoded(:float_32, frame.size, float_bytes(frame))[0]) == (extra == 0.0)
 }
 
+test "a frame has the same value among others as it has alone, whichever of them cancel" (
+  channels: Channels,
+  seed: Int,
+) {
+  // These cancel often, and their sums are often rounded.
+  sizes = [F32(0), 0.5, 3e-16, 1e-30]
+  var rng = random.new(seed)
+  floats = List.filled_by(70 * channels, _ => sizes[rng.below(4)] * F32(2 * rng.below(2) - 1))
+  format = Format { input: :float_32, channels, output: :signed_16 }
+  expect decoded(:float_32, channels, float_bytes(floats)).map(value => value.bits())
+    == floats.chunks(channels).map(frame => format.value_of(float_bytes(frame)).bits())
+}
+
 test "floats can cancel without being in pairs, at any size" {
   unit = F32.from_bits(1).ldexp(each(0..=128))
   (last, is_silent) = each((2.0, true), (1.0, false), (3.0, false))
