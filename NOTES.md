@@ -20,8 +20,9 @@ These are for both kinds of stream: the one for 16-bit samples, and the byte str
    gets the code of a lower level.
 5. Tones that the lower rate can't carry are removed, and speech comes through at its own level.
 6. A call never crashes or hangs my daemon, and never allocates. Keeping buffers apart is my daemon's
-   own duty, like passing true sizes, and an overlap stops the process. So is passing only a plan or a
-   stream that the library made, or one that's all zero bytes. Any other bytes aren't noticed.
+   own duty, like passing true sizes, and an overlap stops the process, even at equal rates. It's also my
+   duty to pass only a plan or a stream that the library made, or one that's all zero bytes. Any other
+   bytes are my daemon's mistake, and can crash it.
 7. A call that's refused tells me the true reason, and changes nothing.
 8. A stream that's given its own workspace and history, as they were left, is never refused as wrong,
    however I cut the input and the output, and however long it runs.

@@ -68,11 +68,15 @@ these that's true:
 **Two mix-ups aren't noticed,** and give wrong sound: a history from another stream with the same plan,
 kind, encodings, channels and totals, and a buffer that you've partly overwritten, if its mark is
 intact. Calls that start together and take equal frames can have the same totals throughout. Equal
-rates use neither buffer, and accept any.
+rates use neither buffer, and never refuse one, but they mustn't overlap.
 
 **An output or a history that overlaps another of the call's buffers aborts the process.** So don't
 convert in place. To keep a history in the unused rest of a workspace, pass each call only the first
 `resample_Plan_workspace_size` floats as its workspace.
+
+**An overlap aborts the process at equal rates too,** so don't pass one spare array as both workspace
+and history. Buffers of size zero are safe there, even at the same address, or null. An overlap is
+checked before any refusal, so it also aborts a call that would have been refused as `never_made`.
 
 | Quality | Removes tones above half the lower rate by | Keeps, at 8 kHz | Holds back, at 8 kHz | 44.1 to 8 kHz on one core |
 |-|-|-|-|-|
@@ -196,7 +200,8 @@ call left it.
 - **Another's buffers are refused, unless they look like the stream's own.** Another plan's workspace is
   accepted only if the rates, quality and kind of table all match. Another stream's history is accepted
   only if those match, and so do the kind of stream, encodings, channels and totals. A stream at equal
-  rates accepts any buffers. Refusing a buffer that no plan or stream has used is only tested.
+  rates never refuses its buffers, though an overlap still aborts the process. Refusing a buffer that no
+  plan or stream has used is only tested.
 - **A call writes only its own part of each buffer.** It leaves alone the output past what it reports
   as produced, and the workspace and the history past the sizes that the plan uses.
 - **Every valid call ends, stays inside its buffers, and doesn't allocate or panic,** short of a
@@ -246,5 +251,5 @@ The proofs are about the Stet source, and not the machine code or the C in hosts
 ## What's checked as it runs
 
 Each call checks its buffers' sizes, and `convert` and `finish` check their marks. Stet's C interface
-checks that they don't overlap, which the proofs rely on. hosts/c/arguments_test.c tries that, and
-null buffers of size zero.
+checks that they don't overlap, which the proofs rely on. hosts/c/arguments_test.c tries that, at
+equal rates too, and buffers of size zero that are null or at the same address.

@@ -189,6 +189,23 @@ static void test_overlaps(void) {
   free(whole.workspace);
 }
 
+// Equal rates use neither buffer, but an overlap still aborts, unless the sizes are zero.
+static void test_overlap_at_equal_rates(void) {
+  float spare[4];
+  const int16_t input[] = {0, 5, 0, 0, -5};
+  int16_t output[COUNT(input) + 1];
+  resample_Plan plan = resample_Plan_new(8000, 8000, resample_Quality_high, (resample_MutableF32Slice){0}).ok;
+  Conversion conversion = {8000, 8000, plan, spare, COUNT(spare)};
+  Call call = {.conversion = &conversion, .history = {spare, COUNT(spare)}};
+  call.stream = resample_Stream_new(&conversion.plan, call.history).ok;
+  CHECK(aborts(call, input, output, COUNT(input)), "one spare array as both");
+
+  conversion.workspace_size = call.history.size = 0;
+  CHECK(convert(&call, input, COUNT(input), output, COUNT(output)).produced == COUNT(input), "lost samples");
+  CHECK(finish(&call, output + COUNT(input), 1).produced == 0, "gave more");
+  CHECK(memcmp(output, input, sizeof input) == 0, "the samples changed");
+}
+
 int main(void) {
   test_any_numbers();
   test_unknown_quality();
@@ -197,4 +214,5 @@ int main(void) {
   test_null_buffers();
   test_filled_buffers();
   test_overlaps();
+  test_overlap_at_equal_rates();
 }
