@@ -1,11 +1,12 @@
 # Notes
 
 ## Open questions about the spec
-- **Is it enough that a pause is silent from a few milliseconds after a word until as long before the
-  next?** I asked for silence back whenever I pass a buffer of silence, or end a stream after one. Next
-  to sound, that clashes with rule 1, since the samples would depend on where my buffers were cut, and
-  with rule 12, since the filters are still giving out the sound. So silence goes by the recording and
-  not by the buffer, and the first silent buffer after a word still gives the end of that word.
+- **May the channels' order decide whether a frame is a whole number of steps?** At equal rates, a value
+  within a float's precision of a whole step other than 0 isn't dithered. At the very edge of that
+  precision, the order can tip it. The floats (16, -16, 5 × 2^-15, 5 × 2^-39, 2^-55) are one step and
+  2^-24, and are dithered, but with the last one first they give a steady 1. That never makes sound look
+  like silence. Ruling it out would change some frames' values, where I asked for every other sample to
+  stay, so it's as it was.
 
 ## Rules that must always hold
 These are for both kinds of stream: the one for 16-bit samples, and the byte stream.
@@ -45,8 +46,8 @@ These are for both kinds of stream: the one for 16-bit samples, and the byte str
 - Otherwise an output is silent if all the input within the filters' reach of it is silence. It then has
   no dither, and counts as produced and never as clamped. Any other output is dithered, even if the
   filters remove all of its sound, or their value is exactly 0.
-- The dither is the same on every run, and a pause doesn't change the dither of what follows. A sample
-  that only the dither pushed out of range counts as clamped.
+- The dither is the same on every run and in every stream, and a pause doesn't change the dither of what
+  follows. A sample that only the dither pushed out of range counts as clamped.
 - The filters' delay is taken out: the first output is at the instant of the first input. A recording
   is taken to have silence before and after it, and its ringing outside its own length is dropped.
 - `convert` may consume input whose output doesn't fit yet. That output comes from the next call.
@@ -63,6 +64,8 @@ These are for both kinds of stream: the one for 16-bit samples, and the byte str
 - Whether a frame is silence goes by the exact sum of its channels, however far apart their sizes are.
   A faint float beside loud ones that cancel is sound, and if it cancels too, the frame is silence. Both
   go for equal rates as well.
+- Quiet sound, such as the end of a fade or very faint floats, takes at most 1.2 times as long as it did
+  when silence was dithered too. Frames whose channels cancel, or nearly do, may take longer.
 - Limiting a float to ±16, or taking one that isn't a number as 0, isn't counted as clamping.
 - A byte stream takes the bytes of an incomplete frame even if its output is full, once it has taken
   all the whole frames before them.

@@ -153,7 +153,8 @@ output's number (dsp/pcm.stet). A buffer's mark spells out its plan, and for a h
 format and totals, in full and not as a hash (mark.stet).
 
 Between the stages, plus zero is silence, and sound that comes to zero is minus zero, so it keeps its
-dither (dsp/silence.stet). The filters are skipped in a pause.
+dither (dsp/silence.stet). The filters are skipped in a pause. Pauses are looked for 32 values at a time,
+and a frame's floats are only added up exactly if they nearly cancel.
 
 A byte stream (byte_stream.stet) finds the frames in its input (dsp/frames.stet), decodes them to floats
 (dsp/encoding.stet, dsp/g711.stet), runs those through an ordinary stream, and encodes what comes out.
@@ -243,6 +244,9 @@ The proofs are about the Stet source, and not the machine code or the C in hosts
 - **Buffers that nothing marked** are refused: one that's filled with any one byte or float, and a
   workspace that's passed as a history. An exact copy of a good buffer gives the same samples.
 - How long each level holds back, as in the table above.
+- **Quiet sound is about as fast as loud sound.** Sparse 16-bit sound at nine pairs of rates, and floats
+  down to 1e-40 at equal rates, take at most 1.4 times as long. The filters themselves are slower for the
+  very faintest floats: on an AMD EPYC, noise at 1e-40 takes about twice as long.
 - **The built library,** from C. Four threads share a plan, and each cuts noise and prompts with long
   silences at random. They get the same samples and the same count of clamped ones. No number
   that's passed to `Plan_new` or `ByteStream_new` aborts it. Byte streams of all 168 formats share
