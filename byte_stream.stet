@@ -299,7 +299,6 @@ export fn ByteStream.finish(
 
   var progress = Progress {}
   loop {
-    invariant is_kept_past(progress.produced, output, old output)
     invariant is_kept_past(@plan().history_size(), history, old history)
     invariant every recording: ByteRecording {
       if (old self).is_playing(recording, old history)

@@ -118,6 +118,7 @@ pub proof fn only_pauses_are_silent(recording: Recording, plan: Plan, workspace:
     spec table = workspace[mark_size..plan.workspace_size()]
     model.filters_keep_silence(signal.halved(route.halvings), route.bank, table, n)
 
+    // The value is silence exactly if all of its reach is, and only silence has no dither.
     prove identical(value, F32(0)) == signal.is_silent(reach(plan, n).0, reach(plan, n).1)
   }
 }

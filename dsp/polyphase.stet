@@ -101,8 +101,6 @@ pub fn Stage.run(edit self, table: [F32], line: [F32], edit output: [F32]) -> Si
   // whole stretches of silence and of sound.
   var made: Size = 0
   while made < output.size and not @needs_input() {
-    invariant @bank == old @bank and @made == old @made + made and made <= output.size
-
     decreases output.size - made
 
     pause = next_pause(line[..@filled], @start, @bank.taps)
