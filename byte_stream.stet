@@ -28,6 +28,7 @@ pub type ByteStream {
   claim @totals.consumed == @inner.totals().consumed * @reader.format().frame_size() + @reader.held
   claim @totals.produced == @inner.totals().produced * @reader.format().output.width
   claim @totals.clamped == @inner.totals().clamped
+  claim @inner.plan.is_made() or @totals == Progress {}
 
 pub fn ByteStream.plan(self) -> Plan { @inner.plan }
 pub fn ByteStream.format(self) -> Format { @reader.format() }
