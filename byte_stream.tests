@@ -119,6 +119,21 @@ test "every code comes back unchanged, except for mu-law's negative zero" {
     == codes.map(code => if code == 0x7f { 0xff } else { code })
 }
 
+test "one telephone code goes to the other by its level" {
+  expect Call(:a_law, 1, :mu_law).after(hex("D5 55 AA 2A")).heard == hex("FE 7E 80 00")
+  expect Call(:mu_law, 1, :a_law).after(hex("FF 7F 80 00")).heard == hex("D5 D5 AA 2A")
+}
+
+test "the very highest 32-bit sample is clamped and counted, and the lowest isn't" {
+  call = Call(:signed_32).after(hex("FF FF FF 7F  00 00 00 80  00 00 FF 7F"))
+  expect call.samples() == [32_767, -32_768, 32_767] and call.stream.totals().clamped == 1
+}
+
+test "a sample that only the dither pushes out of range counts as clamped" {
+  call = after_steady([32_767.5 / 32_768.0])
+  expect call.samples() == List.filled(8000, i16(32_767)) and call.stream.totals().clamped == 4009
+}
+
 test "floats past full scale are clamped and counted" {
   call = Call(:float_32).after(float_bytes([0.5, -1.0, 1.0, 1.5, F32.nan(), -F32.infinity()]))
   expect call.samples() == [16_384, -32_768, 32_767, 32_767, 0, -32_768]
@@ -223,6 +238,17 @@ test "an incomplete last frame is consumed and dropped" {
   ragged = call.after(input[..2651])
   expect ragged.stream.totals() == Progress { consumed: 2651, produced: 160, clamped: 0 }
   expect ragged.heard == call.after(input[..2646]).heard
+}
+
+test "less than a frame gives nothing, and one frame gives a sample at the end" {
+  var call = Call(:signed_24, 2, :a_law, (44_100, 8000))
+  short = call.after(repeated("00", 5))
+  expect short.heard.is_empty() and short.stream.totals() == Progress { consumed: 5 }
+
+  call.play(repeated("00", 6))
+  expect call.heard.is_empty()
+  call.hang_up()
+  expect call.heard == hex("D5") and call.stream.totals() == Progress { consumed: 6, produced: 1 }
 }
 
 // Between them, these take every kind of route.
@@ -345,6 +371,13 @@ test "each way to write silence gives zeros" {
   expect call.samples() == List.filled(8000, i16(0)) and call.stream.totals().clamped == 0
 }
 
+test "one-byte channels that cancel are silence" {
+  a_law = Call(:a_law, 2, :mu_law, (16_000, 8000)).after(repeated("D5 55", 1600))
+  expect a_law.heard == repeated("FF", 800) and a_law.stream.totals().clamped == 0
+  unsigned = Call(:unsigned_8, 3, :a_law, (44_100, 8000)).after(repeated("82 7F 7F", 441))
+  expect unsigned.heard == repeated("D5", 80) and unsigned.stream.totals().clamped == 0
+}
+
 test "a faint channel is sound beside loud ones that cancel, unless it cancels too" {
   (last, is_silent) = each((0.0, false), (-1e-30, true))
   input = float_bytes(List.filled_by(3200, i => F32([0.5, 1e-30, -0.5, last][i % 4])))
@@ -396,6 +429,21 @@ test "at equal rates, channels that cancel or give a whole step aren't dithered"
   )
 
   expect after_steady(frame).samples() == List.filled(8000, i16(sample))
+}
+
+test "at equal rates, a 32-bit sample within a float's precision of a whole step isn't dithered" {
+  // Each of these is 1/65,536 over a whole step, which is 20,000 and then 1.
+  loud = Call(:signed_32).after(repeated("01 00 20 4E", 8000))
+  expect loud.samples() == List.filled(8000, i16(20_000)) and loud.stream.totals().clamped == 0
+  quiet = Call(:signed_32).after(repeated("01 00 01 00", 8000))
+  expect counts(quiet.samples(), [0, 1, 2]) == [971, 6037, 992]
+}
+
+test "at the edge of a float's precision, the channels' order decides what's a whole step" {
+  others = [16.0, -16.0, F32(5).ldexp(-15), F32(5).ldexp(-39)].list()
+  faintest = [F32(1).ldexp(-55)].list()
+  expect counts(after_steady(others + faintest).samples(), [0, 1, 2]) == [971, 6037, 992]
+  expect after_steady(faintest + others).samples() == List.filled(8000, i16(1))
 }
 
 // A float up to this size is too faint to change any sample, but for giving it dither.

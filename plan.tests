@@ -47,6 +47,12 @@ test "an unknown quality is refused, even where no filter is needed" {
   expect Plan.new(each(u32(8000), 44_100), 8000, level, edit workspace) fails :unknown_quality
 }
 
+test "a rate of zero is named before an unknown quality or a workspace that's too small" {
+  var workspace = [F32(0); enough_workspace]
+  expect Plan.new(0, 8000, 3, edit workspace) fails :zero_rate
+  expect Plan.new(8000, 0, -1, edit workspace[..0]) fails :zero_rate
+}
+
 test "equal rates need no room at all" {
   var workspace = List<F32>()
   plan = Plan.new(8000, 8000, Int(Quality.high), edit workspace)
