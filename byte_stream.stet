@@ -2,14 +2,15 @@
 // samples, and encodes what comes out.
 
 import ./byte_recording { ByteRecording, decoding_is_right, encoding_is_right }
+import ./calls { is_kept_past, is_sum }
 import ./dsp/chain { Progress }
 import ./dsp/encoding { Channels, Encoding, Format, OutputEncoding }
 import ./dsp/frames { Reader }
 import ./dsp/halving { block_size }
 import ./dsp/tally
-import ./mark { Mark }
+import ./mark { Mark, is_unique }
 import ./plan { Plan, Refusal }
-import ./resample { Stream, is_kept_past, is_sum }
+import ./stream { Stream }
 
 // An input's encodings are the numbers from 0 up to this one.
 export const highest_input_encoding: Encoding = :float_32
@@ -86,21 +87,17 @@ spec fn ByteStream.has_setup_of(self, other: ByteStream) -> Bool {
   @plan() == other.plan() and @format() == other.format()
 }
 
-// Says that this stream accepts the history, and that any other which needs one does so exactly if
-// it's a byte stream with a like plan, and the same format and totals.
+// Says that this stream accepts the history, and that any other byte stream which needs one does so
+// exactly if it has a like plan, and the same format and totals.
 spec fn ByteStream.owns(self, history: [F32]) -> Bool {
-  @accepts(history)
-    and every other: ByteStream {
-      if @plan().route is not none and other.plan().route is not none {
-        other.accepts(history)
-          == (other.plan().is_like(@plan())
-            and other.format() == @format()
-            and other.totals == @totals)
-      }
+  @accepts(history) and every other: ByteStream {
+    if @plan().route is not none and other.plan().route is not none {
+      other.accepts(history)
+        == (other.plan().is_like(@plan())
+          and other.format() == @format()
+          and other.totals == @totals)
     }
-    and every other: Stream {
-      if @plan().route is not none and other.plan.route is not none { not other.accepts(history) }
-    }
+  }
 }
 
 // The first thing that's wrong with a call's stream or buffers, if anything is.
@@ -448,6 +445,20 @@ fn ByteStream.check_buffers(self, workspace: [F32], history: [F32]) fails Refusa
 // Returns true if the history has this stream's mark, or the stream doesn't use one.
 pub fn ByteStream.accepts(self, history: [F32]) -> Bool {
   @plan().route is none or Mark.history(@plan().id(), @format(), @totals).is_on(history)
+}
+
+// No history is accepted by both kinds of stream, unless one of them doesn't use it.
+pub proof fn kinds_never_share_a_history(samples: Stream, bytes: ByteStream, history: [F32]) {
+  require samples.plan.route is not none, bytes.plan().route is not none
+  claim not (samples.accepts(history) and bytes.accepts(history))
+
+  if samples.accepts(history) {
+    is_unique(
+      Mark.history(samples.plan.id(), none, samples.totals()),
+      Mark.history(bytes.plan().id(), bytes.format(), bytes.totals),
+      history,
+    )
+  }
 }
 
 fn ByteStream.mark(self, edit history: [F32]) {

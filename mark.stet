@@ -78,7 +78,7 @@ fn split(number: Int) -> (Digit, Digit, Digit) {
 }
 
 // No buffer passes for two marks.
-proof fn is_unique(mark: Mark, other: Mark, buffer: [F32]) {
+pub proof fn is_unique(mark: Mark, other: Mark, buffer: [F32]) {
   require mark.is_on(buffer)
   claim other.is_on(buffer) == (other == mark)
 

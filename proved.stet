@@ -7,7 +7,7 @@ import ./dsp/encoding { Format }
 import ./dsp/tally
 import ./plan { Plan, Refusal }
 import ./recording { Recording, silence_gives_silence }
-import ./resample { Stream }
+import ./stream { Stream }
 
 // How a daemon cuts up a recording.
 pub data Cuts {
