@@ -2,7 +2,7 @@
 // samples, and encodes what comes out.
 
 import ./byte_recording { ByteRecording, decoding_is_right, encoding_is_right }
-import ./calls { is_kept_past, is_sum }
+import ./calls { check_call, is_kept_past, is_sum }
 import ./dsp/chain { Progress }
 import ./dsp/encoding { Channels, Encoding, Format, OutputEncoding }
 import ./dsp/frames { Reader }
@@ -214,9 +214,7 @@ export fn ByteStream.convert(
     }
   }
 
-  if not @plan().is_made() { fail :never_made }
-  if @has_ended() { fail :already_ended }
-  @check_buffers(workspace, history)
+  check_call(:convert, @plan(), workspace, history, @has_ended(), @accepts(history))
 
   var progress = Progress {}
   loop {
@@ -292,8 +290,7 @@ export fn ByteStream.finish(
     }
   }
 
-  if not @plan().is_made() { fail :never_made }
-  @check_buffers(workspace, history)
+  check_call(:finish, @plan(), workspace, history, @has_ended(), @accepts(history))
 
   var progress = Progress {}
   loop {
@@ -435,11 +432,6 @@ fn ByteStream.finish_block(
   }
 
   step
-}
-
-fn ByteStream.check_buffers(self, workspace: [F32], history: [F32]) fails Refusal {
-  @plan().check_buffers(workspace, history)
-  if not @accepts(history) { fail :wrong_history }
 }
 
 // Returns true if the history has this stream's mark, or the stream doesn't use one.

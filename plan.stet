@@ -180,13 +180,6 @@ pub fn Plan.accepts(self, workspace: [F32]) -> Bool {
   @route is none or Mark.workspace(@id()).is_on(workspace)
 }
 
-// Makes all the checks of a call's buffers, except whose the history is.
-pub fn Plan.check_buffers(self, workspace: [F32], history: [F32]) fails Refusal {
-  if workspace.size < @workspace_size() { fail :workspace_too_small(@workspace_size()) }
-  if history.size < @history_size() { fail :history_too_small(@history_size()) }
-  if not @accepts(workspace) { fail :wrong_workspace }
-}
-
 // Returns the fastest route whose mark and table fit in `room`, or if none does, the smallest.
 fn choose_route(input_rate: Term, output_rate: Term, quality: Quality, room: Size) -> Route {
   claim converts(result, input_rate, output_rate)

@@ -1,7 +1,7 @@
 // A stream that reads and writes 16-bit mono samples. A byte stream has one inside it, which it
 // gives floats.
 
-import ./calls { is_kept_past, is_sum }
+import ./calls { check_call, is_kept_past, is_sum }
 import ./dsp/chain { Chain, Progress, Route }
 import ./dsp/halving { Place, block_size }
 import ./dsp/model { Signal }
@@ -170,9 +170,7 @@ export fn Stream.convert(
     }
   }
 
-  if not @plan.is_made() { fail :never_made }
-  if @has_ended { fail :already_ended }
-  @check_buffers(workspace, history)
+  check_call(:convert, @plan, workspace, history, @has_ended, @accepts(history))
 
   progress = if edit @chain is some(chain) {
     chain.convert(workspace[mark_size..], edit history[mark_size..], input, edit output)
@@ -247,8 +245,7 @@ export fn Stream.finish(
     }
   }
 
-  if not @plan.is_made() { fail :never_made }
-  @check_buffers(workspace, history)
+  check_call(:finish, @plan, workspace, history, @has_ended, @accepts(history))
 
   progress = @drain(workspace, edit history, edit output)
   @mark(edit history)
@@ -385,11 +382,6 @@ export fn Stream.totals(self) -> Progress {
   claim never panics
 
   @totals
-}
-
-fn Stream.check_buffers(self, workspace: [F32], history: [F32]) fails Refusal {
-  @plan.check_buffers(workspace, history)
-  if not @accepts(history) { fail :wrong_history }
 }
 
 // Returns true if the history has this stream's mark, or the stream doesn't use one.
