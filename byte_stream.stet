@@ -2,7 +2,7 @@
 // samples, and encodes what comes out.
 
 import ./byte_recording { ByteRecording, decoding_is_right, encoding_is_right }
-import ./calls { check_call, is_kept_past, is_sum }
+import ./calls { check_call, is_keeping_up, is_kept_past, is_sum }
 import ./dsp/chain { Progress }
 import ./dsp/encoding { Channels, Encoding, Format, OutputEncoding }
 import ./dsp/frames { Reader }
@@ -71,11 +71,9 @@ spec fn ByteStream.due(self) -> Int {
   (@frames() * @plan().output_rate).ceil_div(@plan().input_rate) * @format().output.width
 }
 
-// Says that it holds back less than 256 samples of the lower rate.
+// Says that it holds back no more than a stream of samples may.
 spec fn ByteStream.is_keeping_up(self) -> Bool {
-  samples = @totals.produced / @format().output.width
-  @frames() * @plan().output_rate - samples * @plan().input_rate
-    < 256 * max(@plan().input_rate, @plan().output_rate)
+  is_keeping_up(@plan(), @frames(), @totals.produced / @format().output.width)
 }
 
 // Says that a call left room in its output for another sample.

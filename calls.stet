@@ -34,3 +34,12 @@ internal spec fn is_sum(total: Progress, before: Progress, step: Progress) -> Bo
     and total.produced == before.produced + step.produced
     and total.clamped == before.clamped + step.clamped
 }
+
+// What `convert` holds back is less than this many samples of the lower rate.
+internal const backlog_limit = 256
+
+// Says that a stream which has taken and given this many samples is within that limit.
+internal spec fn is_keeping_up(plan: Plan, consumed: Int, produced: Int) -> Bool {
+  consumed * plan.output_rate - produced * plan.input_rate
+    < backlog_limit * max(plan.input_rate, plan.output_rate)
+}

@@ -1,7 +1,7 @@
 // A stream that reads and writes 16-bit mono samples. A byte stream has one inside it, which it
 // gives floats.
 
-import ./calls { check_call, is_kept_past, is_sum }
+import ./calls { backlog_limit, check_call, is_keeping_up, is_kept_past, is_sum }
 import ./dsp/chain { Chain, Progress, Route }
 import ./dsp/halving { Place, block_size }
 import ./dsp/model { Signal }
@@ -56,6 +56,19 @@ pub spec fn Stream.is_playing(self, recording: Recording, history: [F32]) -> Boo
   } else {
     chain.has_reached(Place { signal, next: @totals.consumed }, history[mark_size..])
   }
+}
+
+// Says that what a call produced and clamped is the latest of the recording's output.
+pub spec fn Stream.gave(
+  self,
+  recording: Recording,
+  workspace: [F32],
+  output: [i16],
+  progress: Progress,
+) -> Bool {
+  first = @totals.produced - progress.produced
+  progress.produced <= output.size
+    and recording.gives(@plan, workspace, first, output[..progress.produced], progress.clamped)
 }
 
 // Says that this stream accepts the history, and that any other Stream which needs one does so
@@ -144,9 +157,7 @@ export fn Stream.convert(
 
   // Given room, it takes all the input, and holds back less than 256 samples of the lower rate.
   claim if succeeds and result.produced < output.size {
-    result.consumed == input.size
-      and @totals.consumed * @plan.output_rate - @totals.produced * @plan.input_rate
-        < 256 * max(@plan.input_rate, @plan.output_rate)
+    result.consumed == input.size and is_keeping_up(@plan, @totals.consumed, @totals.produced)
   }
 
   // Equal rates give the input back.
@@ -159,37 +170,16 @@ export fn Stream.convert(
     if succeeds
         and (old self).is_playing(recording, old history)
         and recording.has(old @totals.consumed, input[..result.consumed]) {
-      @is_playing(recording, history)
-        and recording.gives(
-          @plan,
-          workspace,
-          old @totals.produced,
-          output[..result.produced],
-          result.clamped,
-        )
+      @is_playing(recording, history) and @gave(recording, workspace, output, result)
     }
   }
 
   check_call(:convert, @plan, workspace, history, @has_ended, @accepts(history))
 
-  progress = if edit @chain is some(chain) {
-    chain.convert(workspace[mark_size..], edit history[mark_size..], input, edit output)
+  progress = if @chain is none {
+    @pass_through(input, edit output)
   } else {
-    pass_through(input, edit output)
-  }
-
-  @totals.add(progress)
-  proof if @plan.route is some(route) and @chain is some(chain) {
-    backlog_is_bounded(@plan, route, chain, @totals)
-    prove every recording: Recording {
-      if (old self).is_playing(recording, old history)
-          and recording.has(old @totals.consumed, input[..progress.consumed]) {
-        signal = Signal { samples: recording.samples }
-        Place { signal, next: old @totals.consumed }.is_before(input[..progress.consumed])
-          and @is_playing(recording, history)
-          and chain.gave(signal.halved(route.halvings), workspace[mark_size..], output, progress)
-      }
-    }
+    @filter(workspace, edit history, input, edit output)
   }
 
   @mark(edit history)
@@ -234,14 +224,7 @@ export fn Stream.finish(
     if succeeds
         and (old self).is_playing(recording, old history)
         and recording.samples.size == @totals.consumed {
-      @is_playing(recording, history)
-        and recording.gives(
-          @plan,
-          workspace,
-          old @totals.produced,
-          output[..result.produced],
-          result.clamped,
-        )
+      @is_playing(recording, history) and @gave(recording, workspace, output, result)
     }
   }
 
@@ -275,59 +258,85 @@ internal fn Stream.advance(
   claim is_kept_past(@plan.history_size(), history, old history)
   claim if (old self).appetite(output.size) == 0 and output.size > 0 { result.produced > 0 }
   claim if result.produced < output.size {
-    @totals.consumed * @plan.output_rate - @totals.produced * @plan.input_rate
-      < 256 * max(@plan.input_rate, @plan.output_rate)
+    is_keeping_up(@plan, @totals.consumed, @totals.produced)
   }
 
   claim every recording: Recording {
     if (old self).is_playing(recording, old history)
         and recording.has(old @totals.consumed, values) {
-      @is_playing(recording, history)
-        and recording.gives(
-          @plan,
-          workspace,
-          old @totals.produced,
-          output[..result.produced],
-          result.clamped,
-        )
+      @is_playing(recording, history) and @gave(recording, workspace, output, result)
     }
   }
 
-  progress = if edit @chain is some(chain) {
-    chain.convert(workspace[mark_size..], edit history[mark_size..], values, edit output)
-  } else {
-    clamped = pcm.to_unfiltered_samples(values, @totals.produced, edit output[..values.size])
-    Progress { consumed: values.size, produced: values.size, clamped }
+  if @chain is not none { return @filter(workspace, edit history, values, edit output) }
+
+  first = @totals.produced
+  clamped = pcm.to_unfiltered_samples(values, first, edit output[..values.size])
+  progress = Progress { consumed: values.size, produced: values.size, clamped }
+  @totals.add(progress)
+  prove every recording: Recording {
+    if recording.has(first, values) { @gave(recording, workspace, output, progress) }
+  } by {
+    unfiltered_block_is_counted(recording, first, values, values.size)
   }
 
+  progress
+}
+
+// Runs samples or floats through the chain, until it needs more of them or more room.
+fn Stream.filter<Sample: Number>(
+  edit self,
+  workspace: [F32],
+  edit history: [F32],
+  input: [Sample],
+  edit output: [i16],
+) -> Progress {
+  require workspace.size >= @plan.workspace_size(), history.size >= @plan.history_size()
+  require @chain is not none, not @has_ended
+  claim @plan == old @plan and not @has_ended
+  claim is_sum(@totals, old @totals, result) and result.consumed <= input.size
+  claim is_kept_past(result.produced, output, old output)
+  claim is_kept_past(@plan.history_size(), history, old history)
+  claim result.consumed >= min(input.size, (old self).appetite(output.size))
+  claim if (old self).appetite(output.size) == 0 and output.size > 0 { result.produced > 0 }
+  claim if result.produced < output.size {
+    result.consumed == input.size and is_keeping_up(@plan, @totals.consumed, @totals.produced)
+  }
+
+  claim every recording: Recording {
+    if (old self).is_playing(recording, old history)
+        and recording.has(old @totals.consumed, input[..result.consumed]) {
+      @is_playing(recording, history) and @gave(recording, workspace, output, result)
+    }
+  }
+
+  edit running = @chain else never
+  progress = running.convert(workspace[mark_size..], edit history[mark_size..], input, edit output)
   @totals.add(progress)
   proof if @plan.route is some(route) and @chain is some(chain) {
     backlog_is_bounded(@plan, route, chain, @totals)
     prove every recording: Recording {
       if (old self).is_playing(recording, old history)
-          and recording.has(old @totals.consumed, values) {
+          and recording.has(old @totals.consumed, input[..progress.consumed]) {
         signal = Signal { samples: recording.samples }
-        Place { signal, next: old @totals.consumed }.is_before(values[..progress.consumed])
+        Place { signal, next: old @totals.consumed }.is_before(input[..progress.consumed])
           and @is_playing(recording, history)
           and chain.gave(signal.halved(route.halvings), workspace[mark_size..], output, progress)
       }
     }
-  } else {
-    prove every recording: Recording {
-      if recording.has(old @totals.consumed, values) {
-        recording.gives(
-          @plan,
-          workspace,
-          old @totals.produced,
-          output[..values.size],
-          progress.clamped,
-        )
-      }
-    } by {
-      unfiltered_block_is_counted(recording, old @totals.consumed, values, values.size)
-    }
   }
 
+  progress
+}
+
+// Copies samples at equal rates. Nothing is rounded, so there's nothing to dither.
+fn Stream.pass_through(edit self, input: [i16], edit output: [i16]) -> Progress {
+  require @plan.is_made(), @chain is none
+
+  size = min(input.size, output.size)
+  output[..size].copy_from(input[..size])
+  progress = Progress { consumed: size, produced: size }
+  @totals.add(progress)
   progress
 }
 
@@ -348,14 +357,7 @@ internal fn Stream.drain(
   claim every recording: Recording {
     if (old self).is_playing(recording, old history)
         and recording.samples.size == @totals.consumed {
-      @is_playing(recording, history)
-        and recording.gives(
-          @plan,
-          workspace,
-          old @totals.produced,
-          output[..result.produced],
-          result.clamped,
-        )
+      @is_playing(recording, history) and @gave(recording, workspace, output, result)
     }
   }
 
@@ -399,13 +401,6 @@ fn Stream.mark(self, edit history: [F32]) {
   if @plan.route is not none { Mark.history(@plan.id(), none, @totals).write(edit history) }
 }
 
-// Nothing is rounded, so there's nothing to dither.
-fn pass_through(input: [i16], edit output: [i16]) -> Progress {
-  size = min(input.size, output.size)
-  output[..size].copy_from(input[..size])
-  Progress { consumed: size, produced: size }
-}
-
 // Carries a chain's position over from the ratios of its stages to the two rates.
 proof fn backlog_is_bounded(plan: Plan, route: Route, chain: Chain, totals: Progress) {
   require plan.route == route, chain.is_at(route, totals)
@@ -413,7 +408,7 @@ proof fn backlog_is_bounded(plan: Plan, route: Route, chain: Chain, totals: Prog
   spec backlog = totals.consumed * plan.output_rate - totals.produced * plan.input_rate
   claim backlog >= 0
   claim totals.produced <= (totals.consumed * plan.output_rate).ceil_div(plan.input_rate)
-  claim if chain.stage.needs_input() { backlog < 256 * max(plan.input_rate, plan.output_rate) }
+  claim if chain.stage.needs_input() { is_keeping_up(plan, totals.consumed, totals.produced) }
 
   up = route.bank.up
   factor = 1 << route.halvings
@@ -422,7 +417,7 @@ proof fn backlog_is_bounded(plan: Plan, route: Route, chain: Chain, totals: Prog
   prove held >= 0
   if chain.stage.needs_input() {
     prove chain.stage.lead() <= 216 * up
-    prove held < 256 * up * factor
-    prove backlog < 256 * factor * plan.output_rate
+    prove held < backlog_limit * up * factor
+    prove backlog < backlog_limit * factor * plan.output_rate
   }
 }
