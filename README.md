@@ -239,7 +239,7 @@ The proofs are about the Stet source, and not the machine code or the C in hosts
   drawn floats of all sizes that do or don't cancel exactly. Faint sound among channels that cancel has
   its dither, in drawn orders and numbers of channels.
 - **Sound has the samples that it had when silence was dithered too,** by the checksums of a few
-  recordings. The filters' reach is as in the table under Silence, at nine pairs of rates.
+  recordings. The filters' reach is as in the table under Silence, at eleven pairs of rates.
 - A plan's filters don't depend on what its workspace held before, so making it again restores them.
 - **Buffers that nothing marked** are refused: one that's filled with any one byte or float, and a
   workspace that's passed as a history. An exact copy of a good buffer gives the same samples.

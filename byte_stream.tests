@@ -1,13 +1,12 @@
-import codec
 import crc
-import math { tau }
 import random
-import ./dsp/encoding { float_bytes, widened }
+import ./dsp/raw_bytes { float_bytes, hex, repeated, widened }
 import ./dsp/g711
 import ./dsp/pcm
 import ./dsp/quality { Quality }
 import ./dsp/tones { noise }
 import ./plan { ample_workspace, enough_history }
+import ./tests/recordings { ByteCut, Pair, random_bytes, rate_pairs, second_of_tone, sine_at }
 
 // What the output holds before each call. A call has to leave it past what it produces.
 const unwritten: u8 = 0xa5
@@ -78,8 +77,6 @@ fn Call.after(self, input: [u8]) -> Call {
 }
 
 fn Call.samples(self) -> List<i16> { @heard.load_le16s(bits => i16.wrap(bits)) }
-
-fn hex(text: Str) -> List<u8> { codec.from_hex(text.replace(" ", "")) else panic("it's hex") }
 
 test "each encoding is read at its own level" {
   (encoding, bytes, samples) = each(
@@ -178,12 +175,6 @@ fn Call.as_samples(self, input: [i16]) -> (List<i16>, Int) {
   (output, stream.totals().clamped)
 }
 
-fn sine(hertz: F64, rate: Int, index: Int) -> F64 { (tau * hertz * F64(index) / F64(rate)).sin() }
-
-fn second_of_tone() -> List<i16> {
-  List.filled_by(44_100, i => i16((10_000.0 * sine(1000.0, 44_100, i)).round().to_int_clamped()))
-}
-
 test "a studio prompt gives the A-law codes of its 16-bit samples, however it's fed" {
   (size, room) = each((264_600, 8001), (each(1, 7, 4096), each(1, 160)))
   tone = second_of_tone()
@@ -197,7 +188,10 @@ test "a studio prompt gives the A-law codes of its 16-bit samples, however it's 
 }
 
 fn two_tones() -> List<F32> {
-  List.filled_by(48_000, i => F32(0.5 * sine(1000.0, 48_000, i) + 0.8 * sine(10_000.0, 48_000, i)))
+  List.filled_by(
+    48_000,
+    i => F32(0.5 * sine_at(1000.0, 48_000, i) + 0.8 * sine_at(10_000.0, 48_000, i)),
+  )
 }
 
 test "a peak that the filters remove isn't clamped" {
@@ -205,7 +199,7 @@ test "a peak that the filters remove isn't clamped" {
   samples = call.samples()
   expect samples.size == 8000 and call.stream.totals().clamped == 0
   for i in 200..7800 {
-    expect F64(samples[i]).is_near(16_384.0 * sine(1000.0, 8000, i), 3.0)
+    expect F64(samples[i]).is_near(16_384.0 * sine_at(1000.0, 8000, i), 3.0)
   }
 }
 
@@ -251,35 +245,15 @@ test "less than a frame gives nothing, and one frame gives a sample at the end" 
   expect call.heard == hex("D5") and call.stream.totals() == Progress { consumed: 6, produced: 1 }
 }
 
-// Between them, these take every kind of route.
-const rate_pairs: List<(u32, u32)> = [
-  (8000, 8000),
-  (16_000, 8000),
-  (48_000, 8000),
-  (192_000, 8000),
-  (8000, 48_000),
-  (8001, 8000),
-  (7, 3),
-]
-
-type Pair = Int where 0 <= it < 7
-type Cut = Int where 0 <= it <= 3000
-
 fn Call.drawn(format: Format, pair: Pair) -> Call {
   Call(format.input, format.channels, format.output, rate_pairs[pair], :low)
-}
-
-// As floats, these are of every size, and some aren't numbers.
-fn random_bytes(seed: Int, size: Size) -> List<u8> {
-  var rng = random.new(seed)
-  List.filled_by(size, _ => u8(rng.below(256)))
 }
 
 test "cutting the input and the output at any bytes changes nothing, and the count is exact" (
   format: Format,
   pair: Pair,
-  extra: Cut,
-  cuts: List<(Cut, Cut)>,
+  extra: ByteCut,
+  cuts: List<(ByteCut, ByteCut)>,
 ) {
   input = random_bytes(extra, 600 * format.frame_size() + extra)
   var pieces = Call.drawn(format, pair), at = 0
@@ -324,7 +298,7 @@ test "a widened recording gives the samples that it gives as it is, and clamps a
 test "room for just its output is enough for a call to take all its input" (
   format: Format,
   pair: Pair,
-  size: Cut,
+  size: ByteCut,
 ) {
   input = random_bytes(size, size)
   var roomy = Call.drawn(format, pair)
@@ -344,8 +318,6 @@ test "ending while output is still waiting loses none of it" {
 
 // The tests from here on are of silence and quiet sound. Their checksums are from the version that
 // dithered everything.
-
-fn repeated(frames: Str, times: Size) -> List<u8> { hex(frames.repeat(times)) }
 
 fn counts(samples: [i16], levels: [i16]) -> List<Int> {
   levels.map(level => samples.count(sample => sample == level))
@@ -526,7 +498,7 @@ fn distance_to_sound(sounds: [Int], rates: (u32, u32), output: Int) -> F64 {
 }
 
 test "a pause is silent as near to sound as the README says, and all else is as if it were a hiss" {
-  rates = each(rate_pairs[1..] + [(44_100, 8000), (24_000, 8000), (11_025, 16_000)])
+  rates = each(rate_pairs[1..] + [(24_000, 8000)])
   (quality, near, far) = each((Quality.low, 23.0, 48.0), (:medium, 39.0, 64.0), (:high, 71.0, 96.0))
   click = each(F32(0.9), F32.from_bits(1))
 
@@ -552,9 +524,9 @@ fn clicks(size: Size, places: [Int], click: F32, between: F32) -> List<u8> {
 
 test "cutting a recording with pauses at any bytes changes nothing" (
   pair: Pair,
-  places: [Cut; 4],
-  size: Cut,
-  room: Cut,
+  places: [ByteCut; 4],
+  size: ByteCut,
+  room: ByteCut,
 ) {
   input = clicks(3000, places.map(at => Int(at)), each(F32(0.9), F32.from_bits(1)), 0.0)
   var pieces = Call.drawn(Format { input: :float_32, channels: 1, output: :a_law }, pair)

@@ -1,29 +1,12 @@
 import crc
-import math { tau }
 import random
-import ./dsp/encoding { widened }
+import ./dsp/raw_bytes { widened }
 import ./dsp/quality { Quality }
-import ./dsp/tones { noise, tone_at }
+import ./dsp/tones { tone_at }
 import ./plan { ample_workspace, enough_history, enough_workspace }
-
-// Between them, these take every kind of route.
-const rate_pairs: List<(u32, u32)> = [
-  (8000, 8000),
-  (16_000, 8000),
-  (48_000, 8000),
-  (44_100, 8000),
-  (192_000, 8000),
-  (8000, 48_000),
-  (11_025, 16_000),
-  (8001, 8000),
-  (23_999, 8000),
-  (24_001, 8000),
-  (7, 3),
-]
-
-type Rate = u32 where it > 0
-type Pair = Int where 0 <= it < 11
-type Cut = Int where 0 <= it <= 700
+import ./tests/recordings {
+  Cut, Pair, Rate, Stretch, lasting, loud_noise, prompt, rate_pairs, second_of_tone,
+}
 
 // What the output holds before each call. A call has to leave it past what it produces.
 const unwritten: i16 = 12_345
@@ -76,28 +59,10 @@ fn Call.hang_up(edit self, room: Size = 1000) {
   }
 }
 
-fn loud_noise(seed: Int, size: Size) -> List<i16> {
-  noise(seed, size).map(value => i16((32_767.0 * value).to_int_clamped()))
-}
-
-// A stretch of a recording. Real prompts have long runs of digital silence, which noise never does.
-type Stretch = silence | speech | held(i16)
-
-fn prompt(stretches: [Stretch], each_size: Size) -> List<i16> {
-  stretches.flat_map(stretch => match stretch {
-    :silence => List.filled(each_size, i16(0))
-    :speech => loud_noise(each_size, each_size)
-    :held(level) => List.filled(each_size, level)
-  })
-}
-
-// Returns how many inputs it takes to give this many outputs.
-fn lasting(outputs: Size, rates: (u32, u32)) -> Size { (outputs * rates.0).ceil_div(rates.1) }
-
-fn sine(hertz: F64, rate: u32, size: Size, amplitude: F64 = 30_000.0) -> List<i16> {
+fn loud_tone(hertz: F64, rate: u32, size: Size) -> List<i16> {
   List.filled_by(
     size,
-    i => i16((amplitude * tone_at(hertz / F64(rate), F64(i))).round().to_int_clamped()),
+    i => i16((30_000.0 * tone_at(hertz / F64(rate), F64(i))).round().to_int_clamped()),
   )
 }
 
@@ -105,7 +70,7 @@ test "each output is the input's tone at exactly its own instant" {
   rates = each(rate_pairs)
   hertz = 0.4 * F64(min(rates.0, rates.1))
   var call = Call(rates, :high)
-  call.play(sine(hertz, rates.0, 300 * max(1, Int(rates.0).ceil_div(rates.1))))
+  call.play(loud_tone(hertz, rates.0, 300 * max(1, Int(rates.0).ceil_div(rates.1))))
 
   // The tone's sudden start rings for half a filter's length.
   settled = 90 * Int(rates.1).ceil_div(rates.0)
@@ -129,7 +94,7 @@ test "a tone that the lower rate can't carry leaves only the dither" {
   rate = each(u32(16_000), 44_100, 48_000, 192_000)
   hertz = each(4001.0, 5000.0, 7900.0, 0.49 * F64(rate))
   var call = Call((rate, 8000), :high)
-  call.play(sine(hertz, rate, rate / 32))
+  call.play(loud_tone(hertz, rate, rate / 32))
   expect call.heard[90..].all(sample => -2 <= sample <= 2)
 }
 
@@ -205,11 +170,7 @@ test "a silent recording gives zeros that count as produced, however short it is
 
 // The checksums are from the version that dithered everything.
 test "a pause between words is silent, and the words are as they were" {
-  word = List.filled_by(
-    48_000,
-    i => i16((10_000.0 * (tau * F64(i) / 48.0).sin()).round().to_int_clamped()),
-  )
-
+  word = second_of_tone(48_000)
   var call = Call((48_000, 8000), :high, ample_workspace)
   for piece in (word + prompt([:silence], 48_000) + word).chunks(960) { call.play(piece) }
   call.hang_up()
@@ -418,8 +379,6 @@ test "16-bit samples give the same output as floats, taken as the stream asks fo
 
 // This is 20 ms at 44.1 kHz.
 const frame = 882
-
-fn second_of_tone() -> List<i16> { sine(1000.0, 44_100, 44_100, amplitude: 10_000.0) }
 
 // Starts a call from 44.1 to 8 kHz on high, in buffers of the published sizes.
 fn Call.ample() -> Call {

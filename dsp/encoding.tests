@@ -1,4 +1,5 @@
 import random
+import ./raw_bytes { float_bytes, widened }
 import ./silence { is_silence }
 
 fn decoded(input: Encoding, channels: Channels, frames: [u8]) -> List<F32> {
@@ -11,27 +12,6 @@ fn decoded(input: Encoding, channels: Channels, frames: [u8]) -> List<F32> {
 fn encoded(output: OutputEncoding, samples: [i16]) -> List<u8> {
   var bytes = List.filled(samples.size * output.width, u8(0))
   Format { input: :signed_16, channels: 1, output }.encode(samples, edit bytes)
-  bytes
-}
-
-pub fn float_bytes(floats: [F32]) -> List<u8> {
-  floats.flat_map(float => float.bits().le_bytes().list())
-}
-
-// Widens 16-bit samples exactly, and copies each to every channel.
-pub fn widened(samples: [i16], encoding: Encoding, channels: Channels = 1) -> List<u8> {
-  var bytes = List<u8>()
-  for sample in samples {
-    for _ in 0..channels {
-      if encoding is :float_32 {
-        bytes.put_le32((F32(sample) / 32_768.0).bits())
-      } else {
-        bytes.grow_by(encoding.width - 2, 0)
-        bytes.put_le16(u16.wrap(sample))
-      }
-    }
-  }
-
   bytes
 }
 
