@@ -4,11 +4,11 @@ import ./dsp/chain { Progress }
 import ./plan { Plan, Refusal }
 
 // Ending a stream again is how its last samples are fetched, so only `convert` can come too late.
-internal type Call = convert | finish
+internal type Operation = convert | finish
 
 // Refuses a call of either kind of stream, with the first of these reasons that's true.
 internal fn check_call(
-  call: Call,
+  operation: Operation,
   plan: Plan,
   workspace: [F32],
   history: [F32],
@@ -16,7 +16,7 @@ internal fn check_call(
   is_own_history: Bool,
 ) fails Refusal {
   if not plan.is_made() { fail :never_made }
-  if has_ended and call is :convert { fail :already_ended }
+  if has_ended and operation is :convert { fail :already_ended }
   if workspace.size < plan.workspace_size() { fail :workspace_too_small(plan.workspace_size()) }
   if history.size < plan.history_size() { fail :history_too_small(plan.history_size()) }
   if not plan.accepts(workspace) { fail :wrong_workspace }
