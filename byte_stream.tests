@@ -6,77 +6,8 @@ import ./dsp/pcm
 import ./dsp/quality { Quality }
 import ./dsp/tones { noise }
 import ./plan { ample_workspace, enough_history }
+import ./tests/daemon { Call, bits_of, byte_call, samples_of }
 import ./tests/recordings { ByteCut, Pair, random_bytes, rate_pairs, second_of_tone, sine_at }
-
-// What the output holds before each call. A call has to leave it past what it produces.
-const unwritten: u8 = 0xa5
-
-// A byte stream with its buffers, as a daemon would keep them.
-type Call { workspace: List<F32>, history: List<F32>, stream: ByteStream, heard: List<u8> = [] }
-
-fn Call.new(
-  input: Encoding,
-  channels: Channels = 1,
-  output: Encoding = :signed_16,
-  rates: (u32, u32) = (8000, 8000),
-  quality: Quality = :high,
-) -> Call {
-  // Neither buffer has to be cleared first.
-  var workspace = List.filled(ample_workspace, F32.nan())
-  var history = List.filled(enough_history, F32.nan())
-  plan = Plan.new(rates.0, rates.1, Int(quality), edit workspace)
-  workspace.truncate(plan.workspace_size())
-  history.truncate(plan.history_size())
-  stream = ByteStream.new(plan, edit history, Int(input), channels, Int(output))
-  Call { workspace, history, stream }
-}
-
-fn Call.offer(edit self, input: [u8], room: Size) -> Progress {
-  var output = List.filled(room, unwritten)
-  progress = @stream.convert(@workspace, edit @history, input, edit output)
-  @hear(output, progress)
-  progress
-}
-
-fn Call.hear(edit self, output: [u8], progress: Progress) {
-  @heard.extend(output[..progress.produced])
-  expect output[progress.produced..].all(byte => byte == unwritten)
-}
-
-fn Call.is_full(self, room: Size, progress: Progress) -> Bool {
-  room - progress.produced < @stream.format().output.width
-}
-
-// Converts all of the input, in the way that `convert` asks for.
-fn Call.play(edit self, input: [u8], room: Size = 3000) {
-  var at = 0
-  loop {
-    progress = @offer(input[at..], room)
-    at += progress.consumed
-    if not @is_full(room, progress) { break }
-  }
-
-  expect at == input.size
-}
-
-fn Call.hang_up(edit self, room: Size = 3000) {
-  loop {
-    var output = List.filled(room, unwritten)
-    progress = @stream.finish(@workspace, edit @history, edit output)
-    @hear(output, progress)
-    if not @is_full(room, progress) { return }
-  }
-}
-
-// Returns the call as it is after a whole recording.
-fn Call.after(self, input: [u8]) -> Call {
-  var call = self
-  call.play(input)
-  call.hang_up()
-  call
-}
-
-fn Call.samples(self) -> List<i16> { @heard.load_le16s(bits => i16.wrap(bits)) }
 
 test "each encoding is read at its own level" {
   (encoding, bytes, samples) = each(
@@ -87,14 +18,14 @@ test "each encoding is read at its own level" {
     (:signed_32, "00 00 FF 7F", [32_767]),
   )
 
-  call = Call(encoding).after(hex(bytes))
-  expect call.samples() == samples and call.stream.totals().clamped == 0
+  call = byte_call(encoding).after(hex(bytes))
+  expect samples_of(call) == samples and call.stream.totals().clamped == 0
 }
 
 test "stereo frames give their means, and the counts are in bytes" {
   frames = widened([1000, 3000, 32_767, 32_767, -32_768, -32_768, 5, -5], :signed_16)
-  call = Call(:signed_16, 2).after(frames)
-  expect call.samples() == [2000, 32_767, -32_768, 0]
+  call = byte_call(:signed_16, 2).after(frames)
+  expect samples_of(call) == [2000, 32_767, -32_768, 0]
   expect call.stream.totals() == Progress { consumed: 16, produced: 8, clamped: 0 }
 }
 
@@ -105,48 +36,48 @@ test "a sample is written as the code of its interval, and the top code isn't co
   )
 
   samples = [i16(0), -1, 3, 4, -4, -5, 15, 16, -16, -17, 1000, -1000, 32_767, -32_768]
-  call = Call(:signed_16, 1, output).after(widened(samples, :signed_16))
+  call = byte_call(:signed_16, 1, output).after(widened(samples, :signed_16))
   expect call.heard == hex(codes) and call.stream.totals().clamped == 0
 }
 
 test "every code comes back unchanged, except for mu-law's negative zero" {
   codes = List.filled_by(256, i => u8(i))
-  expect Call(:a_law, 1, :a_law).after(codes).heard == codes
-  expect Call(:mu_law, 1, :mu_law).after(codes).heard
+  expect byte_call(:a_law, 1, :a_law).after(codes).heard == codes
+  expect byte_call(:mu_law, 1, :mu_law).after(codes).heard
     == codes.map(code => if code == 0x7f { 0xff } else { code })
 }
 
 test "one telephone code goes to the other by its level" {
-  expect Call(:a_law, 1, :mu_law).after(hex("D5 55 AA 2A")).heard == hex("FE 7E 80 00")
-  expect Call(:mu_law, 1, :a_law).after(hex("FF 7F 80 00")).heard == hex("D5 D5 AA 2A")
+  expect byte_call(:a_law, 1, :mu_law).after(hex("D5 55 AA 2A")).heard == hex("FE 7E 80 00")
+  expect byte_call(:mu_law, 1, :a_law).after(hex("FF 7F 80 00")).heard == hex("D5 D5 AA 2A")
 }
 
 test "the very highest 32-bit sample is clamped and counted, and the lowest isn't" {
-  call = Call(:signed_32).after(hex("FF FF FF 7F  00 00 00 80  00 00 FF 7F"))
-  expect call.samples() == [32_767, -32_768, 32_767] and call.stream.totals().clamped == 1
+  call = byte_call(:signed_32).after(hex("FF FF FF 7F  00 00 00 80  00 00 FF 7F"))
+  expect samples_of(call) == [32_767, -32_768, 32_767] and call.stream.totals().clamped == 1
 }
 
 test "a sample that only the dither pushes out of range counts as clamped" {
   call = after_steady([32_767.5 / 32_768.0])
-  expect call.samples() == List.filled(8000, i16(32_767)) and call.stream.totals().clamped == 4009
+  expect samples_of(call) == List.filled(8000, i16(32_767)) and call.stream.totals().clamped == 4009
 }
 
 test "floats past full scale are clamped and counted" {
-  call = Call(:float_32).after(float_bytes([0.5, -1.0, 1.0, 1.5, F32.nan(), -F32.infinity()]))
-  expect call.samples() == [16_384, -32_768, 32_767, 32_767, 0, -32_768]
+  call = byte_call(:float_32).after(float_bytes([0.5, -1.0, 1.0, 1.5, F32.nan(), -F32.infinity()]))
+  expect samples_of(call) == [16_384, -32_768, 32_767, 32_767, 0, -32_768]
   expect call.stream.totals().clamped == 3
 }
 
 test "each float is limited before the channels are averaged, and clamped only after" {
   endless = F32.infinity()
   frames = float_bytes([1.5, -0.5, endless, -15.5, F32.nan(), 0.5, endless, -endless])
-  call = Call(:float_32, 2).after(frames)
-  expect call.samples() == [16_384, 8192, 8192, 0] and call.stream.totals().clamped == 0
+  call = byte_call(:float_32, 2).after(frames)
+  expect samples_of(call) == [16_384, 8192, 8192, 0] and call.stream.totals().clamped == 0
 }
 
 test "an output sample is never split" {
   input = widened([1, -2, 3], :signed_16)
-  var call = Call(:signed_16)
+  var call = byte_call(:signed_16)
   first = call.offer(input, 5)
   expect call.heard == hex("01 00 FE FF")
   _ = call.offer(input[first.consumed..], 5)
@@ -156,7 +87,7 @@ test "an output sample is never split" {
 test "detail under one step comes through in the mean" {
   rate = each(u32(8000), 48_000)
   input = List.filled_by(3 * 10 * Int(rate), i => if i % 3 == 0 { u8(64) } else { 0 })
-  samples = Call(:signed_24, rates: (rate, 8000)).after(input).samples()
+  samples = samples_of(byte_call(:signed_24, rates: (rate, 8000)).after(input))
   expect samples.size == 80_000
   expect 0.24 < F64(samples.sum(sample => Int(sample))) / 80_000.0 < 0.26
 }
@@ -164,13 +95,13 @@ test "detail under one step comes through in the mean" {
 // The tests from here on use the filters.
 
 // Returns what a stream of 16-bit samples gives for a whole recording, and how many it clamped.
-fn Call.as_samples(self, input: [i16]) -> (List<i16>, Int) {
-  plan = @stream.plan()
-  var history = @history
+fn as_samples(call: Call<ByteStream>, input: [i16]) -> (List<i16>, Int) {
+  plan = call.stream.plan()
+  var history = call.history
   var output = List.filled(input.size * plan.output_rate / plan.input_rate + 2, i16(0))
   var stream = Stream.new(plan, edit history)
-  body = stream.convert(@workspace, edit history, input, edit output)
-  _ = stream.finish(@workspace, edit history, edit output[body.produced..])
+  body = stream.convert(call.workspace, edit history, input, edit output)
+  _ = stream.finish(call.workspace, edit history, edit output[body.produced..])
   output.truncate(stream.totals().produced)
   (output, stream.totals().clamped)
 }
@@ -178,8 +109,8 @@ fn Call.as_samples(self, input: [i16]) -> (List<i16>, Int) {
 test "a studio prompt gives the A-law codes of its 16-bit samples, however it's fed" {
   (size, room) = each((264_600, 8001), (each(1, 7, 4096), each(1, 160)))
   tone = second_of_tone()
-  var call = Call(:signed_24, 2, :a_law, (44_100, 8000))
-  (samples, _) = call.as_samples(tone)
+  var call = byte_call(:signed_24, 2, :a_law, (44_100, 8000))
+  (samples, _) = as_samples(call, tone)
   for piece in widened(tone, :signed_24, 2).chunks(size) { call.play(piece, room) }
   call.hang_up(room)
 
@@ -195,8 +126,8 @@ fn two_tones() -> List<F32> {
 }
 
 test "a peak that the filters remove isn't clamped" {
-  call = Call(:float_32, rates: (48_000, 8000)).after(float_bytes(two_tones()))
-  samples = call.samples()
+  call = byte_call(:float_32, rates: (48_000, 8000)).after(float_bytes(two_tones()))
+  samples = samples_of(call)
   expect samples.size == 8000 and call.stream.totals().clamped == 0
   for i in 200..7800 {
     expect F64(samples[i]).is_near(16_384.0 * sine_at(1000.0, 8000, i), 3.0)
@@ -204,7 +135,7 @@ test "a peak that the filters remove isn't clamped" {
 }
 
 test "a float that isn't a number doesn't spread through the filters" {
-  call = Call(:float_32, rates: (48_000, 8000))
+  call = byte_call(:float_32, rates: (48_000, 8000))
   var damaged = two_tones(), silenced = two_tones()
   at = each(24_000, 24_001)
   (damaged[at], silenced[at]) = (F32.nan(), 0.0)
@@ -217,8 +148,8 @@ test "a peak that the filters keep is clamped and counted, and gets the top code
 
   rate = each(u32(8000), 44_100)
   (level, code) = each((1.27, high), (F64.infinity(), high), (-1.27, low), (-1e30, low))
-  call =
-    Call(:float_32, 1, output, (rate, 8000)).after(float_bytes(List.filled(rate / 10, F32(level))))
+  call = byte_call(:float_32, 1, output, (rate, 8000))
+    .after(float_bytes(List.filled(rate / 10, F32(level))))
 
   // The filters ring where the recording starts and ends.
   codes = call.heard.chunks(output.width).map(bytes => bytes.list())
@@ -228,14 +159,14 @@ test "a peak that the filters keep is clamped and counted, and gets the top code
 
 test "an incomplete last frame is consumed and dropped" {
   input = widened(second_of_tone(), :signed_24, 2)
-  call = Call(:signed_24, 2, rates: (44_100, 8000))
+  call = byte_call(:signed_24, 2, rates: (44_100, 8000))
   ragged = call.after(input[..2651])
   expect ragged.stream.totals() == Progress { consumed: 2651, produced: 160, clamped: 0 }
   expect ragged.heard == call.after(input[..2646]).heard
 }
 
 test "less than a frame gives nothing, and one frame gives a sample at the end" {
-  var call = Call(:signed_24, 2, :a_law, (44_100, 8000))
+  var call = byte_call(:signed_24, 2, :a_law, (44_100, 8000))
   short = call.after(repeated("00", 5))
   expect short.heard.is_empty() and short.stream.totals() == Progress { consumed: 5 }
 
@@ -245,8 +176,8 @@ test "less than a frame gives nothing, and one frame gives a sample at the end" 
   expect call.heard == hex("D5") and call.stream.totals() == Progress { consumed: 6, produced: 1 }
 }
 
-fn Call.drawn(format: Format, pair: Pair) -> Call {
-  Call(format.input, format.channels, format.output, rate_pairs[pair], :low)
+fn drawn_call(format: Format, pair: Pair) -> Call<ByteStream> {
+  byte_call(format.input, format.channels, format.output, rate_pairs[pair], :low)
 }
 
 test "cutting the input and the output at any bytes changes nothing, and the count is exact" (
@@ -256,7 +187,7 @@ test "cutting the input and the output at any bytes changes nothing, and the cou
   cuts: List<(ByteCut, ByteCut)>,
 ) {
   input = random_bytes(extra, 600 * format.frame_size() + extra)
-  var pieces = Call.drawn(format, pair), at = 0
+  var pieces = drawn_call(format, pair), at = 0
   whole = pieces.after(input)
   for (size, room) in cuts {
     piece = input[at..].first_items(size)
@@ -283,8 +214,8 @@ test "a widened recording gives the samples that it gives as it is, and clamps a
 ) {
   encoding = if format.input.width == 1 { :signed_16 } else { format.input }
   recording = random_bytes(seed, 3000).load_le16s(bits => i16.wrap(bits))
-  call = Call.drawn(Format { ..format, input: encoding }, pair)
-  (samples, clamped) = call.as_samples(recording)
+  call = drawn_call(Format { ..format, input: encoding }, pair)
+  (samples, clamped) = as_samples(call, recording)
 
   ended = call.after(widened(recording, encoding, format.channels))
   expect ended.stream.totals().clamped == clamped
@@ -301,7 +232,7 @@ test "room for just its output is enough for a call to take all its input" (
   size: ByteCut,
 ) {
   input = random_bytes(size, size)
-  var roomy = Call.drawn(format, pair)
+  var roomy = drawn_call(format, pair)
   var tight = copy roomy
   progress = roomy.offer(input, 40_000)
   expect progress.consumed == size and tight.offer(input, progress.produced) == progress
@@ -309,7 +240,7 @@ test "room for just its output is enough for a call to take all its input" (
 
 test "ending while output is still waiting loses none of it" {
   input = random_bytes(1, 300)
-  var hasty = Call(:a_law, rates: (8000, 48_000))
+  var hasty = byte_call(:a_law, rates: (8000, 48_000))
   patient = hasty.after(input)
   expect hasty.offer(input, 1) == Progress { consumed: 300, produced: 0, clamped: 0 }
   hasty.hang_up()
@@ -325,7 +256,7 @@ fn counts(samples: [i16], levels: [i16]) -> List<Int> {
 
 test "an idle line gets nothing but its idle code" {
   (output, code) = each((Encoding.a_law, "D5"), (:mu_law, "FF"))
-  call = Call(:signed_24, 2, output, (44_100, 8000)).after(repeated("00", 264_600))
+  call = byte_call(:signed_24, 2, output, (44_100, 8000)).after(repeated("00", 264_600))
   expect call.heard == repeated(code, 8000)
   expect call.stream.totals() == Progress { consumed: 264_600, produced: 8000, clamped: 0 }
 }
@@ -339,21 +270,21 @@ test "each way to write silence gives zeros" {
     (Encoding.signed_16, 2, repeated("E8 03 18 FC", 16_000)),
   )
 
-  call = Call(encoding, channels, rates: (16_000, 8000)).after(input)
-  expect call.samples() == List.filled(8000, i16(0)) and call.stream.totals().clamped == 0
+  call = byte_call(encoding, channels, rates: (16_000, 8000)).after(input)
+  expect samples_of(call) == List.filled(8000, i16(0)) and call.stream.totals().clamped == 0
 }
 
 test "one-byte channels that cancel are silence" {
-  a_law = Call(:a_law, 2, :mu_law, (16_000, 8000)).after(repeated("D5 55", 1600))
+  a_law = byte_call(:a_law, 2, :mu_law, (16_000, 8000)).after(repeated("D5 55", 1600))
   expect a_law.heard == repeated("FF", 800) and a_law.stream.totals().clamped == 0
-  unsigned = Call(:unsigned_8, 3, :a_law, (44_100, 8000)).after(repeated("82 7F 7F", 441))
+  unsigned = byte_call(:unsigned_8, 3, :a_law, (44_100, 8000)).after(repeated("82 7F 7F", 441))
   expect unsigned.heard == repeated("D5", 80) and unsigned.stream.totals().clamped == 0
 }
 
 test "a faint channel is sound beside loud ones that cancel, unless it cancels too" {
   (last, is_silent) = each((0.0, false), (-1e-30, true))
   input = float_bytes(List.filled_by(3200, i => F32([0.5, 1e-30, -0.5, last][i % 4])))
-  call = Call(:float_32, 4, rates: (16_000, 8000)).after(input)
+  call = byte_call(:float_32, 4, rates: (16_000, 8000)).after(input)
   expect if is_silent {
     call.heard == repeated("00", 800)
   } else {
@@ -362,9 +293,9 @@ test "a faint channel is sound beside loud ones that cancel, unless it cancels t
 }
 
 // Returns the call after a second of one frame of floats, at equal rates.
-fn after_steady(frame: [F32], output: Encoding = :signed_16) -> Call {
+fn after_steady(frame: [F32], output: Encoding = :signed_16) -> Call<ByteStream> {
   input = List.filled_by(8000 * frame.size, i => frame[i % frame.size])
-  Call(:float_32, frame.size, output).after(float_bytes(input))
+  byte_call(:float_32, frame.size, output).after(float_bytes(input))
 }
 
 fn orders(frame: [F32]) -> List<List<F32>> {
@@ -386,8 +317,8 @@ test "at equal rates, faint sound is dithered wherever it is among loud channels
     [0.5, -1e-30, 0.0, 0.0, 0.0, 0.0, 0.0, -0.5],
   )
 
-  samples = after_steady(frame).samples()
-  expect samples == after_steady([1e-30]).samples()
+  samples = samples_of(after_steady(frame))
+  expect samples == samples_of(after_steady([1e-30]))
   expect counts(samples, [-1, 0, 1]) == [971, 6037, 992]
   codes = after_steady(frame, :a_law).heard
   expect codes.count(code => code == 0x55) == 971 and codes.count(code => code == 0xd5) == 7029
@@ -400,22 +331,22 @@ test "at equal rates, channels that cancel or give a whole step aren't dithered"
     ([0.25, 0.25, 0.25], 8192),
   )
 
-  expect after_steady(frame).samples() == List.filled(8000, i16(sample))
+  expect samples_of(after_steady(frame)) == List.filled(8000, i16(sample))
 }
 
 test "at equal rates, a 32-bit sample within a float's precision of a whole step isn't dithered" {
   // Each of these is 1/65,536 over a whole step, which is 20,000 and then 1.
-  loud = Call(:signed_32).after(repeated("01 00 20 4E", 8000))
-  expect loud.samples() == List.filled(8000, i16(20_000)) and loud.stream.totals().clamped == 0
-  quiet = Call(:signed_32).after(repeated("01 00 01 00", 8000))
-  expect counts(quiet.samples(), [0, 1, 2]) == [971, 6037, 992]
+  loud = byte_call(:signed_32).after(repeated("01 00 20 4E", 8000))
+  expect samples_of(loud) == List.filled(8000, i16(20_000)) and loud.stream.totals().clamped == 0
+  quiet = byte_call(:signed_32).after(repeated("01 00 01 00", 8000))
+  expect counts(samples_of(quiet), [0, 1, 2]) == [971, 6037, 992]
 }
 
 test "at the edge of a float's precision, the channels' order decides what's a whole step" {
   others = [16.0, -16.0, F32(5).ldexp(-15), F32(5).ldexp(-39)].list()
   faintest = [F32(1).ldexp(-55)].list()
-  expect counts(after_steady(others + faintest).samples(), [0, 1, 2]) == [971, 6037, 992]
-  expect after_steady(faintest + others).samples() == List.filled(8000, i16(1))
+  expect counts(samples_of(after_steady(others + faintest)), [0, 1, 2]) == [971, 6037, 992]
+  expect samples_of(after_steady(faintest + others)) == List.filled(8000, i16(1))
 }
 
 // A float up to this size is too faint to change any sample, but for giving it dither.
@@ -440,30 +371,30 @@ test "faint sound has its dither, at any rates, among any channels that cancel, 
   }
 
   format = Format { input: :float_32, channels, output: :signed_16 }
-  samples = Call.drawn(format, pair).after(float_bytes(input)).samples()
+  samples = samples_of(drawn_call(format, pair).after(float_bytes(input)))
   var dithered = List.filled(samples.size, i16(0))
   _ = pcm.to_samples(List.filled(samples.size, F32(1e-30)), 0, edit dithered)
   expect samples == dithered
 }
 
 test "a level of one step is sound" {
-  call = Call(:signed_16, rates: (44_100, 8000))
+  call = byte_call(:signed_16, rates: (44_100, 8000))
   ended = call.after(repeated("01 00", 44_100))
-  expect counts(ended.samples(), [0, 1, 2]) == [971, 6037, 992]
+  expect counts(samples_of(ended), [0, 1, 2]) == [971, 6037, 992]
   expect crc.crc32(0, ended.heard) == 0x3fdc_fbb8
-  expect call.as_samples(List.filled(44_100, i16(1))) == (ended.samples(), 0)
+  expect as_samples(call, List.filled(44_100, i16(1))) == (samples_of(ended), 0)
 }
 
 test "so is the lowest level of 32-bit, and the lowest float" {
   encoding = each(Encoding.signed_32, :float_32)
-  call = Call(encoding, rates: (44_100, 8000)).after(repeated("01 00 00 00", 44_100))
-  expect counts(call.samples(), [-1, 0, 1]) == [971, 6037, 992]
+  call = byte_call(encoding, rates: (44_100, 8000)).after(repeated("01 00 00 00", 44_100))
+  expect counts(samples_of(call), [-1, 0, 1]) == [971, 6037, 992]
   expect crc.crc32(0, call.heard) == 0x3b53_29a9
 }
 
 test "so is A-law's idle code" {
-  call = Call(:a_law, rates: (16_000, 8000)).after(repeated("D5", 16_000))
-  expect counts(call.samples()[200..7800], [7, 8, 9]) == [921, 5730, 949]
+  call = byte_call(:a_law, rates: (16_000, 8000)).after(repeated("D5", 16_000))
+  expect counts(samples_of(call)[200..7800], [7, 8, 9]) == [921, 5730, 949]
   expect crc.crc32(0, call.heard) == 0xc5f3_cc3d
 }
 
@@ -477,14 +408,14 @@ test "sound keeps its dither even if nothing is left of it in the filters" {
   // Otherwise the last gap would run into the silence after the recording, and be a real pause.
   input[input.size - 1] = F32(first)
 
-  call = Call(:float_32, rates: (rate, 8000))
+  call = byte_call(:float_32, rates: (rate, 8000))
   expect crc.crc32(0, call.after(float_bytes(input)).heard) == 0x4de5_e3d6
 }
 
 test "six channels of very faint noise give just the dither, whole or in 20 ms buffers" {
   level = each(1e-20, 1e-40)
   input = float_bytes(noise(1, 6 * 2205).map(value => F32(level * F64(value))))
-  var call = Call(:float_32, 6, rates: (44_100, 8000), quality: each(Quality.all))
+  var call = byte_call(:float_32, 6, rates: (44_100, 8000), quality: each(Quality.all))
   for piece in input.chunks(each(input.size, 24 * 882)) { call.play(piece) }
   call.hang_up()
   expect crc.crc32(0, call.heard) == 0x4de5_e3d6
@@ -507,9 +438,9 @@ test "a pause is silent as near to sound as the README says, and all else is as 
   sounds = [150.0, 151.0, 195.0, 333.0, 600.0].map(at => (at * unit).to_int_clamped())
   size = (750.0 * unit).to_int_clamped()
 
-  call = Call(:float_32, rates: rates, quality: quality)
-  heard = call.after(clicks(size, sounds, click, 0.0)).samples()
-  hissing = call.after(clicks(size, sounds, click, 1e-25)).samples()
+  call = byte_call(:float_32, rates: rates, quality: quality)
+  heard = samples_of(call.after(clicks(size, sounds, click, 0.0)))
+  hissing = samples_of(call.after(clicks(size, sounds, click, 1e-25)))
   for i, sample in heard {
     distance = distance_to_sound(sounds, rates, i) / unit
     if distance <= near { expect sample == hissing[i] }
@@ -529,7 +460,7 @@ test "cutting a recording with pauses at any bytes changes nothing" (
   room: ByteCut,
 ) {
   input = clicks(3000, places.map(at => Int(at)), each(F32(0.9), F32.from_bits(1)), 0.0)
-  var pieces = Call.drawn(Format { input: :float_32, channels: 1, output: :a_law }, pair)
+  var pieces = drawn_call(Format { input: :float_32, channels: 1, output: :a_law }, pair)
   whole = pieces.after(input)
   for piece in input.chunks(size + 1) { pieces.play(piece, room + 1) }
   pieces.hang_up(room + 1)
@@ -538,13 +469,11 @@ test "cutting a recording with pauses at any bytes changes nothing" (
 
 // The tests from here on are of refusals.
 
-fn bits_of(floats: [F32]) -> List<u32> { floats.map(value => value.bits()) }
-
 // Returns why a stream can't start in this call's history, and expects that to change nothing.
-fn Call.refusal_to_start(self, input: Int, channels: Int, output: Int) -> Refusal? {
-  var history = @history
-  _ = ByteStream.new(@stream.plan(), edit history, input, channels, output) catch e {
-    expect bits_of(history) == bits_of(@history)
+fn refusal_to_start(call: Call<ByteStream>, input: Int, channels: Int, output: Int) -> Refusal? {
+  var history = call.history
+  _ = ByteStream.new(call.stream.plan(), edit history, input, channels, output) catch e {
+    expect bits_of(history) == bits_of(call.history)
     return e
   }
 
@@ -552,20 +481,20 @@ fn Call.refusal_to_start(self, input: Int, channels: Int, output: Int) -> Refusa
 }
 
 test "starting names an unknown encoding first, then the channels, and then the history" {
-  var call = Call(:signed_16, rates: (each(u32(8000), 44_100), 8000))
+  var call = byte_call(:signed_16, rates: (each(u32(8000), 44_100), 8000))
   call.play(random_bytes(1, 100))
   if each(false, true) { call.history.clear() }
 
   for (input, channels, output) in [(7, 1, 0), (-1, 1, 0), (0, 1, 3), (0, 1, -1), (7, 0, 0)] {
-    expect call.refusal_to_start(input, channels, output) == :unknown_encoding
+    expect refusal_to_start(call, input, channels, output) == :unknown_encoding
   }
 
-  expect call.refusal_to_start(0, 0, 3) == :unknown_encoding
+  expect refusal_to_start(call, 0, 0, 3) == :unknown_encoding
   for channels in [0, 9, 257, -1] {
-    expect call.refusal_to_start(0, channels, 0) == :bad_channel_count
+    expect refusal_to_start(call, 0, channels, 0) == :bad_channel_count
   }
 
-  expect call.refusal_to_start(6, 8, 2)
+  expect refusal_to_start(call, 6, 8, 2)
     == if call.history.size < call.stream.plan().history_size() {
       :history_too_small(974)
     } else {
@@ -573,27 +502,12 @@ test "starting names an unknown encoding first, then the channels, and then the 
     }
 }
 
-// Expects both `convert` and `finish` to be refused, and to change nothing.
-fn Call.expect_refusal(edit self, reason: Refusal) {
-  (stream, history) = (@stream, bits_of(@history))
-  var output = [unwritten; 200], reasons = List<Refusal>()
-  _ = @stream.convert(@workspace, edit @history, [u8(1); 999], edit output) catch e {
-    reasons.push(e)
-  }
-
-  _ = @stream.finish(@workspace, edit @history, edit output) catch e { reasons.push(e) }
-
-  expect reasons == [if stream.has_ended() { :already_ended } else { reason }, reason]
-  expect @stream == stream and bits_of(@history) == history
-  expect output.all(byte => byte == unwritten)
-}
-
 test "a history is refused if its stream had another format, or was of the other kind" {
   rates = (u32(44_100), u32(8000))
   var calls = [
-    Call(:signed_16, rates: rates),
-    Call(:signed_16, 2, rates: rates),
-    Call(:signed_16, 1, :a_law, rates),
+    byte_call(:signed_16, rates: rates),
+    byte_call(:signed_16, 2, rates: rates),
+    byte_call(:signed_16, 1, :a_law, rates),
   ].list()
   workspace = calls[0].workspace
   var of_samples = copy calls[0].history, output = [i16(0); 10]
@@ -618,7 +532,7 @@ test "a history is refused if its stream had another format, or was of the other
 }
 
 test "a history is refused if it's behind by as little as one byte of a frame" {
-  var call = Call(:signed_24, 2, rates: (48_000, 8000))
+  var call = byte_call(:signed_24, 2, rates: (48_000, 8000))
   stale = call.history
   call.play([1])
   call.history = stale
@@ -626,7 +540,7 @@ test "a history is refused if it's behind by as little as one byte of a frame" {
 }
 
 test "the end is named first, then a buffer that's too small, and then one that's wrong" {
-  var call = Call(:float_32, 2, :mu_law, (48_000, 8000))
+  var call = byte_call(:float_32, 2, :mu_law, (48_000, 8000))
   call.play(random_bytes(1, 999))
   if each(false, true) { call.hang_up() }
 
@@ -641,7 +555,7 @@ test "the end is named first, then a buffer that's too small, and then one that'
 }
 
 test "a stream that has ended takes no more bytes, even to complete a frame" {
-  var call = Call(:signed_24, rates: each(rate_pairs)).after([1, 2, 3, 4, 5])
+  var call = byte_call(:signed_24, rates: each(rate_pairs)).after([1, 2, 3, 4, 5])
   expect call.offer([6], 10) fails :already_ended
   totals = call.stream.totals()
   call.hang_up()
@@ -649,10 +563,10 @@ test "a stream that has ended takes no more bytes, even to complete a frame" {
 }
 
 test "equal rates take another stream's buffers, and leave them as they were" {
-  other = Call(:signed_16, rates: (48_000, 8000))
-  var call = Call { ..other, stream: Call(:signed_16).stream }
+  other = byte_call(:signed_16, rates: (48_000, 8000))
+  var call = Call { ..other, stream: byte_call(:signed_16).stream }
   call.stream = ByteStream.new(call.stream.plan(), edit call.history, 3, 2, 0)
   ended = call.after([0x81, 0x83])
-  expect ended.samples() == [512]
+  expect samples_of(ended) == [512]
   expect ended.workspace == other.workspace and ended.history == other.history
 }

@@ -4,59 +4,9 @@ import ./dsp/raw_bytes { widened }
 import ./dsp/quality { Quality }
 import ./dsp/tones { tone_at }
 import ./plan { ample_workspace, enough_history, enough_workspace }
+import ./tests/daemon { Call, sample_call }
 import ./tests/recordings {
   Cut, Pair, Rate, Stretch, lasting, loud_noise, prompt, rate_pairs, second_of_tone,
-}
-
-// What the output holds before each call. A call has to leave it past what it produces.
-const unwritten: i16 = 12_345
-
-// A stream with its buffers, as a daemon would keep them.
-type Call { workspace: List<F32>, history: List<F32>, stream: Stream, heard: List<i16> = [] }
-
-fn Call.new(rates: (u32, u32), quality: Quality = :low, room: Size = enough_workspace) -> Call {
-  // Neither buffer has to be cleared first.
-  var workspace = List.filled(room, F32.nan())
-  var history = List.filled(enough_history, F32.nan())
-  plan = Plan.new(rates.0, rates.1, Int(quality), edit workspace)
-  workspace.truncate(plan.workspace_size())
-  history.truncate(plan.history_size())
-  stream = Stream.new(plan, edit history)
-  Call { workspace, history, stream }
-}
-
-fn Call.offer(edit self, input: [i16], room: Size) -> Progress {
-  var output = List.filled(room, unwritten)
-  progress = @stream.convert(@workspace, edit @history, input, edit output)
-  @hear(output, progress)
-  progress
-}
-
-fn Call.hear(edit self, output: [i16], progress: Progress) {
-  @heard.extend(output[..progress.produced])
-  expect output[progress.produced..].all(sample => sample == unwritten)
-}
-
-// Converts all of the input, in the way that `convert` asks for.
-fn Call.play(edit self, input: [i16]) {
-  var at = 0
-  loop {
-    progress = @offer(input[at..], 1000)
-    at += progress.consumed
-    if progress.produced < 1000 { break }
-  }
-
-  expect at == input.size
-}
-
-// Ends the recording, with room for a few samples at a time.
-fn Call.hang_up(edit self, room: Size = 1000) {
-  loop {
-    var output = List.filled(room, unwritten)
-    progress = @stream.finish(@workspace, edit @history, edit output)
-    @hear(output, progress)
-    if progress.produced < room { return }
-  }
 }
 
 fn loud_tone(hertz: F64, rate: u32, size: Size) -> List<i16> {
@@ -69,7 +19,7 @@ fn loud_tone(hertz: F64, rate: u32, size: Size) -> List<i16> {
 test "each output is the input's tone at exactly its own instant" {
   rates = each(rate_pairs)
   hertz = 0.4 * F64(min(rates.0, rates.1))
-  var call = Call(rates, :high)
+  var call = sample_call(rates, :high)
   call.play(loud_tone(hertz, rates.0, 300 * max(1, Int(rates.0).ceil_div(rates.1))))
 
   // The tone's sudden start rings for half a filter's length.
@@ -84,7 +34,7 @@ test "each output is the input's tone at exactly its own instant" {
 test "at 8 kHz, each level holds back as long as the README says" {
   rate = each(u32(16_000), 44_100, 48_000, 192_000)
   (quality, least, most) = each((Quality.low, 3, 5), (:medium, 5, 7), (:high, 9, 11))
-  var call = Call((rate, 8000), quality)
+  var call = sample_call((rate, 8000), quality)
   call.play(loud_noise(1, rate / 50))
   held_ms = 20 - call.heard.size / 8
   expect least <= held_ms <= most
@@ -93,14 +43,14 @@ test "at 8 kHz, each level holds back as long as the README says" {
 test "a tone that the lower rate can't carry leaves only the dither" {
   rate = each(u32(16_000), 44_100, 48_000, 192_000)
   hertz = each(4001.0, 5000.0, 7900.0, 0.49 * F64(rate))
-  var call = Call((rate, 8000), :high)
+  var call = sample_call((rate, 8000), :high)
   call.play(loud_tone(hertz, rate, rate / 32))
   expect call.heard[90..].all(sample => -2 <= sample <= 2)
 }
 
 // Converts the input whole, and in pieces whose sizes are those of the input and the output.
 fn expect_cuts_change_nothing(rates: (u32, u32), input: [i16], cuts: [(Cut, Cut)]) {
-  var whole = Call(rates)
+  var whole = sample_call(rates)
   var pieces = copy whole, at = 0
   whole.play(input)
   whole.hang_up()
@@ -137,7 +87,7 @@ test "a pause of several blocks is the same in small frames as in one piece" {
 
 test "silence is silent from its first sample to its last" {
   rates = each(rate_pairs)
-  var call = Call(rates)
+  var call = sample_call(rates)
   call.play(prompt([:silence], lasting(2000, rates)))
   call.hang_up()
   expect call.heard.size >= 2000 and call.heard.all(sample => sample == 0)
@@ -145,7 +95,7 @@ test "silence is silent from its first sample to its last" {
 
 test "the quietest sound is dithered from its first sample to its last" {
   rates = each(rate_pairs[1..])
-  var call = Call(rates)
+  var call = sample_call(rates)
 
   // Between these clicks, nothing but the dither is loud enough to give a sample below zero.
   gap = max(lasting(20, rates), 2)
@@ -161,7 +111,7 @@ test "a silent recording gives zeros that count as produced, however short it is
     ((44_100, 8000), 441, 80),
   )
 
-  var call = Call(rates, each(Quality.all), ample_workspace)
+  var call = sample_call(rates, each(Quality.all), ample_workspace)
   for piece in prompt([:silence], size).chunks(882) { call.play(piece) }
   call.hang_up()
   expect call.heard == prompt([:silence], due)
@@ -171,7 +121,7 @@ test "a silent recording gives zeros that count as produced, however short it is
 // The checksums are from the version that dithered everything.
 test "a pause between words is silent, and the words are as they were" {
   word = second_of_tone(48_000)
-  var call = Call((48_000, 8000), :high, ample_workspace)
+  var call = sample_call((48_000, 8000), :high, ample_workspace)
   for piece in (word + prompt([:silence], 48_000) + word).chunks(960) { call.play(piece) }
   call.hang_up()
 
@@ -191,7 +141,7 @@ test "the end of a fade has the samples that it had, whole or in 20 ms buffers" 
     (192_000, :high, 0xf04c_3ae8),
   )
 
-  var rng = random.new(1), call = Call((rate, 8000), quality, ample_workspace)
+  var rng = random.new(1), call = sample_call((rate, 8000), quality, ample_workspace)
   fade =
     List.filled_by(rate / 5, _ => i16(if rng.below(30) == 0 { 2 * rng.below(2) - 1 } else { 0 }))
   for piece in fade.chunks(each(fade.size, rate / 50)) { call.play(piece) }
@@ -202,7 +152,7 @@ test "the end of a fade has the samples that it had, whole or in 20 ms buffers" 
 
 test "a silent buffer after a word still gives the word's end, and so does ending after it" {
   word = prompt([:held(10_000)], 882)
-  var call = Call((44_100, 8000), :high)
+  var call = sample_call((44_100, 8000), :high)
   call.play(word)
   held = 160 - call.heard.size
   call.play(prompt([:silence], each(1, 882)))
@@ -211,21 +161,21 @@ test "a silent buffer after a word still gives the word's end, and so does endin
 }
 
 test "equal rates leave short pauses alone" {
-  var call = Call((8000, 8000), :high)
+  var call = sample_call((8000, 8000), :high)
   call.play([0, 5, 0, 0, -5])
   call.hang_up()
   expect call.heard == [0, 5, 0, 0, -5]
 }
 
 test "equal rates copy every sample unchanged" (input: List<i16>) {
-  var call = Call((8000, 8000))
+  var call = sample_call((8000, 8000))
   call.play(input)
   expect call.heard == input
   expect call.stream.totals() == Progress { consumed: input.size, produced: input.size, clamped: 0 }
 }
 
 test "a full-scale square wave overshoots, and is clamped and counted without wrapping" {
-  var call = Call((8000, 48_000), :medium)
+  var call = sample_call((8000, 48_000), :medium)
   call.play(List.filled_by(400, i => if i / 20 % 2 == 0 { i16(32_767) } else { -32_768 }))
 
   // The edges are halfway between two inputs, which is at output 117, 237 and so on.
@@ -238,7 +188,7 @@ test "a full-scale square wave overshoots, and is clamped and counted without wr
 }
 
 test "a buffer that's too small is refused, and the stream is as it was" {
-  var call = Call((48_000, 8000)), output = [i16(0); 100]
+  var call = sample_call((48_000, 8000)), output = [i16(0); 100]
   var untouched = copy call
   input = loud_noise(1, 600)
   expect Stream.new(call.stream.plan, edit call.history[1..]) fails :history_too_small(700)
@@ -261,7 +211,7 @@ test "a buffer that's too small is refused, and the stream is as it was" {
 }
 
 test "finish names the buffer that's too small, even after the end, and can be tried again" {
-  var call = Call((48_000, 8000)), output = [i16(0); 100]
+  var call = sample_call((48_000, 8000)), output = [i16(0); 100]
   call.play(loud_noise(1, 600))
   if each(false, true) {
     _ = call.stream.finish(call.workspace, edit call.history, edit output[..3])
@@ -286,7 +236,7 @@ test "finish names the buffer that's too small, even after the end, and can be t
 }
 
 test "the history past the plan's part is left alone" {
-  var call = Call(each(rate_pairs))
+  var call = sample_call(each(rate_pairs))
   used = call.history.size
   call.history.grow_by(600, 7.0)
   call.stream = Stream.new(call.stream.plan, edit call.history)
@@ -297,7 +247,7 @@ test "the history past the plan's part is left alone" {
 
 test "the count is the input's times the ratio, rounded up" (pair: Pair, size: Cut) {
   (input_rate, output_rate) = rate_pairs[pair]
-  var call = Call((input_rate, output_rate))
+  var call = sample_call((input_rate, output_rate))
   call.play(loud_noise(size, size))
   call.hang_up()
   expect call.heard.size == (size * Int(output_rate)).ceil_div(input_rate)
@@ -310,14 +260,14 @@ test "the count is right from any rate down to any other, and ending takes no ti
   size: Cut,
 ) {
   (input_rate, output_rate) = (max(a, b), min(a, b))
-  var call = Call((input_rate, output_rate))
+  var call = sample_call((input_rate, output_rate))
   call.play(loud_noise(size, size))
   call.hang_up()
   expect call.heard.size == (size * Int(output_rate)).ceil_div(input_rate)
 }
 
 test "the highest ratio holds one sample for as long as it's asked to" {
-  var call = Call((1, 4_294_967_295), :high), output = [i16(0); 100]
+  var call = sample_call((1, 4_294_967_295), :high), output = [i16(0); 100]
   call.play([10_000])
   expect call.stream.finish(call.workspace, edit call.history, edit output).produced == 100
   expect call.stream.owed() == 4_294_967_195
@@ -328,7 +278,7 @@ test "the highest ratio holds one sample for as long as it's asked to" {
 
 test "ending gives the samples that silence would have" (pair: Pair, size: Cut) {
   input = loud_noise(size, size)
-  var ended = Call(rate_pairs[pair])
+  var ended = sample_call(rate_pairs[pair])
   var padded = copy ended
   ended.play(input)
   ended.hang_up()
@@ -338,7 +288,7 @@ test "ending gives the samples that silence would have" (pair: Pair, size: Cut) 
 
 test "ending while output is still waiting loses none of it" {
   input = loud_noise(1, 300)
-  var patient = Call((8000, 48_000))
+  var patient = sample_call((8000, 48_000))
   var hasty = copy patient
   patient.play(input)
   patient.hang_up()
@@ -349,7 +299,7 @@ test "ending while output is still waiting loses none of it" {
 }
 
 test "a stream that has ended takes no more input, and gives no more output" {
-  var call = Call(each(rate_pairs)), output = [i16(0); 10]
+  var call = sample_call(each(rate_pairs)), output = [i16(0); 10]
   call.play(loud_noise(1, 50))
   call.hang_up()
   expect call.offer([1], 10) fails :already_ended
@@ -361,8 +311,8 @@ test "16-bit samples give the same output as floats, taken as the stream asks fo
   room: Cut,
 ) {
   input = loud_noise(pair, 1500)
-  var samples = Call(rate_pairs[pair])
-  var floats = copy samples, output = List.filled(room + 1, unwritten)
+  var samples = sample_call(rate_pairs[pair])
+  var floats = copy samples, output = List.filled(room + 1, i16(0))
   samples.play(input)
   while floats.stream.totals() != samples.stream.totals() {
     piece = input[floats.stream.totals().consumed..].first_items(floats.stream.appetite(room + 1))
@@ -381,7 +331,7 @@ test "16-bit samples give the same output as floats, taken as the stream asks fo
 const frame = 882
 
 // Starts a call from 44.1 to 8 kHz on high, in buffers of the published sizes.
-fn Call.ample() -> Call {
+fn ample_call() -> Call<Stream> {
   var workspace = List.filled(ample_workspace, F32(0))
   var history = List.filled(enough_history, F32(0))
   stream = Stream.new(Plan.new(44_100, 8000, Int(Quality.high), edit workspace), edit history)
@@ -389,56 +339,38 @@ fn Call.ample() -> Call {
 }
 
 // Plays the rest of the tone, and expects all of it to sound as if nothing had happened.
-fn Call.expect_undisturbed(edit self) {
+fn expect_undisturbed(call: Call<Stream>) {
   tone = second_of_tone()
-  var undisturbed = Call.ample()
-  undisturbed.play(tone)
-  undisturbed.hang_up()
-  @play(tone[@stream.totals().consumed..])
-  @hang_up()
-  expect @heard.size == 8000 and @heard == undisturbed.heard
-}
-
-// Expects both `convert` and `finish` to be refused, and to change nothing.
-fn Call.expect_refusal(edit self, reason: Refusal) {
-  stream = @stream
-  history = @history.map(value => value.bits())
-  input = [i16(1000); frame]
-  var output = [unwritten; 200], reasons = List<Refusal>()
-  _ = @stream.convert(@workspace, edit @history, input, edit output) catch e { reasons.push(e) }
-  _ = @stream.finish(@workspace, edit @history, edit output) catch e { reasons.push(e) }
-
-  expect reasons == [if stream.has_ended { :already_ended } else { reason }, reason]
-  expect @stream == stream and @history.map(value => value.bits()) == history
-  expect output.all(sample => sample == unwritten)
+  heard = call.after(tone[call.stream.totals().consumed..]).heard
+  expect heard.size == 8000 and heard == ample_call().after(tone).heard
 }
 
 test "a workspace that's been planned over is refused, until the first plan is made there again" {
-  var call = Call.ample()
+  var call = ample_call()
   call.play(second_of_tone()[..frame])
   _ = Plan.new(11_025, 8000, Int(Quality.high), edit call.workspace)
   call.expect_refusal(:wrong_workspace)
   expect call.stream.totals() == Progress { consumed: 882, produced: 84, clamped: 0 }
 
   _ = Plan.new(44_100, 8000, Int(Quality.high), edit call.workspace)
-  call.expect_undisturbed()
+  expect_undisturbed(call)
 }
 
 test "a workspace that no plan was made in is refused" {
-  var call = Call.ample()
+  var call = ample_call()
   call.workspace.fill(F32.from_bits(each(u32(0), 0xffff_ffff)))
   call.expect_refusal(:wrong_workspace)
 }
 
 test "a workspace for the same rates is refused if its quality or its kind of table differs" {
   (quality, room) = each((Quality.medium, ample_workspace), (:high, enough_workspace))
-  var call = Call.ample()
+  var call = ample_call()
   _ = Plan.new(44_100, 8000, Int(quality), edit call.workspace[..room])
   call.expect_refusal(:wrong_workspace)
 }
 
 test "planning that writes nothing leaves the workspace good" {
-  var call = Call.ample()
+  var call = ample_call()
   call.play(second_of_tone()[..frame])
   before = call.workspace
   _ = Plan.new(8000, 8000, Int(Quality.high), edit call.workspace)
@@ -450,11 +382,11 @@ test "planning that writes nothing leaves the workspace good" {
     edit call.workspace[..100],
   ) fails :workspace_too_small(_)
   expect call.workspace == before
-  call.expect_undisturbed()
+  expect_undisturbed(call)
 }
 
 test "a history that another stream has taken over is refused, and that stream is undisturbed" {
-  var first = Call.ample()
+  var first = ample_call()
   first.play([i16(0); 4410])
   var second = Call { ..first, heard: [] }
   second.stream = Stream.new(first.stream.plan, edit second.history)
@@ -463,24 +395,24 @@ test "a history that another stream has taken over is refused, and that stream i
   first.expect_refusal(:wrong_history)
 
   second.history = first.history
-  second.expect_undisturbed()
+  expect_undisturbed(second)
 }
 
 test "a new stream is refused a blank history or another plan's, but not its own" {
-  var call = Call.ample()
+  var call = ample_call()
   own = call.history
   call.history.fill(0.0)
   call.expect_refusal(:wrong_history)
-  _ = Stream.new(Call((48_000, 8000), :high).stream.plan, edit call.history)
+  _ = Stream.new(sample_call((48_000, 8000), :high).stream.plan, edit call.history)
   call.expect_refusal(:wrong_history)
 
   call.history = own
-  call.expect_undisturbed()
+  expect_undisturbed(call)
 }
 
 test "copies of the plan's parts will do, and the history that's left behind is refused" {
   tone = second_of_tone()
-  var call = Call.ample()
+  var call = ample_call()
   call.play(tone[..frame])
   workspace = call.workspace[..call.stream.plan.workspace_size()]
   history = call.history[..call.stream.plan.history_size()]
@@ -489,11 +421,11 @@ test "copies of the plan's parts will do, and the history that's left behind is 
 
   call.stream = moved.stream
   call.expect_refusal(:wrong_history)
-  moved.expect_undisturbed()
+  expect_undisturbed(moved)
 }
 
 test "the end is named first, then a buffer that's too small, and then one that's wrong" {
-  var call = Call.ample()
+  var call = ample_call()
   if each(false, true) { call.hang_up() }
   workspace_size = call.stream.plan.workspace_size()
   history_size = call.stream.plan.history_size()
@@ -509,7 +441,7 @@ test "the end is named first, then a buffer that's too small, and then one that'
 }
 
 test "equal rates take empty buffers or another stream's, and leave them as they were" {
-  var other = Call.ample(), call = Call((8000, 8000), :high)
+  var other = ample_call(), call = sample_call((8000, 8000), :high)
   other.play(second_of_tone()[..frame])
   if each(false, true) { call = Call { ..other, stream: call.stream, heard: [] } }
 
@@ -613,7 +545,7 @@ test "a history is refused exactly if it wasn't left by the stream's plan, at th
 ) {
   first = drawn else usual
   requests = [first, first.changed(change)]
-  var calls = List<Call>(), names = List<Text>()
+  var calls = List<Call<Stream>>(), names = List<Text>()
   for request in requests {
     var workspace = List.filled(enough_workspace, F32(0))
     (plan, name) = request.plan(edit workspace)
@@ -642,8 +574,7 @@ test "a history is refused exactly if it wasn't left by the stream's plan, at th
       }
       :finish(room) => {
         if not is_good { continue }
-        var output = List.filled(room, unwritten)
-        _ = call.stream.finish(call.workspace, edit call.history, edit output)
+        _ = call.fetch_end(room)
       }
       :copy_other => call.history = histories[1 - at]
       :fill(value) => call.history.fill(value)
