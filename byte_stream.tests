@@ -1,79 +1,11 @@
 import crc
 import random
-import ./dsp/raw_bytes { float_bytes, hex, repeated, widened }
-import ./dsp/g711
 import ./dsp/pcm
 import ./dsp/quality { Quality }
+import ./dsp/raw_bytes { float_bytes, hex, repeated, widened }
 import ./dsp/tones { noise }
-import ./plan { ample_workspace, enough_history }
-import ./tests/daemon { Call, bits_of, byte_call, samples_of }
-import ./tests/recordings { ByteCut, Pair, random_bytes, rate_pairs, second_of_tone, sine_at }
-
-test "each encoding is read at its own level" {
-  (encoding, bytes, samples) = each(
-    (Encoding.unsigned_8, "00 80 FF", [i16(-32_768), 0, 32_512].list()),
-    (:a_law, "D5 55 AA 2A", [8, -8, 32_256, -32_256]),
-    (:mu_law, "FF 7F 80 00", [0, 0, 32_124, -32_124]),
-    (:signed_24, "00 01 00 00 00 80", [1, -32_768]),
-    (:signed_32, "00 00 FF 7F", [32_767]),
-  )
-
-  call = byte_call(encoding).after(hex(bytes))
-  expect samples_of(call) == samples and call.stream.totals().clamped == 0
-}
-
-test "stereo frames give their means, and the counts are in bytes" {
-  frames = widened([1000, 3000, 32_767, 32_767, -32_768, -32_768, 5, -5], :signed_16)
-  call = byte_call(:signed_16, 2).after(frames)
-  expect samples_of(call) == [2000, 32_767, -32_768, 0]
-  expect call.stream.totals() == Progress { consumed: 16, produced: 8, clamped: 0 }
-}
-
-test "a sample is written as the code of its interval, and the top code isn't counted" {
-  (output, codes) = each(
-    (Encoding.a_law, "D5 55 D5 D5 55 55 D5 D4 55 54 FA 7A AA 2A"),
-    (:mu_law, "FF 7F FF FE 7F 7E FD FD 7D 7D CE 4E 80 00"),
-  )
-
-  samples = [i16(0), -1, 3, 4, -4, -5, 15, 16, -16, -17, 1000, -1000, 32_767, -32_768]
-  call = byte_call(:signed_16, 1, output).after(widened(samples, :signed_16))
-  expect call.heard == hex(codes) and call.stream.totals().clamped == 0
-}
-
-test "every code comes back unchanged, except for mu-law's negative zero" {
-  codes = List.filled_by(256, i => u8(i))
-  expect byte_call(:a_law, 1, :a_law).after(codes).heard == codes
-  expect byte_call(:mu_law, 1, :mu_law).after(codes).heard
-    == codes.map(code => if code == 0x7f { 0xff } else { code })
-}
-
-test "one telephone code goes to the other by its level" {
-  expect byte_call(:a_law, 1, :mu_law).after(hex("D5 55 AA 2A")).heard == hex("FE 7E 80 00")
-  expect byte_call(:mu_law, 1, :a_law).after(hex("FF 7F 80 00")).heard == hex("D5 D5 AA 2A")
-}
-
-test "the very highest 32-bit sample is clamped and counted, and the lowest isn't" {
-  call = byte_call(:signed_32).after(hex("FF FF FF 7F  00 00 00 80  00 00 FF 7F"))
-  expect samples_of(call) == [32_767, -32_768, 32_767] and call.stream.totals().clamped == 1
-}
-
-test "a sample that only the dither pushes out of range counts as clamped" {
-  call = after_steady([32_767.5 / 32_768.0])
-  expect samples_of(call) == List.filled(8000, i16(32_767)) and call.stream.totals().clamped == 4009
-}
-
-test "floats past full scale are clamped and counted" {
-  call = byte_call(:float_32).after(float_bytes([0.5, -1.0, 1.0, 1.5, F32.nan(), -F32.infinity()]))
-  expect samples_of(call) == [16_384, -32_768, 32_767, 32_767, 0, -32_768]
-  expect call.stream.totals().clamped == 3
-}
-
-test "each float is limited before the channels are averaged, and clamped only after" {
-  endless = F32.infinity()
-  frames = float_bytes([1.5, -0.5, endless, -15.5, F32.nan(), 0.5, endless, -endless])
-  call = byte_call(:float_32, 2).after(frames)
-  expect samples_of(call) == [16_384, 8192, 8192, 0] and call.stream.totals().clamped == 0
-}
+import ./tests/daemon { Call, after_steady, as_samples, bits_of, byte_call, drawn_call, samples_of }
+import ./tests/recordings { ByteCut, Pair, clicks, random_bytes, rate_pairs, second_of_tone }
 
 test "an output sample is never split" {
   input = widened([1, -2, 3], :signed_16)
@@ -82,79 +14,6 @@ test "an output sample is never split" {
   expect call.heard == hex("01 00 FE FF")
   _ = call.offer(input[first.consumed..], 5)
   expect call.heard == hex("01 00 FE FF 03 00")
-}
-
-test "detail under one step comes through in the mean" {
-  rate = each(u32(8000), 48_000)
-  input = List.filled_by(3 * 10 * Int(rate), i => if i % 3 == 0 { u8(64) } else { 0 })
-  samples = samples_of(byte_call(:signed_24, rates: (rate, 8000)).after(input))
-  expect samples.size == 80_000
-  expect 0.24 < F64(samples.sum(sample => Int(sample))) / 80_000.0 < 0.26
-}
-
-// The tests from here on use the filters.
-
-// Returns what a stream of 16-bit samples gives for a whole recording, and how many it clamped.
-fn as_samples(call: Call<ByteStream>, input: [i16]) -> (List<i16>, Int) {
-  plan = call.stream.plan()
-  var history = call.history
-  var output = List.filled(input.size * plan.output_rate / plan.input_rate + 2, i16(0))
-  var stream = Stream.new(plan, edit history)
-  body = stream.convert(call.workspace, edit history, input, edit output)
-  _ = stream.finish(call.workspace, edit history, edit output[body.produced..])
-  output.truncate(stream.totals().produced)
-  (output, stream.totals().clamped)
-}
-
-test "a studio prompt gives the A-law codes of its 16-bit samples, however it's fed" {
-  (size, room) = each((264_600, 8001), (each(1, 7, 4096), each(1, 160)))
-  tone = second_of_tone()
-  var call = byte_call(:signed_24, 2, :a_law, (44_100, 8000))
-  (samples, _) = as_samples(call, tone)
-  for piece in widened(tone, :signed_24, 2).chunks(size) { call.play(piece, room) }
-  call.hang_up(room)
-
-  expect call.heard == samples.map(sample => g711.a_law_code(sample))
-  expect call.stream.totals() == Progress { consumed: 264_600, produced: 8000, clamped: 0 }
-}
-
-fn two_tones() -> List<F32> {
-  List.filled_by(
-    48_000,
-    i => F32(0.5 * sine_at(1000.0, 48_000, i) + 0.8 * sine_at(10_000.0, 48_000, i)),
-  )
-}
-
-test "a peak that the filters remove isn't clamped" {
-  call = byte_call(:float_32, rates: (48_000, 8000)).after(float_bytes(two_tones()))
-  samples = samples_of(call)
-  expect samples.size == 8000 and call.stream.totals().clamped == 0
-  for i in 200..7800 {
-    expect F64(samples[i]).is_near(16_384.0 * sine_at(1000.0, 8000, i), 3.0)
-  }
-}
-
-test "a float that isn't a number doesn't spread through the filters" {
-  call = byte_call(:float_32, rates: (48_000, 8000))
-  var damaged = two_tones(), silenced = two_tones()
-  at = each(24_000, 24_001)
-  (damaged[at], silenced[at]) = (F32.nan(), 0.0)
-  expect call.after(float_bytes(damaged)).heard == call.after(float_bytes(silenced)).heard
-}
-
-test "a peak that the filters keep is clamped and counted, and gets the top code" {
-  (output, high, low) =
-    each((Encoding.signed_16, "FF 7F", "00 80"), (:a_law, "AA", "2A"), (:mu_law, "80", "00"))
-
-  rate = each(u32(8000), 44_100)
-  (level, code) = each((1.27, high), (F64.infinity(), high), (-1.27, low), (-1e30, low))
-  call = byte_call(:float_32, 1, output, (rate, 8000))
-    .after(float_bytes(List.filled(rate / 10, F32(level))))
-
-  // The filters ring where the recording starts and ends.
-  codes = call.heard.chunks(output.width).map(bytes => bytes.list())
-  expect codes.size == 800 and codes[5..795].all(bytes => bytes == hex(code))
-  expect 790 <= call.stream.totals().clamped <= 800
 }
 
 test "an incomplete last frame is consumed and dropped" {
@@ -174,10 +33,6 @@ test "less than a frame gives nothing, and one frame gives a sample at the end" 
   expect call.heard.is_empty()
   call.hang_up()
   expect call.heard == hex("D5") and call.stream.totals() == Progress { consumed: 6, produced: 1 }
-}
-
-fn drawn_call(format: Format, pair: Pair) -> Call<ByteStream> {
-  byte_call(format.input, format.channels, format.output, rate_pairs[pair], :low)
 }
 
 test "cutting the input and the output at any bytes changes nothing, and the count is exact" (
@@ -205,25 +60,6 @@ test "cutting the input and the output at any bytes changes nothing, and the cou
   expect whole.heard.size == due * format.output.width
   expect whole.stream.totals().consumed == input.size
   expect whole.stream.totals().produced == whole.heard.size
-}
-
-test "a widened recording gives the samples that it gives as it is, and clamps as many" (
-  format: Format,
-  pair: Pair,
-  seed: Int,
-) {
-  encoding = if format.input.width == 1 { :signed_16 } else { format.input }
-  recording = random_bytes(seed, 3000).load_le16s(bits => i16.wrap(bits))
-  call = drawn_call(Format { ..format, input: encoding }, pair)
-  (samples, clamped) = as_samples(call, recording)
-
-  ended = call.after(widened(recording, encoding, format.channels))
-  expect ended.stream.totals().clamped == clamped
-  expect ended.heard == match format.output {
-    :a_law => samples.map(sample => g711.a_law_code(sample))
-    :mu_law => samples.map(sample => g711.mu_law_code(sample))
-    else => widened(samples, :signed_16)
-  }
 }
 
 test "room for just its output is enough for a call to take all its input" (
@@ -290,12 +126,6 @@ test "a faint channel is sound beside loud ones that cancel, unless it cancels t
   } else {
     crc.crc32(0, call.heard) == 0x4de5_e3d6
   }
-}
-
-// Returns the call after a second of one frame of floats, at equal rates.
-fn after_steady(frame: [F32], output: Encoding = :signed_16) -> Call<ByteStream> {
-  input = List.filled_by(8000 * frame.size, i => frame[i % frame.size])
-  byte_call(:float_32, frame.size, output).after(float_bytes(input))
 }
 
 fn orders(frame: [F32]) -> List<List<F32>> {
@@ -447,10 +277,6 @@ test "a pause is silent as near to sound as the README says, and all else is as 
     if distance >= far { expect sample == 0 }
     expect sample == hissing[i] or (sample == 0 and -1 <= hissing[i] <= 1)
   }
-}
-
-fn clicks(size: Size, places: [Int], click: F32, between: F32) -> List<u8> {
-  float_bytes(List.filled_by(size, i => if places.has(i) { click } else { between }))
 }
 
 test "cutting a recording with pauses at any bytes changes nothing" (

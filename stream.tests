@@ -1,34 +1,11 @@
 import crc
 import random
-import ./dsp/raw_bytes { widened }
 import ./dsp/quality { Quality }
-import ./dsp/tones { tone_at }
+import ./dsp/raw_bytes { widened }
 import ./plan { ample_workspace, enough_history, enough_workspace }
 import ./tests/daemon { Call, sample_call }
 import ./tests/recordings {
   Cut, Pair, Rate, Stretch, lasting, loud_noise, prompt, rate_pairs, second_of_tone,
-}
-
-fn loud_tone(hertz: F64, rate: u32, size: Size) -> List<i16> {
-  List.filled_by(
-    size,
-    i => i16((30_000.0 * tone_at(hertz / F64(rate), F64(i))).round().to_int_clamped()),
-  )
-}
-
-test "each output is the input's tone at exactly its own instant" {
-  rates = each(rate_pairs)
-  hertz = 0.4 * F64(min(rates.0, rates.1))
-  var call = sample_call(rates, :high)
-  call.play(loud_tone(hertz, rates.0, 300 * max(1, Int(rates.0).ceil_div(rates.1))))
-
-  // The tone's sudden start rings for half a filter's length.
-  settled = 90 * Int(rates.1).ceil_div(rates.0)
-  expect call.heard.size > settled + 30
-  for i in settled..call.heard.size {
-    ideal = 30_000.0 * tone_at(hertz / F64(rates.1), F64(i))
-    expect F64(call.heard[i]).is_near(ideal, 2.5)
-  }
 }
 
 test "at 8 kHz, each level holds back as long as the README says" {
@@ -38,14 +15,6 @@ test "at 8 kHz, each level holds back as long as the README says" {
   call.play(loud_noise(1, rate / 50))
   held_ms = 20 - call.heard.size / 8
   expect least <= held_ms <= most
-}
-
-test "a tone that the lower rate can't carry leaves only the dither" {
-  rate = each(u32(16_000), 44_100, 48_000, 192_000)
-  hertz = each(4001.0, 5000.0, 7900.0, 0.49 * F64(rate))
-  var call = sample_call((rate, 8000), :high)
-  call.play(loud_tone(hertz, rate, rate / 32))
-  expect call.heard[90..].all(sample => -2 <= sample <= 2)
 }
 
 // Converts the input whole, and in pieces whose sizes are those of the input and the output.
@@ -165,26 +134,6 @@ test "equal rates leave short pauses alone" {
   call.play([0, 5, 0, 0, -5])
   call.hang_up()
   expect call.heard == [0, 5, 0, 0, -5]
-}
-
-test "equal rates copy every sample unchanged" (input: List<i16>) {
-  var call = sample_call((8000, 8000))
-  call.play(input)
-  expect call.heard == input
-  expect call.stream.totals() == Progress { consumed: input.size, produced: input.size, clamped: 0 }
-}
-
-test "a full-scale square wave overshoots, and is clamped and counted without wrapping" {
-  var call = sample_call((8000, 48_000), :medium)
-  call.play(List.filled_by(400, i => if i / 20 % 2 == 0 { i16(32_767) } else { -32_768 }))
-
-  // The edges are halfway between two inputs, which is at output 117, 237 and so on.
-  for i, sample in call.heard {
-    if 2 <= (i + 3) % 120 <= 118 { expect (sample > 0) == ((i + 3) / 120 % 2 == 0) }
-  }
-
-  at_the_limit = call.heard.count(sample => sample == 32_767 or sample == -32_768)
-  expect at_the_limit * 9 / 10 < call.stream.totals().clamped <= at_the_limit
 }
 
 test "a buffer that's too small is refused, and the stream is as it was" {

@@ -2,10 +2,12 @@
 
 import /byte_stream { ByteStream }
 import /dsp/chain { Progress }
-import /dsp/encoding { Channels, Encoding }
+import /dsp/encoding { Channels, Encoding, Format }
 import /dsp/quality { Quality }
+import /dsp/raw_bytes { float_bytes }
 import /plan { Plan, Refusal, ample_workspace, enough_history, enough_workspace }
 import /stream { Stream }
+import ./recordings { Pair, rate_pairs }
 
 // What the two kinds of stream have in common. A unit is what their buffers hold.
 pub trait Converter: Equal + Copy {
@@ -197,4 +199,26 @@ pub fn Call.expect_refusal(edit self, reason: Refusal) {
 // Returns the 16-bit samples that a byte stream has given.
 pub fn samples_of(call: Call<ByteStream>) -> List<i16> {
   call.heard.load_le16s(bits => i16.wrap(bits))
+}
+
+pub fn drawn_call(format: Format, pair: Pair) -> Call<ByteStream> {
+  byte_call(format.input, format.channels, format.output, rate_pairs[pair], :low)
+}
+
+// Returns the call after a second of one frame of floats, at equal rates.
+pub fn after_steady(frame: [F32], output: Encoding = :signed_16) -> Call<ByteStream> {
+  input = List.filled_by(8000 * frame.size, i => frame[i % frame.size])
+  byte_call(:float_32, frame.size, output).after(float_bytes(input))
+}
+
+// Returns what a stream of 16-bit samples gives for a whole recording, and how many it clamped.
+pub fn as_samples(call: Call<ByteStream>, input: [i16]) -> (List<i16>, Int) {
+  plan = call.stream.plan()
+  var history = call.history
+  var output = List.filled(input.size * plan.output_rate / plan.input_rate + 2, i16(0))
+  var stream = Stream.new(plan, edit history)
+  body = stream.convert(call.workspace, edit history, input, edit output)
+  _ = stream.finish(call.workspace, edit history, edit output[body.produced..])
+  output.truncate(stream.totals().produced)
+  (output, stream.totals().clamped)
 }

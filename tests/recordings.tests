@@ -2,6 +2,7 @@
 
 import math { tau }
 import random
+import /dsp/raw_bytes { float_bytes }
 import /dsp/tones { noise }
 
 // Between them, these take every kind of route.
@@ -60,4 +61,9 @@ pub fn lasting(outputs: Size, rates: (u32, u32)) -> Size { (outputs * rates.0).c
 pub fn random_bytes(seed: Int, size: Size) -> List<u8> {
   var rng = random.new(seed)
   List.filled_by(size, _ => u8(rng.below(256)))
+}
+
+// Returns floats that are a click at each of these places, and another value between them.
+pub fn clicks(size: Size, places: [Int], click: F32, between: F32) -> List<u8> {
+  float_bytes(List.filled_by(size, i => if places.has(i) { click } else { between }))
 }
