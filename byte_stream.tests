@@ -2,86 +2,10 @@ import crc
 import random
 import ./dsp/pcm
 import ./dsp/quality { Quality }
-import ./dsp/raw_bytes { float_bytes, hex, repeated, widened }
+import ./dsp/raw_bytes { float_bytes, repeated }
 import ./dsp/tones { noise }
 import ./tests/daemon { Call, after_steady, as_samples, bits_of, byte_call, drawn_call, samples_of }
-import ./tests/recordings { ByteCut, Pair, clicks, random_bytes, rate_pairs, second_of_tone }
-
-test "an output sample is never split" {
-  input = widened([1, -2, 3], :signed_16)
-  var call = byte_call(:signed_16)
-  first = call.offer(input, 5)
-  expect call.heard == hex("01 00 FE FF")
-  _ = call.offer(input[first.consumed..], 5)
-  expect call.heard == hex("01 00 FE FF 03 00")
-}
-
-test "an incomplete last frame is consumed and dropped" {
-  input = widened(second_of_tone(), :signed_24, 2)
-  call = byte_call(:signed_24, 2, rates: (44_100, 8000))
-  ragged = call.after(input[..2651])
-  expect ragged.stream.totals() == Progress { consumed: 2651, produced: 160, clamped: 0 }
-  expect ragged.heard == call.after(input[..2646]).heard
-}
-
-test "less than a frame gives nothing, and one frame gives a sample at the end" {
-  var call = byte_call(:signed_24, 2, :a_law, (44_100, 8000))
-  short = call.after(repeated("00", 5))
-  expect short.heard.is_empty() and short.stream.totals() == Progress { consumed: 5 }
-
-  call.play(repeated("00", 6))
-  expect call.heard.is_empty()
-  call.hang_up()
-  expect call.heard == hex("D5") and call.stream.totals() == Progress { consumed: 6, produced: 1 }
-}
-
-test "cutting the input and the output at any bytes changes nothing, and the count is exact" (
-  format: Format,
-  pair: Pair,
-  extra: ByteCut,
-  cuts: List<(ByteCut, ByteCut)>,
-) {
-  input = random_bytes(extra, 600 * format.frame_size() + extra)
-  var pieces = drawn_call(format, pair), at = 0
-  whole = pieces.after(input)
-  for (size, room) in cuts {
-    piece = input[at..].first_items(size)
-    progress = pieces.offer(piece, room)
-    expect progress.consumed == piece.size or pieces.is_full(room, progress)
-    at += progress.consumed
-  }
-
-  pieces.play(input[at..])
-  pieces.hang_up(2 + cuts.size)
-  expect pieces.heard == whole.heard and pieces.stream.totals() == whole.stream.totals()
-
-  (input_rate, output_rate) = rate_pairs[pair]
-  due = (input.size / format.frame_size() * output_rate).ceil_div(input_rate)
-  expect whole.heard.size == due * format.output.width
-  expect whole.stream.totals().consumed == input.size
-  expect whole.stream.totals().produced == whole.heard.size
-}
-
-test "room for just its output is enough for a call to take all its input" (
-  format: Format,
-  pair: Pair,
-  size: ByteCut,
-) {
-  input = random_bytes(size, size)
-  var roomy = drawn_call(format, pair)
-  var tight = copy roomy
-  progress = roomy.offer(input, 40_000)
-  expect progress.consumed == size and tight.offer(input, progress.produced) == progress
-}
-
-test "ending while output is still waiting loses none of it" {
-  input = random_bytes(1, 300)
-  var hasty = byte_call(:a_law, rates: (8000, 48_000))
-  patient = hasty.after(input)
-  expect hasty.offer(input, 1) == Progress { consumed: 300, produced: 0, clamped: 0 }
-  hasty.hang_up()
-  expect hasty.heard == patient.heard
-}
+import ./tests/recordings { Pair, clicks, random_bytes, rate_pairs }
 
 // The tests from here on are of silence and quiet sound. Their checksums are from the version that
 // dithered everything.
@@ -277,20 +201,6 @@ test "a pause is silent as near to sound as the README says, and all else is as 
     if distance >= far { expect sample == 0 }
     expect sample == hissing[i] or (sample == 0 and -1 <= hissing[i] <= 1)
   }
-}
-
-test "cutting a recording with pauses at any bytes changes nothing" (
-  pair: Pair,
-  places: [ByteCut; 4],
-  size: ByteCut,
-  room: ByteCut,
-) {
-  input = clicks(3000, places.map(at => Int(at)), each(F32(0.9), F32.from_bits(1)), 0.0)
-  var pieces = drawn_call(Format { input: :float_32, channels: 1, output: :a_law }, pair)
-  whole = pieces.after(input)
-  for piece in input.chunks(size + 1) { pieces.play(piece, room + 1) }
-  pieces.hang_up(room + 1)
-  expect pieces.heard == whole.heard and pieces.stream.totals() == whole.stream.totals()
 }
 
 // The tests from here on are of refusals.

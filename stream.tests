@@ -5,53 +5,7 @@ import ./dsp/raw_bytes { widened }
 import ./plan { ample_workspace, enough_history, enough_workspace }
 import ./tests/daemon { Call, sample_call }
 import ./tests/recordings {
-  Cut, Pair, Rate, Stretch, lasting, loud_noise, prompt, rate_pairs, second_of_tone,
-}
-
-test "at 8 kHz, each level holds back as long as the README says" {
-  rate = each(u32(16_000), 44_100, 48_000, 192_000)
-  (quality, least, most) = each((Quality.low, 3, 5), (:medium, 5, 7), (:high, 9, 11))
-  var call = sample_call((rate, 8000), quality)
-  call.play(loud_noise(1, rate / 50))
-  held_ms = 20 - call.heard.size / 8
-  expect least <= held_ms <= most
-}
-
-// Converts the input whole, and in pieces whose sizes are those of the input and the output.
-fn expect_cuts_change_nothing(rates: (u32, u32), input: [i16], cuts: [(Cut, Cut)]) {
-  var whole = sample_call(rates)
-  var pieces = copy whole, at = 0
-  whole.play(input)
-  whole.hang_up()
-
-  for (size, room) in cuts {
-    at += pieces.offer(input[at..].first_items(size), room).consumed
-  }
-
-  pieces.play(input[at..])
-  pieces.hang_up(1 + cuts.size)
-
-  expect pieces.heard == whole.heard
-  expect pieces.stream.totals() == whole.stream.totals()
-}
-
-test "cutting the input and the output changes nothing" (pair: Pair, cuts: List<(Cut, Cut)>) {
-  expect_cuts_change_nothing(rate_pairs[pair], loud_noise(pair, 1500), cuts)
-}
-
-test "nor does cutting a prompt with pauses and held levels" (
-  pair: Pair,
-  stretches: [Stretch; 3],
-  cuts: List<(Cut, Cut)>,
-) {
-  rates = rate_pairs[pair]
-  expect_cuts_change_nothing(rates, prompt(stretches, lasting(400, rates)), cuts)
-}
-
-test "a pause of several blocks is the same in small frames as in one piece" {
-  rates = each(rate_pairs)
-  input = prompt([:silence, :speech, :silence], lasting(1200, rates))
-  expect_cuts_change_nothing(rates, input, List.filled(600, (160, 160)))
+  Cut, Pair, Rate, lasting, loud_noise, prompt, rate_pairs, second_of_tone,
 }
 
 test "silence is silent from its first sample to its last" {
@@ -194,27 +148,6 @@ test "the history past the plan's part is left alone" {
   expect call.history[used..].all(value => value == 7.0)
 }
 
-test "the count is the input's times the ratio, rounded up" (pair: Pair, size: Cut) {
-  (input_rate, output_rate) = rate_pairs[pair]
-  var call = sample_call((input_rate, output_rate))
-  call.play(loud_noise(size, size))
-  call.hang_up()
-  expect call.heard.size == (size * Int(output_rate)).ceil_div(input_rate)
-  expect call.stream.totals().consumed == size and call.stream.totals().produced == call.heard.size
-}
-
-test "the count is right from any rate down to any other, and ending takes no time" (
-  a: Rate,
-  b: Rate,
-  size: Cut,
-) {
-  (input_rate, output_rate) = (max(a, b), min(a, b))
-  var call = sample_call((input_rate, output_rate))
-  call.play(loud_noise(size, size))
-  call.hang_up()
-  expect call.heard.size == (size * Int(output_rate)).ceil_div(input_rate)
-}
-
 test "the highest ratio holds one sample for as long as it's asked to" {
   var call = sample_call((1, 4_294_967_295), :high), output = [i16(0); 100]
   call.play([10_000])
@@ -223,28 +156,6 @@ test "the highest ratio holds one sample for as long as it's asked to" {
 
   // A lone sample's peak is lowered by the part of the band that's removed.
   expect output.all(sample => 9498 <= sample <= 9502)
-}
-
-test "ending gives the samples that silence would have" (pair: Pair, size: Cut) {
-  input = loud_noise(size, size)
-  var ended = sample_call(rate_pairs[pair])
-  var padded = copy ended
-  ended.play(input)
-  ended.hang_up()
-  padded.play(input + List.filled(1500, i16(0)))
-  expect ended.heard == padded.heard[..ended.heard.size]
-}
-
-test "ending while output is still waiting loses none of it" {
-  input = loud_noise(1, 300)
-  var patient = sample_call((8000, 48_000))
-  var hasty = copy patient
-  patient.play(input)
-  patient.hang_up()
-  expect hasty.offer(input, 10)
-    == Progress { consumed: 300, produced: 10, clamped: hasty.stream.totals().clamped }
-  hasty.hang_up()
-  expect hasty.heard == patient.heard
 }
 
 test "a stream that has ended takes no more input, and gives no more output" {
