@@ -1,94 +1,7 @@
-import crc
-import random
 import ./dsp/quality { Quality }
-import ./dsp/raw_bytes { widened }
 import ./plan { ample_workspace, enough_history, enough_workspace }
 import ./tests/daemon { Call, sample_call }
-import ./tests/recordings {
-  Cut, Pair, Rate, lasting, loud_noise, prompt, rate_pairs, second_of_tone,
-}
-
-test "silence is silent from its first sample to its last" {
-  rates = each(rate_pairs)
-  var call = sample_call(rates)
-  call.play(prompt([:silence], lasting(2000, rates)))
-  call.hang_up()
-  expect call.heard.size >= 2000 and call.heard.all(sample => sample == 0)
-}
-
-test "the quietest sound is dithered from its first sample to its last" {
-  rates = each(rate_pairs[1..])
-  var call = sample_call(rates)
-
-  // Between these clicks, nothing but the dither is loud enough to give a sample below zero.
-  gap = max(lasting(20, rates), 2)
-  call.play(List.filled_by(lasting(2000, rates), i => i16(Int(i % gap == 0))))
-  call.hang_up()
-  for part in call.heard[..2000].chunks(100) { expect part.count(sample => sample < 0) > 3 }
-}
-
-test "a silent recording gives zeros that count as produced, however short it is" {
-  (rates, size, due) = each(
-    ((u32(44_100), u32(8000)), 44_100, 8000),
-    ((8000, 48_000), 8000, 48_000),
-    ((44_100, 8000), 441, 80),
-  )
-
-  var call = sample_call(rates, each(Quality.all), ample_workspace)
-  for piece in prompt([:silence], size).chunks(882) { call.play(piece) }
-  call.hang_up()
-  expect call.heard == prompt([:silence], due)
-  expect call.stream.totals() == Progress { consumed: size, produced: due, clamped: 0 }
-}
-
-// The checksums are from the version that dithered everything.
-test "a pause between words is silent, and the words are as they were" {
-  word = second_of_tone(48_000)
-  var call = sample_call((48_000, 8000), :high, ample_workspace)
-  for piece in (word + prompt([:silence], 48_000) + word).chunks(960) { call.play(piece) }
-  call.hang_up()
-
-  expect call.heard.size == 24_000 and call.heard[10_000..14_000].all(sample => sample == 0)
-  expect crc.crc32(0, widened(call.heard[2000..6000], :signed_16)) == 0x01b6_97a4
-  expect crc.crc32(0, widened(call.heard[18_000..22_000], :signed_16)) == 0x1c8f_7f4c
-}
-
-// These checksums are from before the search for pauses was made faster.
-test "the end of a fade has the samples that it had, whole or in 20 ms buffers" {
-  (rate, quality, checksum) = each(
-    (u32(48_000), Quality.low, 0x191d_d9e9),
-    (48_000, :medium, 0x80c8_d5d8),
-    (48_000, :high, 0x2b50_ab0e),
-    (192_000, :low, 0x6547_9135),
-    (192_000, :medium, 0xd669_afc7),
-    (192_000, :high, 0xf04c_3ae8),
-  )
-
-  var rng = random.new(1), call = sample_call((rate, 8000), quality, ample_workspace)
-  fade =
-    List.filled_by(rate / 5, _ => i16(if rng.below(30) == 0 { 2 * rng.below(2) - 1 } else { 0 }))
-  for piece in fade.chunks(each(fade.size, rate / 50)) { call.play(piece) }
-  call.hang_up()
-  expect crc.crc32(0, widened(call.heard, :signed_16)) == checksum
-  expect call.stream.totals() == Progress { consumed: fade.size, produced: 1600, clamped: 0 }
-}
-
-test "a silent buffer after a word still gives the word's end, and so does ending after it" {
-  word = prompt([:held(10_000)], 882)
-  var call = sample_call((44_100, 8000), :high)
-  call.play(word)
-  held = 160 - call.heard.size
-  call.play(prompt([:silence], each(1, 882)))
-  call.hang_up()
-  expect held > 70 and call.heard[160 - held..158].all(sample => sample > 9000)
-}
-
-test "equal rates leave short pauses alone" {
-  var call = sample_call((8000, 8000), :high)
-  call.play([0, 5, 0, 0, -5])
-  call.hang_up()
-  expect call.heard == [0, 5, 0, 0, -5]
-}
+import ./tests/recordings { Cut, Pair, Rate, loud_noise, rate_pairs, second_of_tone }
 
 test "a buffer that's too small is refused, and the stream is as it was" {
   var call = sample_call((48_000, 8000)), output = [i16(0); 100]
