@@ -40,7 +40,7 @@ test "loud channels that cancel lose none of the detail that's left" {
     == [-0.5 / 65_536.0]
 }
 
-// This is the ticket's table, worked out a byte at a time.
+// This is the README's table of encodings, worked out a byte at a time.
 fn plain_value(encoding: Encoding, bytes: [u8]) -> F64 {
   var unsigned = 0
   for byte in reverse bytes { unsigned = 256 * unsigned + byte }

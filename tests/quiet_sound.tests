@@ -1,4 +1,5 @@
-// Sound keeps its dither, however quiet it is.
+// Sound keeps its dither, however quiet it is. The checksums are CRC-32s of 16-bit output. They pin
+// every sample, so that a change that's only meant for speed can't alter one.
 
 import crc
 import random
@@ -11,6 +12,12 @@ import /dsp/tones { noise }
 import /plan { ample_workspace }
 import ./daemon { after_steady, as_samples, byte_call, drawn_call, sample_call, samples_of }
 import ./recordings { Pair, lasting, rate_pairs }
+
+// The checksum of a stream's first 400 samples, if its sound is too faint to give more than dither.
+const dither_alone_checksum = 0x4de5_e3d6
+
+// How many of a stream's first 8000 samples the dither lowers by a step, leaves alone and raises.
+const dither_counts: List<Int> = [971, 6037, 992]
 
 fn counts(samples: [i16], levels: [i16]) -> List<Int> {
   levels.map(level => samples.count(sample => sample == level))
@@ -27,8 +34,8 @@ test "the quietest sound is dithered from its first sample to its last" {
   for part in call.heard[..2000].chunks(100) { expect part.count(sample => sample < 0) > 3 }
 }
 
-// These checksums are from before the search for pauses was made faster.
-test "the end of a fade has the samples that it had, whole or in 20 ms buffers" {
+// One sample in 30 is 1 or -1, so the checksums pin which of many short pauses are silent.
+test "the end of a fade gives exactly these samples, whole or in 20 ms buffers" {
   (rate, quality, checksum) = each(
     (u32(48_000), Quality.low, 0x191d_d9e9),
     (48_000, :medium, 0x80c8_d5d8),
@@ -50,7 +57,7 @@ test "the end of a fade has the samples that it had, whole or in 20 ms buffers" 
 test "a level of one step is sound" {
   call = byte_call(:signed_16, rates: (44_100, 8000))
   ended = call.after(repeated("01 00", 44_100))
-  expect counts(samples_of(ended), [0, 1, 2]) == [971, 6037, 992]
+  expect counts(samples_of(ended), [0, 1, 2]) == dither_counts
   expect crc.crc32(0, ended.heard) == 0x3fdc_fbb8
   expect as_samples(call, List.filled(44_100, i16(1))) == (samples_of(ended), 0)
 }
@@ -58,7 +65,7 @@ test "a level of one step is sound" {
 test "so is the lowest level of 32-bit, and the lowest float" {
   encoding = each(Encoding.signed_32, :float_32)
   call = byte_call(encoding, rates: (44_100, 8000)).after(repeated("01 00 00 00", 44_100))
-  expect counts(samples_of(call), [-1, 0, 1]) == [971, 6037, 992]
+  expect counts(samples_of(call), [-1, 0, 1]) == dither_counts
   expect crc.crc32(0, call.heard) == 0x3b53_29a9
 }
 
@@ -79,7 +86,7 @@ test "sound keeps its dither even if nothing is left of it in the filters" {
   input[input.size - 1] = F32(first)
 
   call = byte_call(:float_32, rates: (rate, 8000))
-  expect crc.crc32(0, call.after(float_bytes(input)).heard) == 0x4de5_e3d6
+  expect crc.crc32(0, call.after(float_bytes(input)).heard) == dither_alone_checksum
 }
 
 test "six channels of very faint noise give just the dither, whole or in 20 ms buffers" {
@@ -88,7 +95,7 @@ test "six channels of very faint noise give just the dither, whole or in 20 ms b
   var call = byte_call(:float_32, 6, rates: (44_100, 8000), quality: each(Quality.all))
   for piece in input.chunks(each(input.size, 24 * 882)) { call.play(piece) }
   call.hang_up()
-  expect crc.crc32(0, call.heard) == 0x4de5_e3d6
+  expect crc.crc32(0, call.heard) == dither_alone_checksum
   expect call.stream.totals() == Progress { consumed: input.size, produced: 800, clamped: 0 }
 }
 
@@ -99,7 +106,7 @@ test "a faint channel is sound beside loud ones that cancel, unless it cancels t
   expect if is_silent {
     call.heard == repeated("00", 800)
   } else {
-    crc.crc32(0, call.heard) == 0x4de5_e3d6
+    crc.crc32(0, call.heard) == dither_alone_checksum
   }
 }
 
@@ -124,7 +131,7 @@ test "at equal rates, faint sound is dithered wherever it is among loud channels
 
   samples = samples_of(after_steady(frame))
   expect samples == samples_of(after_steady([1e-30]))
-  expect counts(samples, [-1, 0, 1]) == [971, 6037, 992]
+  expect counts(samples, [-1, 0, 1]) == dither_counts
   codes = after_steady(frame, :a_law).heard
   expect codes.count(code => code == 0x55) == 971 and codes.count(code => code == 0xd5) == 7029
 }
@@ -144,13 +151,13 @@ test "at equal rates, a 32-bit sample within a float's precision of a whole step
   loud = byte_call(:signed_32).after(repeated("01 00 20 4E", 8000))
   expect samples_of(loud) == List.filled(8000, i16(20_000)) and loud.stream.totals().clamped == 0
   quiet = byte_call(:signed_32).after(repeated("01 00 01 00", 8000))
-  expect counts(samples_of(quiet), [0, 1, 2]) == [971, 6037, 992]
+  expect counts(samples_of(quiet), [0, 1, 2]) == dither_counts
 }
 
 test "at the edge of a float's precision, the channels' order decides what's a whole step" {
   others = [16.0, -16.0, F32(5).ldexp(-15), F32(5).ldexp(-39)].list()
   faintest = [F32(1).ldexp(-55)].list()
-  expect counts(samples_of(after_steady(others + faintest)), [0, 1, 2]) == [971, 6037, 992]
+  expect counts(samples_of(after_steady(others + faintest)), [0, 1, 2]) == dither_counts
   expect samples_of(after_steady(faintest + others)) == List.filled(8000, i16(1))
 }
 

@@ -58,8 +58,8 @@ test "one-byte channels that cancel are silence" {
   expect unsigned.heard == repeated("D5", 80) and unsigned.stream.totals().clamped == 0
 }
 
-// The checksums are from the version that dithered everything.
-test "a pause between words is silent, and the words are as they were" {
+// The checksums pin every sample in the middle of each word, with the dither for its position.
+test "a pause between words is silent, and doesn't change the words or their dither" {
   word = second_of_tone(48_000)
   var call = sample_call((48_000, 8000), :high, ample_workspace)
   for piece in (word + prompt([:silence], 48_000) + word).chunks(960) { call.play(piece) }
