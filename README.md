@@ -157,7 +157,7 @@ dither (dsp/silence.stet). The filters are skipped in a pause. Pauses are looked
 and a frame's floats are only added up exactly if they nearly cancel.
 
 A byte stream (byte_stream.stet) finds the frames in its input (dsp/frames.stet), decodes them to floats
-(dsp/encoding.stet, dsp/g711.stet), runs those through an ordinary stream, and encodes what comes out.
+(dsp/decoding.stet, dsp/encoding.stet), runs those through an ordinary stream, and encodes what comes out.
 
 ## What's proved
 

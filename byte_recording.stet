@@ -1,6 +1,7 @@
 // What a whole recording in bytes converts to. The claims on a ByteStream are in these terms, which
 // don't depend on how anything is cut into buffers.
 
+import ./dsp/decoding { reads_as, value_in }
 import ./dsp/encoding { Format }
 import ./plan { Plan }
 import ./recording { Recording }
@@ -19,7 +20,7 @@ pub spec fn ByteRecording.decoded(self, format: Format) -> Recording {
   claim result.samples.size == @bytes.size / format.frame_size()
 
   frames = range_list(0, @bytes.size / format.frame_size())
-  Recording { samples: frames.map(n => format.value_in(@bytes, n)) }
+  Recording { samples: frames.map(n => value_in(format, @bytes, n)) }
 }
 
 // Says that these are the output's bytes from number `first` on, and how many of their samples are
@@ -78,7 +79,7 @@ pub proof fn decoding_is_right(
 ) {
   require first >= 0,
     recording.has(first * format.frame_size(), bytes),
-    format.reads_as(bytes, values)
+    reads_as(format, bytes, values)
   claim recording.decoded(format).has(first, values)
 }
 

@@ -1,5 +1,6 @@
 // Finds the frames in input that may be cut at any byte.
 
+import ./decoding { decode, reads_as, value_of }
 import ./encoding { Encoding, Format, OutputEncoding, max_channels, max_frame_size }
 
 type Channel = Int where 0 <= it < max_channels
@@ -39,7 +40,7 @@ pub fn Reader.read(edit self, input: [u8], edit values: [F32]) -> Reading {
   claim if result.frames > 0 { result.bytes > 0 }
 
   // Every byte that it has been given is either in one of those frames, or kept.
-  claim @format().reads_as((old self).kept() + input[..result.bytes], values[..result.frames])
+  claim reads_as(@format(), (old self).kept() + input[..result.bytes], values[..result.frames])
   claim @kept()
     == ((old self).kept() + input[..result.bytes])[result.frames * @format().frame_size()..]
 
@@ -56,11 +57,11 @@ pub fn Reader.read(edit self, input: [u8], edit values: [F32]) -> Reading {
   if @held > 0 {
     @partial[@held..frame_size].copy_from(input[..missing])
     @held = 0
-    values[0] = @format().value_of(@partial[..frame_size])
+    values[0] = value_of(@format(), @partial[..frame_size])
     return Reading { bytes: missing, frames: 1 }
   }
 
   frames = min(input.size / frame_size, values.size)
-  @format().decode(input[..frames * frame_size], edit values[..frames])
+  decode(@format(), input[..frames * frame_size], edit values[..frames])
   Reading { bytes: frames * frame_size, frames }
 }

@@ -16,7 +16,7 @@ test "however the input is cut, a reader gives each whole frame, and keeps the r
 
   expect at == 200 and reader.held == 200 % format.frame_size()
   expect found
-    == input[..200 - reader.held].chunks(format.frame_size()).map(frame => format.value_of(frame))
+    == input[..200 - reader.held].chunks(format.frame_size()).map(frame => value_of(format, frame))
 }
 
 test "with no room, a reader takes bytes only if they complete no frame" {
