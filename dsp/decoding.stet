@@ -109,39 +109,42 @@ inline fn decode_floats(format: Format, frames: [u8], edit values: [F32]) {
   }
 }
 
+// Stands in for a frame that's in doubt, until it's settled. No frame has this value.
+const unsettled = F32.nan()
+
 inline fn decode_each(format: Format, frames: [u8], edit values: [F32]) {
   require frames.size == values.size * format.frame_size()
   claim reads_as(format, frames, values)
 
-  // A frame that's in doubt is left at zero, so that this loop has no jumps.
+  // A frame that's in doubt is left for later, so that this loop has no jumps.
   size = format.frame_size()
   var doubts = 0
   for i in 0..values.size {
     invariant every n in 0..i {
-      identical(values[n], value_in(format, frames, n)) or (doubts > 0 and values[n] == 0.0)
+      identical(values[n], value_in(format, frames, n)) or (doubts > 0 and values[n].is_nan())
     }
 
     mean = mean_of(format, frames[i * size..(i + 1) * size])
-    values[i] = if mean.is_in_doubt { 0.0 } else { mean.value }
+    values[i] = if mean.is_in_doubt { unsettled } else { mean.value }
     doubts += Int(mean.is_in_doubt)
   }
 
-  if doubts > 0 { decode_zeros(format, frames, edit values) }
+  if doubts > 0 { settle_doubts(format, frames, edit values) }
 }
 
-// Works out each value that's zero again, exactly.
-fn decode_zeros(format: Format, frames: [u8], edit values: [F32]) {
+// Gives each frame that was left unsettled its value.
+fn settle_doubts(format: Format, frames: [u8], edit values: [F32]) {
   require frames.size == values.size * format.frame_size()
   claim every n in 0..values.size {
     identical(
       values[n],
-      if (old values)[n] == 0.0 { value_in(format, frames, n) } else { (old values)[n] },
+      if (old values)[n].is_nan() { value_in(format, frames, n) } else { (old values)[n] },
     )
   }
 
   size = format.frame_size()
   for i in 0..values.size {
-    if values[i] == 0.0 {
+    if values[i].is_nan() {
       values[i] = value_of(format, frames[i * size..(i + 1) * size])
     }
   }
