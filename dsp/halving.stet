@@ -41,10 +41,10 @@ fn design_taps() -> [F32; pairs] {
 // Rates have 32 bits, so no more halvings than this can be of use.
 pub type Count = Int where 0 <= it <= 31
 
-// A chain of stages, each of which gives an output for every second sample that it gets.
+// Stages in a row, each of which gives an output for every second sample that it gets.
 pub type Cascade {
   pub readonly stages: Count,
-  // The input samples since the chain's last output. It's a binary counter, with a bit for each
+  // The input samples since the cascade's last output. It's a binary counter, with a bit for each
   // stage that says whether it has had the first sample of a pair.
   pub readonly pending: Int,
 } where 0 <= pending < 1 << stages
@@ -61,7 +61,7 @@ pub fn Cascade.new(stages: Count) -> Cascade {
 // Returns how many outputs come before the one that's at the instant of the first input.
 pub fn delay(stages: Count) -> Int { lead_in - lead_in / (1 << stages) }
 
-// Replaces the start of `block` with the chain's outputs, and returns how many there are.
+// Replaces the start of `block` with the cascade's outputs, and returns how many there are.
 pub fn Cascade.run(edit self, edit history: [F32], edit block: [F32]) -> Size {
   require history.size >= @stages * stage_history, block.size <= block_size
   claim @stages == old @stages and result <= block.size
@@ -108,7 +108,7 @@ pub fn Cascade.run(edit self, edit history: [F32], edit block: [F32]) -> Size {
   size
 }
 
-// Ends the input of the first stage, and takes it off the chain, whose input is then at half the
+// Ends the input of the first stage, and takes it off the cascade, whose input is then at half the
 // rate. Puts what the stage still held at the start of `block`, and returns how much that is.
 pub fn Cascade.end_first_stage(edit self, edit history: [F32], edit block: [F32]) -> Size {
   require @stages > 0, history.size >= @stages * stage_history, block.size == block_size
@@ -118,7 +118,7 @@ pub fn Cascade.end_first_stage(edit self, edit history: [F32], edit block: [F32]
     (old history)[old @stages * stage_history..],
   )
 
-  // What it still held takes the rest of the chain to the end of its own input.
+  // What it still held takes the rest of the cascade to the end of its own input.
   claim every place: Place {
     if (old self).has_reached(place, old history) and place.next == place.signal.end() {
       rest = place.halved()
@@ -153,14 +153,14 @@ simd fn halve(edit history: [F32], odd: Int, edit block: [F32]) -> Size {
     }
   }
 
-  // Most blocks have dwindled to nothing before the end of a long chain.
+  // Most blocks have dwindled to nothing before the end of a long cascade.
   if block.is_empty() { return 0 }
 
   // In the middle of a pause, the block and the history are already what they'd become.
   size = (block.size + odd) / 2
   if is_all_silence(block) and is_all_silence(history) { return size }
 
-  // This has room for the whole groups that `mark_zeros` reads.
+  // This has room for the whole groups that `tell_silence_from_sound` reads.
   var joined = [F32(0); 1 + block_size + 2 * group_size]
   joined[..stage_history].copy_from(history)
   joined[stage_history..stage_history + block.size].copy_from(block)
@@ -211,7 +211,7 @@ simd fn halve(edit history: [F32], odd: Int, edit block: [F32]) -> Size {
 
   // Sound seldom gives a zero, so most blocks are spared the search.
   if zeros > 0 {
-    mark_zeros(joined[1 - odd..], size, edit sides)
+    tell_silence_from_sound(joined[1 - odd..], size, edit sides)
     block[..size].copy_from(sides[..size])
   }
 
@@ -219,7 +219,7 @@ simd fn halve(edit history: [F32], odd: Int, edit block: [F32]) -> Size {
     spec seen = window(input, odd, i)
     prove identical(filtered[i], half_band(seen))
     spec given = joined[1 - odd..]
-    model.is_marked(filtered[i], given, 2 * i, seen)
+    model.window_decides_silence(filtered[i], given, 2 * i, seen)
     if zeros == 0 and is_silent_at(given, 2 * i, stage_history + 1) {
       model.silence_stays_silent(seen)
     }
@@ -236,7 +236,7 @@ const group_outputs = group_size / 2
 
 // Makes each of the first `size` outputs silence if its whole window is, and otherwise sound.
 // Output i's window starts at input 2 * i. This goes by whole groups, and so may run past `size`.
-inline fn mark_zeros(input: [F32], size: Size, edit output: [F32]) {
+inline fn tell_silence_from_sound(input: [F32], size: Size, edit output: [F32]) {
   require size <= block_size / 2 <= output.size, input.size >= block_size + 2 * group_size
   spec width = stage_history + 1
   claim every i in 0..size {

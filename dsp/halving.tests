@@ -28,7 +28,7 @@ fn plain_halve(signal: [F32]) -> List<F32> {
   output
 }
 
-// Runs a whole signal through a chain, `cut` samples at a time, and then ends each stage.
+// Runs a whole signal through a cascade, `cut` samples at a time, and then ends each stage.
 fn halved(signal: [F32], stages: Count, cut: Cut) -> List<F32> {
   var cascade = Cascade.new(stages), history = List.filled(stages * stage_history, F32(0))
   var output = List<F32>(), block = [F32(0); block_size]
@@ -56,7 +56,7 @@ test "the filter is flat up to a sixth of the rate, and 110 dB down from a third
   }
 }
 
-test "a chain agrees with the plain version, to the end of its tail" (
+test "a cascade agrees with the plain version, to the end of its tail" (
   stages: Stages,
   size: u8,
   cut: Cut,
@@ -75,7 +75,7 @@ test "cutting the input changes nothing" (stages: Stages, cut: Cut) {
   expect halved(signal, stages, cut) == halved(signal, stages, block_size)
 }
 
-test "a chain's delay is exactly what it says" {
+test "a cascade's delay is exactly what it says" {
   stages = each(0..=7)
   frequency = 0.3 / F64(1 << stages)
   output = halved(tone(frequency, 60 << stages), stages, block_size)

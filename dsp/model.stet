@@ -55,12 +55,12 @@ pub spec fn Signal.filtered(self, bank: Bank, table: [F32], n: Int) -> F32 {
 
   from = n * bank.down / bank.up - bank.center()
   window = range_list(from, from + bank.taps).map(i => @at(i))
-  marked(bank.value_at(table, window, n * bank.down % bank.up), window)
+  silence_or_sound(bank.value_at(table, window, n * bank.down % bank.up), window)
 }
 
 // Returns what's passed on for a filter's value. That's plus zero, which is silence, exactly if the
 // whole window is. Otherwise it's the same number.
-pub spec fn marked(value: F32, window: [F32]) -> F32 {
+pub spec fn silence_or_sound(value: F32, window: [F32]) -> F32 {
   opaque
 
   if every sample in window { identical(sample, F32(0)) } { return 0.0 }
@@ -99,7 +99,7 @@ pub spec fn halved_value(window: [F32]) -> F32 {
 
   require window.size == 47
 
-  marked(half_band(window), window)
+  silence_or_sound(half_band(window), window)
 }
 
 // Returns the half-band filter's value at the center of a window, which is its sample 23.

@@ -201,11 +201,11 @@ simd fn Stage.filter(edit self, table: [F32], line: [F32], end: Size, edit outpu
     }
 
     output[made] = bank.value_at(table, line[start..start + bank.taps], phase)
-    proof model.is_marked(output[made], line, start, line[start..start + bank.taps])
+    proof model.window_decides_silence(output[made], line, start, line[start..start + bank.taps])
     prove every signal: Signal {
       if @is_on(signal, line) {
         identical(
-          model.marked(output[made], line[start..start + bank.taps]),
+          model.silence_or_sound(output[made], line[start..start + bank.taps]),
           signal.filtered(bank, table, @made + made),
         )
       }

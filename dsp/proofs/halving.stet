@@ -41,7 +41,7 @@ spec fn Place.is_after(self, history: [F32], stage: Int) -> Bool {
     )
 }
 
-// Says that the chain has been given a signal up to this place.
+// Says that the cascade has been given a signal up to this place.
 pub spec fn Cascade.has_reached(self, place: Place, history: [F32]) -> Bool {
   opaque
 
@@ -49,7 +49,7 @@ pub spec fn Cascade.has_reached(self, place: Place, history: [F32]) -> Bool {
     and every stage in 0..@stages { place.down(@stages - 1 - stage).is_after(history, stage) }
 }
 
-// A new chain is at the start of any recording, and its delay is exactly what `delay` says.
+// A new cascade is at the start of any recording, and its delay is exactly what `delay` says.
 pub proof fn starts_in_silence(stages: Count, history: [F32], signal: Signal) {
   require signal.halvings == 0, history.size >= stages * stage_history
   require every i in 0..stages * stage_history { identical(history[i], F32(0)) }

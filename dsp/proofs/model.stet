@@ -47,11 +47,11 @@ pub proof fn silence_stays_silent(window: [F32]) {
 }
 
 // Says what the code has to pass on for a window that starts partway through its values.
-pub proof fn is_marked(value: F32, values: [F32], start: Int, window: [F32]) {
+pub proof fn window_decides_silence(value: F32, values: [F32], start: Int, window: [F32]) {
   require 0 <= start <= values.size - window.size
   require identical(window, values[start..start + window.size])
   claim identical(
-    marked(value, window),
+    silence_or_sound(value, window),
     if is_silent_at(values, start, window.size) { 0.0 } else { as_sound(value) },
   )
 }
@@ -65,14 +65,15 @@ proof fn halving_keeps_silence(signal: Signal, first: Int, last: Int) {
   claim signal.is_silent(first, last) == faster.is_silent(2 * first - 23, 2 * last + 23)
 
   spec window = range_list(2 * last - 23, 2 * last + 24).map(i => faster.at(i))
-  prove identical(signal.at(last), marked(half_band(window), window))
-  silence_is_marked(faster, 2 * last - 23, half_band(window), window)
+  prove identical(signal.at(last), silence_or_sound(half_band(window), window))
+  signal_decides_silence(faster, 2 * last - 23, half_band(window), window)
   if first < last { halving_keeps_silence(signal, first, last - 1) }
 }
 
-proof fn silence_is_marked(signal: Signal, from: Int, value: F32, window: [F32]) {
+proof fn signal_decides_silence(signal: Signal, from: Int, value: F32, window: [F32]) {
   require signal.has(window, from)
-  claim identical(marked(value, window), F32(0)) == signal.is_silent(from, from + window.size - 1)
+  claim identical(silence_or_sound(value, window), F32(0))
+    == signal.is_silent(from, from + window.size - 1)
 }
 
 // Each halving reaches 23 of its own inputs further to each side.
@@ -105,7 +106,12 @@ pub proof fn filters_keep_silence(signal: Signal, bank: Bank, table: [F32], n: I
     )
 
   spec window = range_list(from, from + bank.taps).map(i => signal.at(i))
-  silence_is_marked(signal, from, bank.value_at(table, window, n * bank.down % bank.up), window)
+  signal_decides_silence(
+    signal,
+    from,
+    bank.value_at(table, window, n * bank.down % bank.up),
+    window,
+  )
   halvings_keep_silence(signal, from, from + bank.taps - 1)
 }
 

@@ -136,8 +136,8 @@ static void test_no_drift(uint32_t from, uint32_t to, int seconds) {
 }
 
 // A step that's filtered without delay is at half its height at its own instant, and the filter is
-// over within 72 outputs. That checks the timing and the gain of a chain of 19 halvings.
-static void test_long_chain(void) {
+// over within 72 outputs. That checks the timing and the gain of a cascade of 19 halvings.
+static void test_long_cascade(void) {
   enum { from = 1000003, seconds = 150, height = 20000 };
   Conversion conversion = plan_conversion(from, 1, resample_Quality_high, resample_enough_workspace);
   Call call = start_call(&conversion);
@@ -195,6 +195,6 @@ int main(void) {
   test_no_drift(44100, 8000, 3600);
   test_no_drift(48001, 8000, 3600);
   test_no_drift(8000, 44101, 600);
-  test_long_chain();
+  test_long_cascade();
   test_damaged_buffers();
 }
