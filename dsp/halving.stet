@@ -16,14 +16,14 @@ pub const block_size = 512
 // The taps on one side that aren't zero. The center's tap is a half.
 const pairs = 12
 
+// The input samples that one output is worked out from.
+const window_size = 4 * pairs - 1
+
 // How many input samples each stage has to remember.
-pub const stage_history = 4 * pairs - 2
+pub const stage_history = window_size - 1
 
 // A stage's output is late by this many of its own samples.
 const stage_delay = pairs - 1
-
-// The outputs that are worked out side by side.
-const lanes = 32
 
 pub const taps: [F32; pairs] = design_taps()
 
@@ -136,6 +136,18 @@ pub fn Cascade.end_first_stage(edit self, edit history: [F32], edit block: [F32]
   size
 }
 
+// The most outputs that a stage gives for one block.
+const max_outputs = block_size / 2
+
+// The search for silence reads whole groups, up to two of them past the one where a window starts.
+const searched_size = block_size + 2 * group_size
+
+// A stage's history and a block, with room for that search from either of their first two samples.
+const joined_size = 1 + searched_size
+
+// Every second sample of those, as far as the last output's window.
+const phase_size = max_outputs + 2 * pairs
+
 // Runs one stage in place. `odd` is 1 if it has already had the first sample of a pair.
 simd fn halve(edit history: [F32], odd: Int, edit block: [F32]) -> Size {
   require history.size == stage_history, 0 <= odd <= 1, block.size <= block_size
@@ -160,34 +172,46 @@ simd fn halve(edit history: [F32], odd: Int, edit block: [F32]) -> Size {
   size = (block.size + odd) / 2
   if is_all_silence(block) and is_all_silence(history) { return size }
 
-  // This has room for the whole groups that `tell_silence_from_sound` reads.
-  var joined = [F32(0); 1 + block_size + 2 * group_size]
+  var joined = [F32(0); joined_size], filtered = [F32(0); phase_size]
   joined[..stage_history].copy_from(history)
   joined[stage_history..stage_history + block.size].copy_from(block)
 
-  // These are the filter's two phases. One meets all the pairs of taps, and one just the center.
-  var sides = [F32(0); 2 * pairs + block_size / 2], centers = [F32(0); 2 * pairs + block_size / 2]
-  for i in 0..size + 2 * pairs - 1 {
-    sides[i] = joined[2 * i + 1 - odd]
-    centers[i] = joined[2 * i + 2 - odd]
-  }
+  // Output i's window starts at 2 * i in this, and in the `input` of each function below.
+  windows = joined[1 - odd..]
+  prove every i in 0..size { identical(window_of(windows, i), window(input, odd, i)) }
+  filter(windows, size, edit filtered)
+  pass_on(windows, size, edit filtered, edit block)
+
+  // This comes last, since the processor stalls if it reads back what it has only just copied.
+  history.copy_from(joined[block.size..block.size + stage_history])
+  size
+}
+
+// The outputs that are worked out side by side.
+const lanes = 32
+
+// Puts the filter's first `size` values at the start of `sides`, which it uses as scratch space.
+inline fn filter(input: [F32], size: Size, edit sides: [F32]) {
+  require size <= max_outputs, input.size >= searched_size, sides.size == phase_size
+  claim every i in 0..size { identical(sides[i], half_band(window_of(input, i))) }
+
+  var centers = [F32(0); phase_size]
+  split_phases(input, size + 2 * pairs - 1, edit sides, edit centers)
 
   // The last row may run past `size`, so that every output is worked out by the same code. Each
   // row's outputs replace the sides that no later row needs.
   for row in 0..size.ceil_div(lanes) {
     invariant every i in 0..min(row * lanes, size) {
-      identical(sides[i], half_band(window(input, odd, i)))
+      identical(sides[i], half_band(window_of(input, i)))
     }
 
-    invariant every i in row * lanes..size + 2 * pairs - 1 {
-      identical(sides[i], joined[2 * i + 1 - odd])
-    }
+    invariant every i in row * lanes..size + 2 * pairs - 1 { identical(sides[i], input[2 * i]) }
 
     at = row * lanes
     var sums = [F32(0); lanes]
     for t in 0..pairs {
       invariant every k in 0..min(lanes, size - at) {
-        identical(sums[k], outer_pairs(window(input, odd, at + k), t))
+        identical(sums[k], outer_pairs(window_of(input, at + k), t))
       }
 
       for k in 0..lanes {
@@ -197,37 +221,57 @@ simd fn halve(edit history: [F32], odd: Int, edit block: [F32]) -> Size {
 
     for k in 0..lanes { sides[at + k] = sums[k] + 0.5 * centers[at + pairs - 1 + k] }
   }
+}
 
-  spec filtered = sides
+// Deals the input into the filter's two phases. One meets all the pairs of taps, and one just the
+// center.
+inline fn split_phases(input: [F32], count: Size, edit sides: [F32], edit centers: [F32]) {
+  require 2 * count <= input.size, count <= sides.size, count <= centers.size
+  claim every i in 0..count {
+    identical(sides[i], input[2 * i]) and identical(centers[i], input[2 * i + 1])
+  }
+
+  for i in 0..count {
+    sides[i] = input[2 * i]
+    centers[i] = input[2 * i + 1]
+  }
+}
+
+// Writes the first `size` of the filter's values to the output, each as silence or as sound.
+inline fn pass_on(input: [F32], size: Size, edit values: [F32], edit output: [F32]) {
+  require size <= max_outputs <= values.size, size <= output.size, input.size >= searched_size
+  proved require every i in 0..size { identical(values[i], half_band(window_of(input, i))) }
+  claim every i in 0..size { identical(output[i], halved_value(window_of(input, i))) } by {
+    model.window_decides_silence((old values)[i], input, 2 * i, window_of(input, i))
+    if is_silent_at(input, 2 * i, window_size) { model.silence_stays_silent(window_of(input, i)) }
+  }
+
+  // Only a zero can be silence. Sound seldom gives one, so most blocks are spared the search.
+  zeros = copy_counting_zeros(values, size, edit output)
+  if zeros > 0 {
+    tell_silence_from_sound(input, size, edit values)
+    output[..size].copy_from(values[..size])
+  }
+}
+
+inline fn copy_counting_zeros(values: [F32], size: Size, edit output: [F32]) -> u32 {
+  require size <= max_outputs <= values.size, size <= output.size
+  claim every i in 0..size { identical(output[i], values[i]) }
+  claim if result == 0 {
+    every i in 0..size { values[i] != 0.0 }
+  }
+
   var zeros: u32 = 0
   for i in 0..size {
     invariant if zeros == 0 {
-      every done in 0..i { sides[done] != 0.0 }
+      every done in 0..i { values[done] != 0.0 }
     }
 
-    block[i] = sides[i]
-    zeros += u32(Int(sides[i] == 0.0))
+    output[i] = values[i]
+    zeros += u32(Int(values[i] == 0.0))
   }
 
-  // Sound seldom gives a zero, so most blocks are spared the search.
-  if zeros > 0 {
-    tell_silence_from_sound(joined[1 - odd..], size, edit sides)
-    block[..size].copy_from(sides[..size])
-  }
-
-  prove every i in 0..size { identical(block[i], halved_value(window(input, odd, i))) } by {
-    spec seen = window(input, odd, i)
-    prove identical(filtered[i], half_band(seen))
-    spec given = joined[1 - odd..]
-    model.window_decides_silence(filtered[i], given, 2 * i, seen)
-    if zeros == 0 and is_silent_at(given, 2 * i, stage_history + 1) {
-      model.silence_stays_silent(seen)
-    }
-  }
-
-  // This comes last, since the processor stalls if it reads back what it has only just copied.
-  history.copy_from(joined[block.size..block.size + stage_history])
-  size
+  zeros
 }
 
 // The outputs whose windows start in one group of the input. Each of those windows runs on into the
@@ -235,19 +279,18 @@ simd fn halve(edit history: [F32], odd: Int, edit block: [F32]) -> Size {
 const group_outputs = group_size / 2
 
 // Makes each of the first `size` outputs silence if its whole window is, and otherwise sound.
-// Output i's window starts at input 2 * i. This goes by whole groups, and so may run past `size`.
+// This goes by whole groups, and so may run past `size`.
 inline fn tell_silence_from_sound(input: [F32], size: Size, edit output: [F32]) {
-  require size <= block_size / 2 <= output.size, input.size >= block_size + 2 * group_size
-  spec width = stage_history + 1
+  require size <= max_outputs <= output.size, input.size >= searched_size
   claim every i in 0..size {
     identical(
       output[i],
-      if is_silent_at(input, 2 * i, width) { 0.0 } else { as_sound((old output)[i]) },
+      if is_silent_at(input, 2 * i, window_size) { 0.0 } else { as_sound((old output)[i]) },
     )
   }
 
   groups = size.ceil_div(group_outputs)
-  var margins = [Margins { leading: 0, trailing: 0 }; block_size / group_size + 2]
+  var margins = [Margins { leading: 0, trailing: 0 }; searched_size / group_size]
   for group in 0..groups + 2 { margins[group] = margins_at(input, group * group_size) }
 
   for group in 0..groups {

@@ -73,3 +73,10 @@ spec fn window(input: [F32], odd: Int, output: Int) -> [F32] {
   from = 2 * output + 1 - odd
   input[from..=from + stage_history]
 }
+
+// The same, in input that starts with the first output's window.
+spec fn window_of(input: [F32], output: Int) -> [F32] {
+  require 0 <= output, 2 * output + window_size <= input.size
+
+  input[2 * output..2 * output + window_size]
+}
