@@ -85,10 +85,6 @@ pub spec fn is_clamped(value: F32, position: Int) -> Bool {
 // `first` is the position of the first one in the whole output.
 pub simd fn to_samples(floats: [F32], first: Int, edit samples: [i16]) -> Size {
   require samples.size == floats.size
-  claim every i in 0..floats.size { is_faithful(samples[i], floats[i]) }
-  claim result >= floats.count(value => is_too_high(value) or is_too_low(value))
-  claim result <= floats.count(value => not is_safe(value))
-  claim result <= floats.size
   claim every i in 0..floats.size { samples[i] == sample_of(floats[i], first + i) }
   claim result == range_list(0, floats.size).count(i => is_clamped(floats[i], first + i))
 
