@@ -3,6 +3,7 @@
 
 import ./dsp/model { Signal }
 import ./dsp/pcm
+import ./dsp/unfiltered
 import ./mark { mark_size }
 import ./plan { Plan }
 
@@ -30,7 +31,7 @@ pub spec fn Recording.output(self, plan: Plan, workspace: [F32], n: Int) -> Int 
   require workspace.size >= plan.workspace_size(), n >= 0
 
   value = @value(plan, workspace, n)
-  if plan.route is none { pcm.unfiltered_sample_of(value, n) } else { pcm.sample_of(value, n) }
+  if plan.route is none { unfiltered.sample_of(value, n) } else { pcm.sample_of(value, n) }
 }
 
 // Returns how many of the first `count` outputs are clamped.
@@ -45,7 +46,7 @@ pub spec fn Recording.clamped(self, plan: Plan, workspace: [F32], count: Int) ->
 pub spec fn Recording.clamped_unfiltered(self, count: Int) -> Int {
   if count <= 0 { return 0 }
   n = count - 1
-  @clamped_unfiltered(n) + Int(pcm.is_clamped_unfiltered(@samples.get(n) else 0.0, n))
+  @clamped_unfiltered(n) + Int(unfiltered.is_clamped(@samples.get(n) else 0.0, n))
 }
 
 // Says that these are the outputs from number `first` on, and how many of them are clamped.
@@ -109,10 +110,12 @@ pub proof fn only_pauses_are_silent(recording: Recording, plan: Plan, workspace:
     sample == 0
       and recording.clamped(plan, workspace, n + 1) == recording.clamped(plan, workspace, n)
   } else {
-    sample == pcm.dithered_sample_of(value, n) or (plan.route is none and pcm.is_whole_steps(value))
+    sample == pcm.dithered_sample_of(value, n)
+      or (plan.route is none and unfiltered.is_whole_steps(value))
   }
 
   pcm.only_silence_is_undithered(value, n)
+  unfiltered.only_silence_and_whole_steps_are_undithered(value, n)
   if plan.route is some(route) {
     spec signal = Signal { samples: recording.samples }
     spec table = workspace[mark_size..plan.workspace_size()]
@@ -174,7 +177,7 @@ pub proof fn unfiltered_block_is_counted(
 ) {
   require recording.has(first, values), 0 <= size <= values.size
   decreases size
-  claim range_list(0, size).count(i => pcm.is_clamped_unfiltered(values[i], first + i))
+  claim range_list(0, size).count(i => unfiltered.is_clamped(values[i], first + i))
     == recording.clamped_unfiltered(first + size) - recording.clamped_unfiltered(first)
 
   if size > 0 {

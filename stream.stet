@@ -5,8 +5,8 @@ import ./calls { backlog_limit, check_call, is_keeping_up, is_kept_past, is_sum 
 import ./dsp/chain { Chain, Progress, Route }
 import ./dsp/halving { Place, block_size }
 import ./dsp/model { Signal }
-import ./dsp/pcm
 import ./dsp/tally
+import ./dsp/unfiltered
 import ./mark { Mark, mark_size }
 import ./plan { Plan, Refusal }
 import ./recording { Recording, unfiltered_block_is_counted }
@@ -271,7 +271,7 @@ internal fn Stream.advance(
   if @chain is not none { return @filter(workspace, edit history, values, edit output) }
 
   first = @totals.produced
-  clamped = pcm.to_unfiltered_samples(values, first, edit output[..values.size])
+  clamped = unfiltered.to_samples(values, first, edit output[..values.size])
   progress = Progress { consumed: values.size, produced: values.size, clamped }
   @totals.add(progress)
   prove every recording: Recording {

@@ -1,10 +1,11 @@
 // Turns samples into floats for the filters, and the filters' floats back into dithered
 // 16-bit samples. A float is in the same units as a sample, so full scale is 32,768.
+// The rule comes first, and then its code. Equal rates have a rule of their own (unfiltered.stet).
 
 import ./silence { is_silence }
 
-const lowest = -32_768
-const highest = 32_767
+internal const lowest = -32_768
+internal const highest = 32_767
 
 pub simd fn to_floats<Sample: Number>(samples: [Sample], edit floats: [F32]) {
   require floats.size == samples.size
@@ -14,14 +15,14 @@ pub simd fn to_floats<Sample: Number>(samples: [Sample], edit floats: [F32]) {
 }
 
 // Dither and rounding move a value by at most 1.5, so these are out of range whatever the dither.
-spec fn is_too_high(value: F32) -> Bool { value >= 32_769.0 }
-spec fn is_too_low(value: F32) -> Bool { value <= -32_770.0 }
+internal spec fn is_too_high(value: F32) -> Bool { value >= 32_769.0 }
+internal spec fn is_too_low(value: F32) -> Bool { value <= -32_770.0 }
 
 // And these are in range whatever the dither.
-spec fn is_safe(value: F32) -> Bool { -32_766.0 <= value <= 32_765.0 }
+internal spec fn is_safe(value: F32) -> Bool { -32_766.0 <= value <= 32_765.0 }
 
 // A sample that had wrapped around would be some 65,536 from its value.
-spec fn is_faithful(sample: Int, value: F32) -> Bool {
+internal spec fn is_faithful(sample: Int, value: F32) -> Bool {
   (if is_too_high(value) { sample == 32_767 })
     and (if is_too_low(value) { sample == -32_768 })
     and (if -32_770.0 < value < 32_769.0 { (F64(sample) - F64(value)).abs() <= 3.0 })
@@ -32,34 +33,7 @@ spec fn rounded(value: F32, position: u32) -> F32 {
   if identical(value, F32(0)) { 0.0 } else { (value + dither(position)).round_half_even() }
 }
 
-spec fn fits(level: F32) -> Bool { -32_769.0 < level < 32_768.0 }
-
-// The sample for a value with its dither, whether or not it's silence.
-pub spec fn dithered_sample_of(value: F32, position: Int) -> Int {
-  opaque
-
-  (value + dither(u32.wrap(position))).round_half_even().to_int_clamped(-32_768, 32_767)
-}
-
-// Says that a value is a whole number of steps other than 0.
-pub spec fn is_whole_steps(value: F32) -> Bool {
-  any steps in -32_769..=32_768 { steps != 0 and F32(steps) == value }
-}
-
-// Silence is 0 and isn't clamped, with or without filters. Any other value is dithered, unless it's
-// whole steps that weren't filtered.
-pub proof fn only_silence_is_undithered(value: F32, position: Int) {
-  claim if identical(value, F32(0)) {
-    sample_of(value, position) == 0
-      and unfiltered_sample_of(value, position) == 0
-      and not is_clamped(value, position)
-      and not is_clamped_unfiltered(value, position)
-  } else {
-    sample_of(value, position) == dithered_sample_of(value, position)
-      and (is_whole_steps(value)
-        or unfiltered_sample_of(value, position) == dithered_sample_of(value, position))
-  }
-}
+internal spec fn fits(level: F32) -> Bool { -32_769.0 < level < 32_768.0 }
 
 // The sample that's written for a value, as output number `position`.
 pub spec fn sample_of(value: F32, position: Int) -> Int {
@@ -79,6 +53,22 @@ pub spec fn is_clamped(value: F32, position: Int) -> Bool {
   claim if result { sample_of(value, position) is -32_768 | 32_767 }
 
   not fits(rounded(value, u32.wrap(position)))
+}
+
+// The sample for a value with its dither, whether or not it's silence.
+pub spec fn dithered_sample_of(value: F32, position: Int) -> Int {
+  opaque
+
+  (value + dither(u32.wrap(position))).round_half_even().to_int_clamped(-32_768, 32_767)
+}
+
+// Silence is 0 and isn't clamped. Any other value is dithered.
+pub proof fn only_silence_is_undithered(value: F32, position: Int) {
+  claim if identical(value, F32(0)) {
+    sample_of(value, position) == 0 and not is_clamped(value, position)
+  } else {
+    sample_of(value, position) == dithered_sample_of(value, position)
+  }
 }
 
 // Dithers each float that isn't silence, rounds them all, and returns how many had to be clamped.
@@ -104,78 +94,10 @@ pub simd fn to_samples(floats: [F32], first: Int, edit samples: [i16]) -> Size {
   clamped
 }
 
-// The sample that's written for a value that no filter has touched. One that's already a whole
-// number needs no rounding, and so no dither.
-pub spec fn unfiltered_sample_of(value: F32, position: Int) -> Int {
-  opaque
-
-  claim -32_768 <= result <= 32_767 and is_faithful(result, value)
-  claim every sample: i16 {
-    if identical(value, F32(sample)) { result == sample }
-  } by {
-    a_sample_is_whole(sample)
-  }
-
-  if is_whole(value) { nearest(value).clamp(-32_768, 32_767) } else { sample_of(value, position) }
-}
-
-pub spec fn is_clamped_unfiltered(value: F32, position: Int) -> Bool {
-  opaque
-
-  claim if is_too_high(value) or is_too_low(value) { result }
-  claim if is_safe(value) { not result }
-  claim if result { unfiltered_sample_of(value, position) is -32_768 | 32_767 }
-  claim every sample: i16 {
-    if identical(value, F32(sample)) { not result }
-  } by {
-    a_sample_is_whole(sample)
-  }
-
-  if is_whole(value) { not fits(value) } else { is_clamped(value, position) }
-}
-
-// This leaves out zero, which is silence or faint sound by its sign. It also leaves out the whole
-// numbers that are further out of range, where dither makes no difference.
-spec fn is_whole(value: F32) -> Bool { nearest(value) != 0 and F32(nearest(value)) == value }
-
-spec fn nearest(value: F32) -> Int { value.round().to_int_clamped(-32_769, 32_768) }
-
-proof fn a_sample_is_whole(sample: i16) { claim nearest(F32(sample)) == sample }
-
-// This is like `to_samples`, but it doesn't dither a whole number of steps.
-pub simd fn to_unfiltered_samples(floats: [F32], first: Int, edit samples: [i16]) -> Size {
-  require samples.size == floats.size
-  claim result <= floats.size
-  claim every i in 0..floats.size { samples[i] == unfiltered_sample_of(floats[i], first + i) }
-  claim result == range_list(0, floats.size).count(i => is_clamped_unfiltered(floats[i], first + i))
-
-  start = u32.wrap(first)
-  var clamped: Size = 0
-  for i, value in floats {
-    invariant every done in 0..i {
-      samples[done] == unfiltered_sample_of(floats[done], first + done)
-    }
-
-    // A zero may be sound, so it's left to `dithered`.
-    whole = i32(value.round().to_int_clamped(lowest - 1, highest + 1))
-    level = if whole != 0 and F32(whole) == value {
-      whole
-    } else {
-      dithered(value, start +% u32.wrap(i))
-    }
-
-    prove (level < lowest or level > highest) == is_clamped_unfiltered(value, first + i)
-    samples[i] = i16(level.clamp(lowest, highest))
-    clamped += Int(level < lowest or level > highest)
-  }
-
-  clamped
-}
-
 // Dithers a value unless it's silence, and rounds it to the nearest level. All that are out of
 // range become the first level past their end of it, which is enough to tell that they have to be
 // clamped.
-inline fn dithered(value: F32, position: u32) -> i32 {
+internal inline fn dithered(value: F32, position: u32) -> i32 {
   claim if is_too_high(value) { result > highest }
   claim if is_too_low(value) { result < lowest }
   claim if is_safe(value) { lowest <= result <= highest }
