@@ -80,17 +80,17 @@ static void test_null_buffers(void) {
         "no size was named");
 
   Conversion conversion = plan_conversion(44100, 8000, resample_Quality_high, (size_t)asked.failed.workspace_too_small);
-  Call call = start_call(&conversion);
+  Call call = start_call(&conversion, plain_samples);
   int16_t input[441] = {0}, output[81];
   CHECK(convert(&call, NULL, 0, NULL, 0).consumed == 0, "consumed nothing");
   CHECK(convert(&call, input, COUNT(input), NULL, 0).consumed == COUNT(input), "it fits in the history");
   CHECK(finish(&call, NULL, 0).produced == 0 && finish(&call, output, COUNT(output)).produced == 80, "lost samples");
   free(call.history.data);
 
-  ByteCall bytes = start_byte_call(&conversion, (Format){resample_Encoding_signed_24, 2, resample_Encoding_a_law});
-  CHECK(convert_bytes(&bytes, NULL, 0, NULL, 0).consumed == 0, "consumed nothing");
-  CHECK(convert_bytes(&bytes, (uint8_t[7]){0}, 7, NULL, 0).consumed == 7, "it fits in the history");
-  CHECK(finish_bytes(&bytes, NULL, 0).produced == 0 && finish_bytes(&bytes, (uint8_t[2]){0}, 2).produced == 1, "lost it");
+  Call bytes = start_call(&conversion, byte_format(resample_Encoding_signed_24, 2, resample_Encoding_a_law));
+  CHECK(convert(&bytes, NULL, 0, NULL, 0).consumed == 0, "consumed nothing");
+  CHECK(convert(&bytes, (uint8_t[7]){0}, 7, NULL, 0).consumed == 7, "it fits in the history");
+  CHECK(finish(&bytes, NULL, 0).produced == 0 && finish(&bytes, (uint8_t[2]){0}, 2).produced == 1, "lost it");
   free(bytes.history.data);
   free(conversion.workspace);
 }
@@ -99,19 +99,19 @@ static void test_null_buffers(void) {
 static void check_refusal(Call *call, int reason) {
   static float history[resample_enough_history];
   memcpy(history, call->history.data, call->history.size * sizeof(float));
-  resample_Stream stream = call->stream;
+  resample_Stream stream = call->stream.samples;
   resample_F32Slice filters = {call->conversion->workspace, call->conversion->workspace_size};
   int16_t input[882] = {0}, output[160];
   for (size_t i = 0; i < COUNT(output); i++) output[i] = 12345;
   resample_MutableI16Slice room = {output, COUNT(output)};
 
   resample_ProgressOrRefusal step =
-      resample_Stream_convert(&call->stream, filters, call->history, (resample_I16Slice){input, COUNT(input)}, room);
+      resample_Stream_convert(&call->stream.samples, filters, call->history, (resample_I16Slice){input, COUNT(input)}, room);
   CHECK(step.kind == resample_ProgressOrRefusal_failed && step.failed.kind == reason, "convert, for %d", reason);
-  step = resample_Stream_finish(&call->stream, filters, call->history, room);
+  step = resample_Stream_finish(&call->stream.samples, filters, call->history, room);
   CHECK(step.kind == resample_ProgressOrRefusal_failed && step.failed.kind == reason, "finish, for %d", reason);
 
-  CHECK(memcmp(&stream, &call->stream, sizeof stream) == 0, "the stream changed");
+  CHECK(memcmp(&stream, &call->stream.samples, sizeof stream) == 0, "the stream changed");
   CHECK(memcmp(history, call->history.data, call->history.size * sizeof(float)) == 0, "the history changed");
   for (size_t i = 0; i < COUNT(output); i++) CHECK(output[i] == 12345, "the output changed");
 }
@@ -120,7 +120,7 @@ static void check_refusal(Call *call, int reason) {
 static void test_filled_buffers(void) {
   for (int byte = 0; byte <= 0xff; byte++) {
     Conversion conversion = plan_conversion(44100, 8000, resample_Quality_high, resample_ample_workspace);
-    Call call = start_call(&conversion);
+    Call call = start_call(&conversion, plain_samples);
     memset(call.history.data, byte, call.history.size * sizeof(float));
     check_refusal(&call, resample_Refusal_wrong_history);
     memset(conversion.workspace, byte, conversion.workspace_size * sizeof(float));
@@ -151,15 +151,9 @@ static bool was_aborted(pid_t child) {
   return status != 0;
 }
 
-static bool aborts(Call call, const int16_t *input, int16_t *output, size_t size) {
+static bool aborts(Call call, const void *input, void *output, size_t size) {
   pid_t child = start_child();
   if (child == 0) convert(&call, input, size, output, size);
-  return was_aborted(child);
-}
-
-static bool bytes_abort(ByteCall call, const uint8_t *input, uint8_t *output, size_t size) {
-  pid_t child = start_child();
-  if (child == 0) convert_bytes(&call, input, size, output, size);
   return was_aborted(child);
 }
 
@@ -168,21 +162,21 @@ static void test_overlaps(void) {
   enum { size = 320 };
   int16_t samples[2 * size] = {0};
   Conversion whole = plan_conversion(16000, 8000, resample_Quality_high, resample_enough_workspace);
-  Call call = start_call(&whole);
+  Call call = start_call(&whole, plain_samples);
   CHECK(!aborts(call, samples, samples + size, size), "side by side");
   CHECK(aborts(call, samples, samples + size - 1, size), "one sample shared");
   CHECK(aborts(call, samples, samples, size), "in place");
   free(call.history.data);
 
   uint8_t bytes[2 * size] = {0};
-  ByteCall line = start_byte_call(&whole, (Format){resample_Encoding_mu_law, 1, resample_Encoding_a_law});
-  CHECK(!bytes_abort(line, bytes, bytes + size, size), "bytes side by side");
-  CHECK(bytes_abort(line, bytes, bytes + size - 1, size), "one byte shared");
+  Call line = start_call(&whole, byte_format(resample_Encoding_mu_law, 1, resample_Encoding_a_law));
+  CHECK(!aborts(line, bytes, bytes + size, size), "bytes side by side");
+  CHECK(aborts(line, bytes, bytes + size - 1, size), "one byte shared");
   free(line.history.data);
 
   // A history can lie in the rest of the workspace, if calls are passed just the plan's part.
   call.history.data = whole.workspace + whole.workspace_size;
-  call.stream = resample_Stream_new(&whole.plan, call.history).ok;
+  start_stream(&call);
   CHECK(!aborts(call, samples, samples + size, size), "the plan's part of the workspace");
   whole.workspace_size = resample_enough_workspace;
   CHECK(aborts(call, samples, samples + size, size), "all of the workspace");
@@ -196,8 +190,8 @@ static void test_overlap_at_equal_rates(void) {
   int16_t output[COUNT(input) + 1];
   resample_Plan plan = resample_Plan_new(8000, 8000, resample_Quality_high, (resample_MutableF32Slice){0}).ok;
   Conversion conversion = {8000, 8000, plan, spare, COUNT(spare)};
-  Call call = {.conversion = &conversion, .history = {spare, COUNT(spare)}};
-  call.stream = resample_Stream_new(&conversion.plan, call.history).ok;
+  Call call = {.conversion = &conversion, .format = plain_samples, .history = {spare, COUNT(spare)}};
+  start_stream(&call);
   CHECK(aborts(call, input, output, COUNT(input)), "one spare array as both");
 
   conversion.workspace_size = call.history.size = 0;

@@ -20,14 +20,14 @@ static void time_samples(void) {
       Conversion conversion = plan_conversion(pairs[pair][0], pairs[pair][1], quality, resample_ample_workspace);
       double planned = now();
 
-      Call call = start_call(&conversion);
+      Call call = start_call(&conversion, plain_samples);
       for (int frame = 0; frame < seconds * frames_per_second; frame++)
         convert(&call, input, conversion.from / frames_per_second, output, COUNT(output));
       double taken = now() - planned;
 
       printf("%6u %6u  %-7s %10zu %8zu %5.2f ms %8.1f ns %9.0fx\n", conversion.from, conversion.to, levels[quality],
              conversion.workspace_size, call.history.size, (planned - start) * 1e3,
-             taken * 1e9 / (double)resample_Stream_totals(&call.stream).produced, seconds / taken);
+             taken * 1e9 / (double)totals_of(&call).produced, seconds / taken);
       free(call.history.data);
       free(conversion.workspace);
     }
@@ -45,11 +45,11 @@ static void time_bytes(uint32_t from, uint32_t to, resample_Quality quality, For
   }
 
   Conversion conversion = plan_conversion(from, to, quality, resample_ample_workspace);
-  ByteCall call = start_byte_call(&conversion, format);
-  size_t size = from / frames_per_second * format.channels * width_of(format.input);
+  Call call = start_call(&conversion, format);
+  size_t size = from / frames_per_second * units_per_frame(format);
   double start = now();
   for (int frame = 0; frame < seconds * frames_per_second; frame++)
-    convert_bytes(&call, input, size, output, sizeof output);
+    convert(&call, input, size, output, sizeof output);
   printf("%6u %6u  %-7s  %-5s %8u  %-6s %9.0fx\n", from, to, levels[quality], names[format.input], format.channels,
          names[format.output], seconds / (now() - start));
   free(call.history.data);
@@ -67,7 +67,7 @@ static void time_recording(uint32_t from, const char *name, Recording recording)
     free(conversion.workspace);
   }
   putchar('\n');
-  free_recording(recording);
+  free(recording.data);
 }
 
 // Telling silence from sound is the most work where there's little between them.
@@ -88,12 +88,12 @@ int main(void) {
 
   puts("\n  from     to  quality  input channels  output  real time");
   for (resample_Quality quality = 0; quality < COUNT(levels); quality++)
-    time_bytes(44100, 8000, quality, (Format){resample_Encoding_signed_24, 2, resample_Encoding_a_law});
+    time_bytes(44100, 8000, quality, byte_format(resample_Encoding_signed_24, 2, resample_Encoding_a_law));
   for (resample_Encoding input = 0; input <= resample_highest_input_encoding; input++)
     for (uint32_t channels = 1; channels <= resample_max_channels; channels *= 2)
-      time_bytes(44100, 8000, resample_Quality_high, (Format){input, channels, resample_Encoding_mu_law});
+      time_bytes(44100, 8000, resample_Quality_high, byte_format(input, channels, resample_Encoding_mu_law));
   for (resample_Encoding output = 0; output <= resample_highest_output_encoding; output++)
-    time_bytes(8000, 8000, resample_Quality_high, (Format){resample_Encoding_signed_16, 1, output});
+    time_bytes(8000, 8000, resample_Quality_high, byte_format(resample_Encoding_signed_16, 1, output));
 
   time_quiet_recordings();
 }

@@ -29,13 +29,13 @@ typedef struct {
 
 // Free its output afterward.
 static Whole convert_whole_bytes(const Conversion *conversion, Format format, const uint8_t *input, size_t size) {
-  size_t frames = size / (format.channels * width_of(format.input));
+  size_t frames = size / units_per_frame(format);
   size_t due = output_size(conversion, frames) * width_of(format.output);
   uint8_t *output = allocate(due + 2);
-  ByteCall call = start_byte_call(conversion, format);
-  size_t made = (size_t)convert_bytes(&call, input, size, output, due + 2).produced;
-  finish_bytes(&call, output + made, due + 2 - made);
-  resample_Progress totals = resample_ByteStream_totals(&call.stream);
+  Call call = start_call(conversion, format);
+  size_t made = (size_t)convert(&call, input, size, output, due + 2).produced;
+  finish(&call, output + made, due + 2 - made);
+  resample_Progress totals = totals_of(&call);
   CHECK((size_t)totals.consumed == size && (size_t)totals.produced == due, "%u to %u", conversion->from, conversion->to);
   free(call.history.data);
   return (Whole){conversion, format, input, size, output, totals};
@@ -55,7 +55,7 @@ static size_t piece_size(Job *job, size_t fixed) { return fixed ? fixed : draw(&
 static void *convert_in_pieces(void *argument) {
   Job *job = argument;
   const Whole *whole = job->whole;
-  ByteCall call = start_byte_call(whole->conversion, whole->format);
+  Call call = start_call(whole->conversion, whole->format);
   resample_Progress sum = {0};
   while (sum.consumed < whole->totals.consumed || sum.produced < whole->totals.produced) {
     size_t size = piece_size(job, job->size), room = piece_size(job, job->room);
@@ -64,7 +64,7 @@ static void *convert_in_pieces(void *argument) {
     uint8_t *input = memcpy(job->input_end - size, whole->input + sum.consumed, size);
     uint8_t *output = memset(job->output_end - room, untouched, room);
 
-    resample_Progress step = left ? convert_bytes(&call, input, size, output, room) : finish_bytes(&call, output, room);
+    resample_Progress step = left ? convert(&call, input, size, output, room) : finish(&call, output, room);
     size_t produced = (size_t)step.produced;
     CHECK(produced <= room && sum.produced + step.produced <= whole->totals.produced, "produced too much");
     CHECK(memcmp(output, whole->output + sum.produced, produced) == 0, "encoding %d, near byte %lld",
@@ -73,7 +73,7 @@ static void *convert_in_pieces(void *argument) {
     sum = (resample_Progress){sum.consumed + step.consumed, sum.produced + step.produced, sum.clamped + step.clamped};
   }
 
-  resample_Progress totals = resample_ByteStream_totals(&call.stream);
+  resample_Progress totals = totals_of(&call);
   CHECK(memcmp(&totals, &whole->totals, sizeof totals) == 0 && memcmp(&totals, &sum, sizeof sum) == 0, "other totals");
   free(call.history.data);
   return NULL;
@@ -94,7 +94,7 @@ static void test_cuts(uint32_t from, uint32_t to) {
     pthread_t threads[COUNT(jobs)];
     for (uint32_t i = 0; i < COUNT(jobs); i++) {
       uint32_t number = first + i;
-      Format format = {(resample_Encoding)(number % 7), 1 + number / 7 % 8, (resample_Encoding)(number / 56)};
+      Format format = byte_format((resample_Encoding)(number % 7), 1 + number / 7 % 8, (resample_Encoding)(number / 56));
       wholes[i] = convert_whole_bytes(&conversion, format, input, sizeof input);
       jobs[i] = (Job){&wholes[i], jobs[i].input_end, jobs[i].output_end, seed + number, 0, 0};
     }
@@ -108,7 +108,7 @@ static void test_cuts(uint32_t from, uint32_t to) {
   free(conversion.workspace);
 }
 
-static const Format studio = {resample_Encoding_signed_24, 2, resample_Encoding_a_law};
+static const Format studio = {byte_stream, resample_Encoding_signed_24, 2, resample_Encoding_a_law};
 
 // A second of a 1 kHz tone at 44.1 kHz, as 16-bit samples and as stereo 24-bit frames.
 static int16_t tone[44100];
@@ -141,14 +141,14 @@ static void test_studio_prompt(void) {
 // An hour of the tone, in pieces that end inside a frame, gives just what its 16-bit samples do.
 static void test_long_recording(void) {
   Conversion conversion = plan_conversion(44100, 8000, resample_Quality_high, resample_ample_workspace);
-  Call plain = start_call(&conversion);
-  ByteCall call = start_byte_call(&conversion, (Format){resample_Encoding_signed_24, 2, resample_Encoding_signed_16});
+  Call plain = start_call(&conversion, plain_samples);
+  Call call = start_call(&conversion, byte_format(resample_Encoding_signed_24, 2, resample_Encoding_signed_16));
   static int16_t expected[8001];
   static uint8_t output[2 * COUNT(expected)];
   for (size_t second = 0; second < 3600; second++) {
     size_t due = (size_t)convert(&plain, tone, COUNT(tone), expected, COUNT(expected)).produced, cut = 71 * second;
-    size_t made = (size_t)convert_bytes(&call, frames, cut, output, sizeof output).produced;
-    made += (size_t)convert_bytes(&call, frames + cut, sizeof frames - cut, output + made, sizeof output - made).produced;
+    size_t made = (size_t)convert(&call, frames, cut, output, sizeof output).produced;
+    made += (size_t)convert(&call, frames + cut, sizeof frames - cut, output + made, sizeof output - made).produced;
     CHECK(made == 2 * due, "in second %zu", second);
     for (size_t i = 0; i < due; i++)
       CHECK((output[2 * i] | output[2 * i + 1] << 8) == (uint16_t)expected[i], "in second %zu", second);

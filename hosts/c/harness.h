@@ -23,9 +23,42 @@ typedef struct {
   size_t workspace_size;
 } Conversion;
 
+typedef enum { sample_stream, byte_stream } Kind;
+
+// What a stream reads and writes. The sizes of its input and output are in units, which are samples or
+// bytes, as its kind has them.
+typedef struct {
+  Kind kind;
+  resample_Encoding input;
+  uint32_t channels;
+  resample_Encoding output;
+} Format;
+
+static const Format plain_samples = {sample_stream, resample_Encoding_signed_16, 1, resample_Encoding_signed_16};
+
+static inline Format byte_format(resample_Encoding input, uint32_t channels, resample_Encoding output) {
+  return (Format){byte_stream, input, channels, output};
+}
+
+static inline size_t width_of(resample_Encoding encoding) { return (size_t[]){2, 1, 1, 1, 3, 4, 4}[encoding]; }
+static inline size_t bytes_per_unit(Format format) { return format.kind == sample_stream ? sizeof(int16_t) : 1; }
+static inline size_t units_per_frame(Format format) { return format.channels * width_of(format.input) / bytes_per_unit(format); }
+static inline size_t units_per_sample(Format format) { return width_of(format.output) / bytes_per_unit(format); }
+
+typedef struct {
+  Format format;
+  void *data;
+  size_t size;
+} Recording;
+
+// A stream of either kind, with its buffers.
 typedef struct {
   const Conversion *conversion;
-  resample_Stream stream;
+  Format format;
+  union {
+    resample_Stream samples;
+    resample_ByteStream bytes;
+  } stream;
   resample_MutableF32Slice history;
 } Call;
 
@@ -43,71 +76,61 @@ static inline Conversion plan_conversion(uint32_t from, uint32_t to, resample_Qu
   return (Conversion){from, to, plan.ok, workspace, (size_t)resample_Plan_workspace_size(&plan.ok)};
 }
 
-// Free its history afterward.
-static inline Call start_call(const Conversion *conversion) {
-  size_t size = (size_t)resample_Plan_history_size(&conversion->plan);
-  resample_MutableF32Slice history = {allocate(size * sizeof(float)), size};
-  resample_StreamOrRefusal started = resample_Stream_new(&conversion->plan, history);
-  CHECK(started.kind == resample_StreamOrRefusal_ok, "refused");
-  return (Call){conversion, started.ok, history};
+// Starts the call's stream, in the history that it has.
+static inline void start_stream(Call *call) {
+  const resample_Plan *plan = &call->conversion->plan;
+  Format format = call->format;
+  if (format.kind == sample_stream) {
+    resample_StreamOrRefusal started = resample_Stream_new(plan, call->history);
+    CHECK(started.kind == resample_StreamOrRefusal_ok, "refused");
+    call->stream.samples = started.ok;
+  } else {
+    resample_ByteStreamOrRefusal started =
+        resample_ByteStream_new(plan, call->history, format.input, format.channels, format.output);
+    CHECK(started.kind == resample_ByteStreamOrRefusal_ok, "refused");
+    call->stream.bytes = started.ok;
+  }
 }
-
-static inline resample_Progress convert(Call *call, const int16_t *input, size_t size, int16_t *output, size_t room) {
-  resample_F32Slice workspace = {call->conversion->workspace, call->conversion->workspace_size};
-  resample_ProgressOrRefusal step = resample_Stream_convert(
-      &call->stream, workspace, call->history, (resample_I16Slice){input, size}, (resample_MutableI16Slice){output, room});
-  CHECK(step.kind == resample_ProgressOrRefusal_ok, "refused");
-  return step.ok;
-}
-
-static inline resample_Progress finish(Call *call, int16_t *output, size_t room) {
-  resample_F32Slice workspace = {call->conversion->workspace, call->conversion->workspace_size};
-  resample_ProgressOrRefusal step =
-      resample_Stream_finish(&call->stream, workspace, call->history, (resample_MutableI16Slice){output, room});
-  CHECK(step.kind == resample_ProgressOrRefusal_ok, "refused");
-  return step.ok;
-}
-
-// What a byte stream reads and writes.
-typedef struct {
-  resample_Encoding input;
-  uint32_t channels;
-  resample_Encoding output;
-} Format;
-
-static inline size_t width_of(resample_Encoding encoding) { return (size_t[]){2, 1, 1, 1, 3, 4, 4}[encoding]; }
-
-typedef struct {
-  const Conversion *conversion;
-  resample_ByteStream stream;
-  resample_MutableF32Slice history;
-} ByteCall;
 
 // Free its history afterward.
-static inline ByteCall start_byte_call(const Conversion *conversion, Format format) {
+static inline Call start_call(const Conversion *conversion, Format format) {
   size_t size = (size_t)resample_Plan_history_size(&conversion->plan);
-  resample_MutableF32Slice history = {allocate(size * sizeof(float)), size};
-  resample_ByteStreamOrRefusal started =
-      resample_ByteStream_new(&conversion->plan, history, format.input, format.channels, format.output);
-  CHECK(started.kind == resample_ByteStreamOrRefusal_ok, "refused");
-  return (ByteCall){conversion, started.ok, history};
+  Call call = {.conversion = conversion, .format = format, .history = {allocate(size * sizeof(float)), size}};
+  start_stream(&call);
+  return call;
 }
 
-static inline resample_Progress convert_bytes(ByteCall *call, const uint8_t *input, size_t size, uint8_t *output,
-                                              size_t room) {
+static inline resample_ProgressOrRefusal try_convert(Call *call, const void *input, size_t size, void *output, size_t room) {
   resample_F32Slice workspace = {call->conversion->workspace, call->conversion->workspace_size};
-  resample_ProgressOrRefusal step = resample_ByteStream_convert(
-      &call->stream, workspace, call->history, (resample_Bytes){input, size}, (resample_MutableBytes){output, room});
+  if (call->format.kind == sample_stream)
+    return resample_Stream_convert(&call->stream.samples, workspace, call->history, (resample_I16Slice){input, size},
+                                   (resample_MutableI16Slice){output, room});
+  return resample_ByteStream_convert(&call->stream.bytes, workspace, call->history, (resample_Bytes){input, size},
+                                     (resample_MutableBytes){output, room});
+}
+
+static inline resample_ProgressOrRefusal try_finish(Call *call, void *output, size_t room) {
+  resample_F32Slice workspace = {call->conversion->workspace, call->conversion->workspace_size};
+  if (call->format.kind == sample_stream)
+    return resample_Stream_finish(&call->stream.samples, workspace, call->history, (resample_MutableI16Slice){output, room});
+  return resample_ByteStream_finish(&call->stream.bytes, workspace, call->history, (resample_MutableBytes){output, room});
+}
+
+static inline resample_Progress convert(Call *call, const void *input, size_t size, void *output, size_t room) {
+  resample_ProgressOrRefusal step = try_convert(call, input, size, output, room);
   CHECK(step.kind == resample_ProgressOrRefusal_ok, "refused");
   return step.ok;
 }
 
-static inline resample_Progress finish_bytes(ByteCall *call, uint8_t *output, size_t room) {
-  resample_F32Slice workspace = {call->conversion->workspace, call->conversion->workspace_size};
-  resample_ProgressOrRefusal step =
-      resample_ByteStream_finish(&call->stream, workspace, call->history, (resample_MutableBytes){output, room});
+static inline resample_Progress finish(Call *call, void *output, size_t room) {
+  resample_ProgressOrRefusal step = try_finish(call, output, room);
   CHECK(step.kind == resample_ProgressOrRefusal_ok, "refused");
   return step.ok;
+}
+
+static inline resample_Progress totals_of(const Call *call) {
+  return call->format.kind == sample_stream ? resample_Stream_totals(&call->stream.samples)
+                                            : resample_ByteStream_totals(&call->stream.bytes);
 }
 
 static inline size_t output_size(const Conversion *conversion, size_t input_size) {
@@ -118,7 +141,7 @@ static inline size_t output_size(const Conversion *conversion, size_t input_size
 static inline int16_t *convert_whole(const Conversion *conversion, const int16_t *input, size_t size) {
   size_t expected = output_size(conversion, size);
   int16_t *output = allocate((expected + 1) * sizeof *output);
-  Call call = start_call(conversion);
+  Call call = start_call(conversion, plain_samples);
   resample_Progress body = convert(&call, input, size, output, expected + 1);
   size_t made = (size_t)body.produced;
   made += (size_t)finish(&call, output + made, expected + 1 - made).produced;

@@ -15,7 +15,7 @@ static double slowdown(const Conversion *conversion, Recording ordinary, Recordi
     ordinary_speed = fmax(ordinary_speed, speed_of(conversion, ordinary));
     quiet_speed = fmax(quiet_speed, speed_of(conversion, quiet));
   }
-  free_recording(quiet);
+  free(quiet.data);
   return ordinary_speed / quiet_speed;
 }
 
@@ -25,7 +25,7 @@ static void test_fade(uint32_t from, uint32_t to, resample_Quality quality, uint
   Recording ordinary = sample_noise(from, 1, 10000);
   double times = slowdown(&conversion, ordinary, sample_noise(from, spacing, 1));
   CHECK(times <= most_slowdown, "%u to %u, quality %d, one in %u: %.2f times as long", from, to, quality, spacing, times);
-  free_recording(ordinary);
+  free(ordinary.data);
   free(conversion.workspace);
 }
 
@@ -45,7 +45,7 @@ static void test_faint_floats(uint32_t from, uint32_t channels, double level) {
   Recording ordinary = float_noise(from, channels, 0.5);
   double times = slowdown(&conversion, ordinary, float_noise(from, channels, level));
   CHECK(times <= most_slowdown, "from %u, %u channels at %g: %.2f times as long", from, channels, level, times);
-  free_recording(ordinary);
+  free(ordinary.data);
   free(conversion.workspace);
 }
 

@@ -44,7 +44,7 @@ static void *convert_in_pieces(void *argument) {
   Job *job = argument;
   enum { most = 4096, untouched = 12345 };
   int16_t output[most + 1];
-  Call call = start_call(job->conversion);
+  Call call = start_call(job->conversion, plain_samples);
   size_t taken = 0, made = 0, total = output_size(job->conversion, job->size);
   while (taken < job->size || made < total) {
     size_t room = draw_size(&job->seed, most);
@@ -110,7 +110,7 @@ static void test_cuts(uint32_t from, uint32_t to, resample_Quality quality, size
 // within the dither. A slip of a thousandth of a sample at 8 kHz would be 23 steps off.
 static void test_no_drift(uint32_t from, uint32_t to, int seconds) {
   Conversion conversion = plan_conversion(from, to, resample_Quality_high, resample_ample_workspace);
-  Call call = start_call(&conversion);
+  Call call = start_call(&conversion, plain_samples);
   int16_t *input = allocate(from * sizeof *input), *output = allocate((to + 1) * sizeof *output);
   for (uint32_t i = 0; i < from; i++) input[i] = (int16_t)lrint(30000 * sin(2 * M_PI * 1000 * i / from));
 
@@ -126,7 +126,7 @@ static void test_no_drift(uint32_t from, uint32_t to, int seconds) {
   }
 
   made += finish(&call, output, to + 1).produced;
-  resample_Progress totals = resample_Stream_totals(&call.stream);
+  resample_Progress totals = totals_of(&call);
   CHECK(made == (int64_t)seconds * to && totals.produced == made && totals.consumed == (int64_t)seconds * from,
         "%u to %u gave %lld", from, to, (long long)made);
   free(input);
@@ -140,7 +140,7 @@ static void test_no_drift(uint32_t from, uint32_t to, int seconds) {
 static void test_long_cascade(void) {
   enum { from = 1000003, seconds = 150, height = 20000 };
   Conversion conversion = plan_conversion(from, 1, resample_Quality_high, resample_enough_workspace);
-  Call call = start_call(&conversion);
+  Call call = start_call(&conversion, plain_samples);
   int16_t *input = allocate(from * sizeof *input), output[seconds + 1];
   for (size_t i = 0; i < from; i++) input[i] = height;
 
@@ -163,14 +163,14 @@ static void test_long_cascade(void) {
 static void test_damaged_buffers(void) {
   enum { mark = 16 };
   Conversion conversion = plan_conversion(48001, 8000, resample_Quality_low, resample_enough_workspace);
-  Call call = start_call(&conversion);
+  Call call = start_call(&conversion, plain_samples);
   memset(conversion.workspace + mark, 0xff, (conversion.workspace_size - mark) * sizeof(float));
   memset(call.history.data + mark, 0x7f, (call.history.size - mark) * sizeof(float));
 
   int16_t *input = loud_noise(1, 48001), output[8001];
   convert(&call, input, 48001, output, COUNT(output));
   finish(&call, output, COUNT(output));
-  resample_Progress totals = resample_Stream_totals(&call.stream);
+  resample_Progress totals = totals_of(&call);
   CHECK(totals.produced == 8000 && totals.clamped == 8000, "clamped %lld", (long long)totals.clamped);
   free(input);
   free(call.history.data);

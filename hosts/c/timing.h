@@ -1,4 +1,4 @@
-// Recordings to time, which the benchmark and the test of speed share.
+// Recordings to time, which the benchmark and the test of speed share. Free each one's data afterward.
 #include "harness.h"
 #include <time.h>
 
@@ -12,18 +12,6 @@ static inline double now(void) {
   return (double)time.tv_sec + (double)time.tv_nsec / 1e9;
 }
 
-// It has either 16-bit mono samples or floats. Pass it to `free_recording` afterward.
-typedef struct {
-  int16_t *samples;
-  float *floats;
-  uint32_t channels;
-} Recording;
-
-static inline void free_recording(Recording recording) {
-  free(recording.samples);
-  free(recording.floats);
-}
-
 // Zeros in which about one sample in `spacing`, at random, is noise of 1 to `peak` steps either way.
 static inline Recording sample_noise(uint32_t rate, uint32_t spacing, uint32_t peak) {
   size_t size = (size_t)rate * recording_seconds;
@@ -31,7 +19,7 @@ static inline Recording sample_noise(uint32_t rate, uint32_t spacing, uint32_t p
   uint64_t seed = 1;
   for (size_t i = 0; i < size; i++)
     samples[i] = draw(&seed, spacing) ? 0 : (int16_t)((1 + (int)draw(&seed, peak)) * (draw(&seed, 2) ? 1 : -1));
-  return (Recording){.samples = samples, .channels = 1};
+  return (Recording){plain_samples, samples, size};
 }
 
 // Independent noise in each channel, up to `level` either way.
@@ -40,27 +28,22 @@ static inline Recording float_noise(uint32_t rate, uint32_t channels, double lev
   float *floats = allocate(size * sizeof *floats);
   uint64_t seed = 1;
   for (size_t i = 0; i < size; i++) floats[i] = (float)(level * ((double)draw(&seed, 1 << 24) / (1 << 23) - 1));
-  return (Recording){.floats = floats, .channels = channels};
+  Format format = byte_format(resample_Encoding_float_32, channels, resample_Encoding_signed_16);
+  return (Recording){format, floats, size * sizeof *floats};
 }
 
 // Converts a recording in 20 ms buffers, and returns how many times faster than real time that was.
 static inline double speed_of(const Conversion *conversion, Recording recording) {
   static int16_t output[4096];
-  size_t size = conversion->from / frames_per_second * recording.channels;
-  Call call = start_call(conversion);
-  ByteCall line =
-      start_byte_call(conversion, (Format){resample_Encoding_float_32, recording.channels, resample_Encoding_signed_16});
+  size_t unit = bytes_per_unit(recording.format);
+  size_t size = conversion->from / frames_per_second * units_per_frame(recording.format);
+  Call call = start_call(conversion, recording.format);
 
   double start = now();
-  for (size_t at = 0; at < size * recording_seconds * frames_per_second; at += size) {
-    if (recording.samples)
-      convert(&call, recording.samples + at, size, output, COUNT(output));
-    else
-      convert_bytes(&line, (uint8_t *)(recording.floats + at), size * sizeof(float), (uint8_t *)output, sizeof output);
-  }
+  for (size_t at = 0; at < size * recording_seconds * frames_per_second; at += size)
+    convert(&call, (uint8_t *)recording.data + at * unit, size, output, sizeof output / unit);
   double taken = now() - start;
 
-  free(line.history.data);
   free(call.history.data);
   return recording_seconds / taken;
 }

@@ -58,7 +58,7 @@ static void test_plan_that_was_never_made(const Conversion *conversion) {
   int16_t input[2 * frame], output[321];
   uint64_t seed = 1;
   for (size_t i = 0; i < COUNT(input); i++) input[i] = (int16_t)draw(&seed, 20000);
-  Call call = start_call(conversion);
+  Call call = start_call(conversion, plain_samples);
   size_t made = (size_t)convert(&call, input, frame, output, COUNT(output)).produced;
 
   CHECK_REFUSED(resample_Stream_new(&plan, call.history), resample_Refusal_never_made);
@@ -78,26 +78,26 @@ static void test_starting_afterward(const Conversion *conversion) {
   static float history[resample_enough_history];
   int16_t input[441] = {0}, output[81];
   memset(output, untouched, sizeof output);
-  Call call = {.conversion = conversion, .history = {history, COUNT(history)}};
+  Call call = {.conversion = conversion, .format = plain_samples, .history = {history, COUNT(history)}};
   resample_F32Slice filters = {conversion->workspace, conversion->workspace_size};
   resample_MutableI16Slice room = {output, COUNT(output)};
-  CHECK_REFUSED(resample_Stream_finish(&call.stream, filters, call.history, room), resample_Refusal_never_made);
+  CHECK_REFUSED(resample_Stream_finish(&call.stream.samples, filters, call.history, room), resample_Refusal_never_made);
 
-  call.stream = resample_Stream_new(&conversion->plan, call.history).ok;
+  start_stream(&call);
   size_t made = (size_t)convert(&call, input, COUNT(input), output, COUNT(output)).produced;
   made += (size_t)finish(&call, output + made, COUNT(output) - made).produced;
   CHECK(made == 80 && is_filled(output, made * sizeof *output, 0), "it gave %zu samples", made);
-  CHECK_REFUSED(resample_Stream_convert(&call.stream, filters, call.history, (resample_I16Slice){input, 1}, room),
+  CHECK_REFUSED(resample_Stream_convert(&call.stream.samples, filters, call.history, (resample_I16Slice){input, 1}, room),
                 resample_Refusal_already_ended);
 }
 
 // Of all that the library makes, these have the fewest bytes that aren't zero.
 static void test_nearly_zero_bytes(uint32_t rate, resample_Quality quality) {
   Conversion conversion = plan_conversion(rate, rate, quality, 0);
-  Call call = start_call(&conversion);
+  Call call = start_call(&conversion, plain_samples);
   CHECK(is_nothing(finish(&call, NULL, 0)), "a stream gave something");
-  ByteCall line = start_byte_call(&conversion, (Format){resample_Encoding_signed_16, 1, resample_Encoding_signed_16});
-  CHECK(is_nothing(finish_bytes(&line, NULL, 0)), "a byte stream gave something");
+  Call line = start_call(&conversion, byte_format(resample_Encoding_signed_16, 1, resample_Encoding_signed_16));
+  CHECK(is_nothing(finish(&line, NULL, 0)), "a byte stream gave something");
   free(line.history.data);
   free(call.history.data);
   free(conversion.workspace);
