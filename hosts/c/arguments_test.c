@@ -1,7 +1,6 @@
 // Tests the arguments that only C can pass: any number, any bytes, null buffers and overlaps.
-#include "harness.h"
+#include "refusals.h"
 #include <signal.h>
-#include <string.h>
 #include <sys/resource.h>
 #include <sys/wait.h>
 #include <unistd.h>
@@ -26,8 +25,7 @@ static void test_unknown_quality(void) {
   for (size_t i = 0; i < COUNT(levels); i++) {
     resample_PlanOrRefusal plan =
         resample_Plan_new(44100, 8000, levels[i], (resample_MutableF32Slice){workspace, COUNT(workspace)});
-    CHECK(plan.kind == resample_PlanOrRefusal_failed, "level %d", levels[i]);
-    CHECK(plan.failed.kind == resample_Refusal_unknown_quality, "level %d", levels[i]);
+    CHECK(IS_REFUSED(plan, resample_Refusal_unknown_quality), "level %d", levels[i]);
   }
 }
 
@@ -41,13 +39,13 @@ static void test_any_numbers(void) {
         for (int offset = -2; offset <= 2; offset++) {
           // These are around each place where a narrower type would wrap.
           int64_t level = (int64_t)((UINT64_C(1) << bit) + (uint64_t)offset);
-          bool is_sound = rates[from] > 0 && rates[to] > 0 && 0 <= level && level <= 2;
-          memset(workspace, 0, sizeof workspace);
+          bool is_valid = rates[from] > 0 && rates[to] > 0 && 0 <= level && level <= 2;
+          memset(workspace, untouched, sizeof workspace);
           resample_PlanOrRefusal plan =
               resample_Plan_new(rates[from], rates[to], level, (resample_MutableF32Slice){workspace, COUNT(workspace)});
-          CHECK((plan.kind == resample_PlanOrRefusal_ok) == is_sound, "%u to %u, level %lld", rates[from], rates[to],
+          CHECK((plan.kind == resample_PlanOrRefusal_ok) == is_valid, "%u to %u, level %lld", rates[from], rates[to],
                 (long long)level);
-          for (size_t i = 0; !is_sound && i < COUNT(workspace); i++) CHECK(workspace[i] == 0, "a refusal wrote");
+          CHECK(is_valid || is_filled(workspace, sizeof workspace, untouched), "a refusal wrote");
         }
 }
 
@@ -56,7 +54,7 @@ static void test_any_numbers(void) {
 static void test_any_format(uint32_t from) {
   const int64_t numbers[] = {INT64_MIN, -256, -1, 0, 1, 2, 3, 6, 7, 8, 9, 256, 257, (INT64_C(1) << 32) + 1, INT64_MAX};
   Conversion conversion = plan_conversion(from, 8000, resample_Quality_high, resample_enough_workspace);
-  static float history[resample_enough_history], blank[resample_enough_history];
+  static float history[resample_enough_history];
   for (size_t i = 0; i < COUNT(numbers); i++)
     for (size_t c = 0; c < COUNT(numbers); c++)
       for (size_t o = 0; o < COUNT(numbers); o++) {
@@ -64,20 +62,19 @@ static void test_any_format(uint32_t from) {
         int expected = input < 0 || input > 6 || output < 0 || output > 2 ? resample_Refusal_unknown_encoding
                        : channels < 1 || channels > 8                     ? resample_Refusal_bad_channel_count
                                                                           : -1;
-        memset(history, 0, sizeof history);
+        memset(history, untouched, sizeof history);
         resample_ByteStreamOrRefusal started = resample_ByteStream_new(
             &conversion.plan, (resample_MutableF32Slice){history, COUNT(history)}, input, channels, output);
         CHECK((started.kind == resample_ByteStreamOrRefusal_ok ? -1 : started.failed.kind) == expected,
               "%lld, %lld, %lld", (long long)input, (long long)channels, (long long)output);
-        CHECK(expected == -1 || memcmp(history, blank, sizeof history) == 0, "a refusal wrote");
+        CHECK(expected == -1 || is_filled(history, sizeof history, untouched), "a refusal wrote");
       }
   free(conversion.workspace);
 }
 
 static void test_null_buffers(void) {
   resample_PlanOrRefusal asked = resample_Plan_new(44100, 8000, resample_Quality_high, (resample_MutableF32Slice){0});
-  CHECK(asked.kind == resample_PlanOrRefusal_failed && asked.failed.kind == resample_Refusal_workspace_too_small,
-        "no size was named");
+  CHECK(IS_REFUSED(asked, resample_Refusal_workspace_too_small), "no size was named");
 
   Conversion conversion = plan_conversion(44100, 8000, resample_Quality_high, (size_t)asked.failed.workspace_too_small);
   Call call = start_call(&conversion, plain_samples);
@@ -95,36 +92,15 @@ static void test_null_buffers(void) {
   free(conversion.workspace);
 }
 
-// Both `convert` and `finish` have to be refused, and leave every byte as it was.
-static void check_refusal(Call *call, int reason) {
-  static float history[resample_enough_history];
-  memcpy(history, call->history.data, call->history.size * sizeof(float));
-  resample_Stream stream = call->stream.samples;
-  resample_F32Slice filters = {call->conversion->workspace, call->conversion->workspace_size};
-  int16_t input[882] = {0}, output[160];
-  for (size_t i = 0; i < COUNT(output); i++) output[i] = 12345;
-  resample_MutableI16Slice room = {output, COUNT(output)};
-
-  resample_ProgressOrRefusal step =
-      resample_Stream_convert(&call->stream.samples, filters, call->history, (resample_I16Slice){input, COUNT(input)}, room);
-  CHECK(step.kind == resample_ProgressOrRefusal_failed && step.failed.kind == reason, "convert, for %d", reason);
-  step = resample_Stream_finish(&call->stream.samples, filters, call->history, room);
-  CHECK(step.kind == resample_ProgressOrRefusal_failed && step.failed.kind == reason, "finish, for %d", reason);
-
-  CHECK(memcmp(&stream, &call->stream.samples, sizeof stream) == 0, "the stream changed");
-  CHECK(memcmp(history, call->history.data, call->history.size * sizeof(float)) == 0, "the history changed");
-  for (size_t i = 0; i < COUNT(output); i++) CHECK(output[i] == 12345, "the output changed");
-}
-
 // Stet's own tests can't make these, since it has only one NaN.
 static void test_filled_buffers(void) {
   for (int byte = 0; byte <= 0xff; byte++) {
     Conversion conversion = plan_conversion(44100, 8000, resample_Quality_high, resample_ample_workspace);
     Call call = start_call(&conversion, plain_samples);
     memset(call.history.data, byte, call.history.size * sizeof(float));
-    check_refusal(&call, resample_Refusal_wrong_history);
+    check_calls_refused(&call, frame, resample_Refusal_wrong_history);
     memset(conversion.workspace, byte, conversion.workspace_size * sizeof(float));
-    check_refusal(&call, resample_Refusal_wrong_workspace);
+    check_calls_refused(&call, frame, resample_Refusal_wrong_workspace);
     free(call.history.data);
     free(conversion.workspace);
   }

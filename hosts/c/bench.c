@@ -1,6 +1,5 @@
 // Times ten minutes of audio at common rates, in the 20 ms frames that a call would use.
 #include "timing.h"
-#include <string.h>
 
 enum { seconds = 600 };
 

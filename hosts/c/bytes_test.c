@@ -3,11 +3,10 @@
 #include "harness.h"
 #include <math.h>
 #include <pthread.h>
-#include <string.h>
 #include <sys/mman.h>
 #include <unistd.h>
 
-enum { most = 4096, untouched = 0xa5 };
+enum { most = 4096 };
 
 // Returns the end of `most` bytes of memory. Reading or writing past it is a fault.
 static uint8_t *fenced_end(void) {

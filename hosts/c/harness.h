@@ -3,6 +3,7 @@
 #include "resample.h"
 #include <stdio.h>
 #include <stdlib.h>
+#include <string.h>
 
 #define CHECK(condition, ...)                                          \
   do {                                                                 \
@@ -15,6 +16,15 @@
   } while (0)
 
 #define COUNT(array) (sizeof(array) / sizeof *(array))
+
+// Each byte of a buffer is set to this before a call, to show what the call wrote.
+enum { untouched = 0xa5 };
+
+static inline bool is_filled(const void *memory, size_t size, uint8_t byte) {
+  for (size_t i = 0; i < size; i++)
+    if (((const uint8_t *)memory)[i] != byte) return false;
+  return true;
+}
 
 typedef struct {
   uint32_t from, to;

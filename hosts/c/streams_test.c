@@ -3,7 +3,6 @@
 #include "harness.h"
 #include <math.h>
 #include <pthread.h>
-#include <string.h>
 
 static int16_t *loud_noise(uint64_t seed, size_t size) {
   int16_t *samples = allocate(size * sizeof *samples);
@@ -42,19 +41,19 @@ typedef struct {
 // Converts a recording in pieces of random sizes, and compares it with the whole.
 static void *convert_in_pieces(void *argument) {
   Job *job = argument;
-  enum { most = 4096, untouched = 12345 };
+  enum { most = 4096 };
   int16_t output[most + 1];
   Call call = start_call(job->conversion, plain_samples);
   size_t taken = 0, made = 0, total = output_size(job->conversion, job->size);
   while (taken < job->size || made < total) {
     size_t room = draw_size(&job->seed, most);
-    for (size_t i = 0; i <= room; i++) output[i] = untouched;
+    memset(output, untouched, (room + 1) * sizeof *output);
     resample_Progress step =
         taken < job->size ? convert(&call, job->input + taken, draw_size(&job->seed, job->size - taken), output, room)
                           : finish(&call, output, room);
     size_t produced = (size_t)step.produced;
     CHECK(produced <= room && made + produced <= total, "produced too much");
-    for (size_t i = produced; i <= room; i++) CHECK(output[i] == untouched, "wrote past what it produced");
+    CHECK(is_filled(output + produced, (room + 1 - produced) * sizeof *output, untouched), "wrote past what it produced");
     CHECK(memcmp(output, job->expected + made, produced * sizeof *output) == 0, "%u to %u, near sample %zu",
           job->conversion->from, job->conversion->to, made);
     taken += (size_t)step.consumed;
