@@ -52,8 +52,11 @@ static inline Format byte_format(resample_Encoding input, uint32_t channels, res
 
 static inline size_t width_of(resample_Encoding encoding) { return (size_t[]){2, 1, 1, 1, 3, 4, 4}[encoding]; }
 static inline size_t bytes_per_unit(Format format) { return format.kind == sample_stream ? sizeof(int16_t) : 1; }
-static inline size_t units_per_frame(Format format) { return format.channels * width_of(format.input) / bytes_per_unit(format); }
 static inline size_t units_per_sample(Format format) { return width_of(format.output) / bytes_per_unit(format); }
+
+static inline size_t units_per_frame(Format format) {
+  return format.channels * width_of(format.input) / bytes_per_unit(format);
+}
 
 typedef struct {
   Format format;
@@ -147,17 +150,35 @@ static inline size_t output_size(const Conversion *conversion, size_t input_size
   return (size_t)(((unsigned __int128)input_size * conversion->to + conversion->from - 1) / conversion->from);
 }
 
-// Converts a whole recording in one piece. Free the result afterward.
-static inline int16_t *convert_whole(const Conversion *conversion, const int16_t *input, size_t size) {
-  size_t expected = output_size(conversion, size);
-  int16_t *output = allocate((expected + 1) * sizeof *output);
-  Call call = start_call(conversion, plain_samples);
-  resample_Progress body = convert(&call, input, size, output, expected + 1);
+// A recording, and what it converts to in one piece.
+typedef struct {
+  const Conversion *conversion;
+  Recording recording;
+  void *output;
+  resample_Progress totals;
+} Whole;
+
+// Free its output afterward.
+static inline Whole convert_whole(const Conversion *conversion, Recording recording) {
+  Format format = recording.format;
+  size_t due = output_size(conversion, recording.size / units_per_frame(format)) * units_per_sample(format);
+  size_t room = due + 2, unit = bytes_per_unit(format);
+  uint8_t *output = allocate(room * unit);
+  Call call = start_call(conversion, format);
+  resample_Progress body = convert(&call, recording.data, recording.size, output, room);
   size_t made = (size_t)body.produced;
-  made += (size_t)finish(&call, output + made, expected + 1 - made).produced;
-  CHECK((size_t)body.consumed == size && made == expected, "%u to %u", conversion->from, conversion->to);
+  made += (size_t)finish(&call, output + made * unit, room - made).produced;
+
+  resample_Progress totals = totals_of(&call);
+  CHECK((size_t)body.consumed == recording.size && made == due, "%u to %u", conversion->from, conversion->to);
+  CHECK(totals.consumed == body.consumed && (size_t)totals.produced == due, "other totals");
   free(call.history.data);
-  return output;
+  return (Whole){conversion, recording, output, totals};
+}
+
+// Returns the samples that some samples convert to. Free them afterward.
+static inline int16_t *convert_samples(const Conversion *conversion, int16_t *input, size_t size) {
+  return convert_whole(conversion, (Recording){plain_samples, input, size}).output;
 }
 
 // Returns a repeatable random number below `limit`.

@@ -1,8 +1,7 @@
 // Tests what only the built library shows: long recordings, the extreme rates, the edges of real
 // buffers, and calls on several threads.
-#include "harness.h"
+#include "pieces.h"
 #include <math.h>
-#include <pthread.h>
 
 static int16_t *loud_noise(uint64_t seed, size_t size) {
   int16_t *samples = allocate(size * sizeof *samples);
@@ -23,70 +22,16 @@ static int16_t *prompt(uint64_t seed, size_t size) {
   return samples;
 }
 
-// Returns a size that's often tiny or zero, and sometimes several of the library's blocks.
-static size_t draw_size(uint64_t *seed, size_t most) {
-  size_t size = draw(seed, 1u << draw(seed, 13));
-  return size < most ? size : most;
-}
-
-typedef struct {
-  const Conversion *conversion;
-  const int16_t *input, *expected;
-  size_t size;
-  uint64_t seed;
-  // This is filled in by the job.
-  int64_t clamped;
-} Job;
-
-// Converts a recording in pieces of random sizes, and compares it with the whole.
-static void *convert_in_pieces(void *argument) {
-  Job *job = argument;
-  enum { most = 4096 };
-  int16_t output[most + 1];
-  Call call = start_call(job->conversion, plain_samples);
-  size_t taken = 0, made = 0, total = output_size(job->conversion, job->size);
-  while (taken < job->size || made < total) {
-    size_t room = draw_size(&job->seed, most);
-    memset(output, untouched, (room + 1) * sizeof *output);
-    resample_Progress step =
-        taken < job->size ? convert(&call, job->input + taken, draw_size(&job->seed, job->size - taken), output, room)
-                          : finish(&call, output, room);
-    size_t produced = (size_t)step.produced;
-    CHECK(produced <= room && made + produced <= total, "produced too much");
-    CHECK(is_filled(output + produced, (room + 1 - produced) * sizeof *output, untouched), "wrote past what it produced");
-    CHECK(memcmp(output, job->expected + made, produced * sizeof *output) == 0, "%u to %u, near sample %zu",
-          job->conversion->from, job->conversion->to, made);
-    taken += (size_t)step.consumed;
-    made += produced;
-    job->clamped += step.clamped;
-  }
-
-  CHECK(finish(&call, output, most).produced == 0, "wrote too much");
-  free(call.history.data);
-  return NULL;
-}
-
 // Four calls share a plan at the same time, and each cuts the recording in its own way.
-static void test_cuts_of(const Conversion *conversion, const int16_t *input, size_t size) {
-  int16_t *expected = convert_whole(conversion, input, size);
-
-  pthread_t threads[4];
-  Job jobs[COUNT(threads)];
-  for (size_t i = 0; i < COUNT(threads); i++) {
-    jobs[i] = (Job){conversion, input, expected, size, conversion->to + i, 0};
-    CHECK(pthread_create(&threads[i], NULL, convert_in_pieces, &jobs[i]) == 0, "no thread");
-  }
-  for (size_t i = 0; i < COUNT(threads); i++) {
-    pthread_join(threads[i], NULL);
-    CHECK(jobs[i].clamped == jobs[0].clamped, "%u to %u", conversion->from, conversion->to);
-  }
-
-  free(expected);
+static void test_cuts_of(const Conversion *conversion, int16_t *input, size_t size) {
+  Whole whole = convert_whole(conversion, (Recording){plain_samples, input, size});
+  convert_on_threads((Whole[thread_count]){whole, whole, whole, whole}, conversion->to);
+  free(whole.output);
 }
 
 static void test_silence(const Conversion *conversion, size_t size) {
   int16_t *input = memset(allocate(size * sizeof *input), 0, size * sizeof *input);
-  int16_t *output = convert_whole(conversion, input, size);
+  int16_t *output = convert_samples(conversion, input, size);
   for (size_t i = 0; i < output_size(conversion, size); i++)
     CHECK(output[i] == 0, "%u to %u, at sample %zu", conversion->from, conversion->to, i);
   free(input);

@@ -35,7 +35,7 @@ static double purity(const Conversion *conversion, double hertz, bool is_kept) {
   uint64_t seed = 1;
   for (size_t i = 0; i < size; i++)
     input[i] = (int16_t)lrint(tone(hertz / from, i) + ((double)draw(&seed, 1 << 16) - draw(&seed, 1 << 16)) / 65536);
-  int16_t *output = convert_whole(conversion, input, size);
+  int16_t *output = convert_samples(conversion, input, size);
 
   size_t first = (size_t)(margin * to / lower), count = (size_t)(measured * to / lower);
   double places[] = {hertz / to, (from - hertz) / to}, real[2] = {0}, imaginary[2] = {0}, power = 0;

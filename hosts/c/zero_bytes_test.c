@@ -41,7 +41,7 @@ static void test_plan_that_was_never_made(const Conversion *conversion) {
 
   made += (size_t)convert(&call, input + frame, frame, output + made, COUNT(output) - made).produced;
   made += (size_t)finish(&call, output + made, COUNT(output) - made).produced;
-  int16_t *expected = convert_whole(conversion, input, COUNT(input));
+  int16_t *expected = convert_samples(conversion, input, COUNT(input));
   CHECK(made == 320 && memcmp(output, expected, made * sizeof *output) == 0, "the running stream was disturbed");
   free(expected);
   free(call.history.data);
