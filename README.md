@@ -1,82 +1,122 @@
 # resample
 
-Converts audio between any two whole-number sample rates, for a program in C. It plans the stages,
-designs their filters, and writes dithered mono samples, all in buffers that you provide. A stream
-takes 16-bit mono samples. A byte stream takes seven encodings in up to eight channels, and can write
-A-law or mu-law. Silence comes out silent, with no dither.
+This library converts audio between any two whole-number sample rates. It's for a program in C, such
+as a telephone daemon that plays prompts which were recorded at many rates. It removes the tones that
+the lower rate can't carry, and writes dithered mono samples, while silence stays silent. It never
+allocates, and works only in buffers that you provide, so files and calls stay with your program.
+
+There are two kinds of stream. A *stream* reads and writes 16-bit mono samples. A *byte stream* reads
+seven encodings in up to eight channels, and can also write A-law or mu-law.
+
+The main promises are proved: cutting the input differently never changes the output, the count of
+samples never drifts, a plan fits its workspace or is refused, and loud peaks never wrap around. How
+good it sounds is only tested. [What's proved](#whats-proved) and
+[What's only tested](#whats-only-tested) have the details.
 
 ## Try it
 
+Build the library and its small caller, which converts raw audio from standard input:
+
     stet release resample.stet --lib c -o dist/c
     cc -O2 -iquote dist/c hosts/c/convert.c dist/c/libresample.a -o dist/convert
-    head -c 88200 /dev/zero | dist/convert 44100 8000 high > dist/prompt.raw
 
-That turns a second of raw samples at 44.1 kHz into 8 kHz, and prints
-`consumed 44100, produced 8000, clamped 0`. hosts/c/convert.c is the small caller to start from, and
-dist/c/resample.h documents each function.
+Make a second of a 440 Hz tone at 44.1 kHz, and convert it to 8 kHz on high quality:
 
-Give it the input's encoding, its channels and the output's encoding, and it uses a byte stream. This
-takes a second of stereo 24-bit to A-law:
+    python3 -c 'import math, struct, sys
+    tone = [round(10000 * math.sin(2 * math.pi * 440 * i / 44100)) for i in range(44100)]
+    sys.stdout.buffer.write(struct.pack("<44100h", *tone))' > dist/tone.raw
+    dist/convert 44100 8000 high < dist/tone.raw > dist/prompt.raw
 
-    head -c 264600 /dev/zero | dist/convert 44100 8000 high s24 2 alaw > dist/prompt.alaw
+That prints `consumed 44100, produced 8000, clamped 0`. If you also give it the input's encoding, its
+channels and the output's encoding, it uses a byte stream, and counts bytes. This writes A-law:
 
-It prints `consumed 264600, produced 8000, clamped 0`. On one core, the library does that conversion at
-about 2,900 × real time on high, 3,700 × on medium and 4,100 × on low, for sound. Silence is faster.
+    dist/convert 44100 8000 high s16 1 alaw < dist/tone.raw > dist/prompt.alaw
+
+It prints `consumed 88200, produced 8000, clamped 0`.
 
 ## Calling it
 
-| Call | When |
-|-|-|
-| `resample_Plan_new(input_rate, output_rate, quality, workspace)` | Once for a pair of rates. It designs the filters in the workspace, in a few milliseconds at most. |
-| `resample_Stream_new(&plan, history)` | Once for each recording or call. |
-| `resample_Stream_convert(&stream, workspace, history, input, output)` | For each buffer. It returns how many samples it consumed, produced and clamped. |
-| `resample_Stream_finish(&stream, workspace, history, output)` | At the end, for the samples that the filters still hold. |
-| `resample_Stream_totals(&stream)` | At any time, for the three counts so far. |
+A daemon makes a *plan* once for each pair of rates, which designs the filters in a *workspace*. It
+starts a stream for each recording, which keeps its recent input in a *history*. It then converts each
+buffer, and finishes the stream at the end. This program does that for a tone, 20 ms at a time:
 
-**If the output comes back full, call again,** with whatever input wasn't consumed. The first four
-return either `ok` or a refusal, which changes nothing. If a buffer was too small, the refusal says
-how many floats would do. There's nothing to free. A call takes about 7 KB of stack, or 10 KB for a
-byte stream, and Stet asks you to leave it `resample_stet_stack` (80 KB).
+```c
+#include "resample.h"
+#include <math.h>
+#include <stdio.h>
+
+static float workspace[resample_ample_workspace], history[resample_enough_history];
+
+int main(void) {
+  resample_PlanOrRefusal plan = resample_Plan_new(
+      44100, 8000, resample_Quality_high, (resample_MutableF32Slice){workspace, resample_ample_workspace});
+  if (plan.kind != resample_PlanOrRefusal_ok) return 1;
+
+  resample_F32Slice filters = {workspace, resample_ample_workspace};
+  resample_MutableF32Slice past = {history, resample_enough_history};
+  resample_StreamOrRefusal stream = resample_Stream_new(&plan.ok, past);
+  if (stream.kind != resample_StreamOrRefusal_ok) return 1;
+
+  int16_t input[882], output[160];
+  resample_MutableI16Slice room = {output, 160};
+  resample_ProgressOrRefusal step;
+  for (int at = 0; at < 44100; at += 882) {
+    for (int i = 0; i < 882; i++) input[i] = (int16_t)lrint(10000 * sin(2 * M_PI * 440 * (at + i) / 44100));
+
+    resample_I16Slice rest = {input, 882};
+    do {
+      step = resample_Stream_convert(&stream.ok, filters, past, rest, room);
+      if (step.kind != resample_ProgressOrRefusal_ok) return 1;
+      fwrite(output, sizeof *output, step.ok.produced, stdout);
+      rest.data += step.ok.consumed;
+      rest.size -= step.ok.consumed;
+    } while (step.ok.produced == 160);
+  }
+
+  do {
+    step = resample_Stream_finish(&stream.ok, filters, past, room);
+    if (step.kind != resample_ProgressOrRefusal_ok) return 1;
+    fwrite(output, sizeof *output, step.ok.produced, stdout);
+  } while (step.ok.produced == 160);
+}
+```
+
+Save it as dist/example.c and run it. It writes the same 8,000 samples as the small caller did:
+
+    cc -O2 -iquote dist/c dist/example.c dist/c/libresample.a -lm -o dist/example
+    dist/example | cmp - dist/prompt.raw
+
+| Call | When to make it |
+|-|-|
+| `resample_Plan_new` | Call it once for a pair of rates, each from 1 to 4,294,967,295 Hz. It takes a few milliseconds at most. |
+| `resample_Stream_new` | Call it once for each recording. |
+| `resample_Stream_convert` | Call it for each buffer. It returns how many samples it consumed, produced and clamped. |
+| `resample_Stream_finish` | Call it at the end, for the samples that the filters still hold. |
+| `resample_Stream_totals` | Call it at any time, for the three counts so far. |
+
+**If the output comes back full, call again,** with whatever input wasn't consumed. The first four calls
+return either `ok` or a refusal, which changes nothing. There's nothing to free. dist/c/resample.h
+documents each function.
+
+Any number of streams, on any threads, can share a plan and its workspace. Each stream needs its own
+history, and is for one thread at a time. A call takes about 7 KB of stack, or 10 KB for a byte stream,
+and Stet asks you to leave it `resample_stet_stack` (80 KB).
+
+### Buffers
 
 | Buffer, in floats | Always enough | What a plan uses |
 |-|-|-|
 | Workspace | `resample_enough_workspace` (7,184, or 28 KB). With up to `resample_ample_workspace` (131,088, or 512 KB), rates such as 44.1 kHz get a plan that's about twice as fast. | `resample_Plan_workspace_size` |
 | History | `resample_enough_history` (2,386, or under 10 KB) | `resample_Plan_history_size` |
 
-Any number of streams, on any threads, can share a plan and its workspace. Each needs its own history,
-and is for one thread at a time.
+**Keep a call's buffers apart.** An output or a history that overlaps another of the call's buffers
+aborts the process, so don't convert in place. That's checked before any refusal, and at equal rates
+too, so don't pass one spare array as both workspace and history. Equal rates use neither of those, and
+you can pass them with a size of zero, even at the same address or null. To keep a history in the unused
+rest of a workspace, pass each call only the first `resample_Plan_workspace_size` floats as its
+workspace.
 
-**A plan or a stream that's all zero bytes is refused as `never_made`,** so you can end the stream of a
-call that never started one. That goes for starting, converting and ending, and comes before every
-other refusal. Such a stream's totals and such a plan's sizes are 0. Passing any other bytes that the
-library didn't make is your mistake, and can crash or give wrong sound. That includes a record that's
-uninitialized or only partly cleared, and the `ok` of a refusal.
-
-**A mixed-up buffer is refused.** The first 16 floats of each are a mark that says whose it is, so an
-exact copy of the plan's part is as good as the original. `convert` and `finish` give the first of
-these that's true:
-
-| Refusal | Why |
-|-|-|
-| `never_made` | The stream is all zero bytes. |
-| `already_ended` | `convert` was called after `finish` succeeded. |
-| `workspace_too_small` | It's smaller than `resample_Plan_workspace_size`. |
-| `history_too_small` | It's smaller than `resample_Plan_history_size`. |
-| `wrong_workspace` | No plan was made in it, or the last that wrote there had other rates, another quality or the other kind of table. Making the same plan there again makes it good again. |
-| `wrong_history` | No stream was started in it, or the last that started or ran there had another such plan, other encodings or channels, was of the other kind, or left it at other totals than this stream's. |
-
-**Two mix-ups aren't noticed,** and give wrong sound: a history from another stream with the same plan,
-kind, encodings, channels and totals, and a buffer that you've partly overwritten, if its mark is
-intact. Calls that start together and take equal frames can have the same totals throughout. Equal
-rates use neither buffer, and never refuse one, but they mustn't overlap.
-
-**An output or a history that overlaps another of the call's buffers aborts the process.** So don't
-convert in place. To keep a history in the unused rest of a workspace, pass each call only the first
-`resample_Plan_workspace_size` floats as its workspace.
-
-**An overlap aborts the process at equal rates too,** so don't pass one spare array as both workspace
-and history. Buffers of size zero are safe there, even at the same address, or null. An overlap is
-checked before any refusal, so it also aborts a call that would have been refused as `never_made`.
+### Quality and speed
 
 | Quality | Removes tones above half the lower rate by | Keeps, at 8 kHz | Holds back, at 8 kHz | 44.1 to 8 kHz on one core |
 |-|-|-|-|-|
@@ -84,35 +124,20 @@ checked before any refusal, so it also aborts a call that would have been refuse
 | `resample_Quality_medium` | 80 dB | up to 3400 Hz | 5 to 7 ms | 6,500 × |
 | `resample_Quality_high` | 100 dB | up to 3600 Hz | 9 to 11 ms | 4,500 × |
 
-Those are the numbers 0, 1 and 2, and any other is refused as `unknown_quality`. The speeds are from
-hosts/c/bench.c, on an AMD EPYC.
+The qualities are the numbers 0, 1 and 2, and any other is refused as `unknown_quality`.
 
-## Silence
+The speeds are from hosts/c/bench.c, on an AMD EPYC. There, a byte stream takes stereo 24-bit from 44.1
+to 8 kHz in A-law at about 2,900 × real time on high, 3,700 × on medium and 4,100 × on low. Silence is
+faster than sound, and frames of floats that cancel, or nearly do, may be slower.
 
-Silence comes out as 0 in 16-bit, D5 in A-law and FF in mu-law, from both kinds of stream, at all rates
-and qualities, and from `finish` too. It counts as produced, and never as clamped.
-
-**Silence is samples or frames whose value is exactly 0.** That includes 80 in unsigned 8-bit, FF and 7F
-in mu-law, a float that's minus zero or not a number, and channels that cancel exactly. Any other value
-is sound, however small, and keeps its dither. A-law has no level of 0, so mono A-law is always sound.
-
-**It goes by the recording, and not by the buffer.** An output is silent if all the input that the
-filters reach, before and after its instant, is silence. So the first silent buffer after a word still
-gives the end of that word, and so does ending the stream soon after one. A pause is dithered for a few
-milliseconds at each end, and throughout if it's too short to have a middle.
-
-| Quality | The reach to each side, in samples of the lower rate | At 8 kHz |
-|-|-|-|
-| low | 23 to 48 | 3 to 6 ms |
-| medium | 39 to 64 | 5 to 8 ms |
-| high | 71 to 96 | 9 to 12 ms |
-
-Equal rates have no filters, so there each silent sample comes out silent.
+**The very faintest floats are slow in the filters,** by an amount that depends on the processor. On an
+AMD EPYC, noise at 1e-40 takes about twice as long as ordinary sound. On an Intel Xeon, six channels of
+it took about 50 times as long, from 44,100 to 8,000 Hz on high.
 
 ## Byte streams
 
 A byte stream reads and writes bytes at any address. It uses the same plans, workspaces and sizes of
-history, and all of the above holds for it too.
+history as a stream of samples, and the rest of this page holds for it too.
 
     resample_ByteStreamOrRefusal started = resample_ByteStream_new(
         &plan, history, resample_Encoding_signed_24, 2, resample_Encoding_a_law);
@@ -143,6 +168,57 @@ away, and use `-Werror=incompatible-pointer-types` if your compiler only warns.
   The stream keeps an incomplete frame for the next call, and `finish` drops it.
 - **A sample is never split,** so a 16-bit output with one byte left is full, and you have to call again.
 
+## Silence
+
+Silence comes out as 0 in 16-bit, D5 in A-law and FF in mu-law, from both kinds of stream, at all rates
+and qualities, and from `finish` too. It counts as produced, and never as clamped.
+
+**Silence is samples or frames whose value is exactly 0.** That includes 80 in unsigned 8-bit, FF and 7F
+in mu-law, a float that's minus zero or not a number, and channels that cancel exactly. Any other value
+is sound, however small, and keeps its dither even if the filters remove all of it. A-law has no level
+of 0, so mono A-law is always sound.
+
+**It goes by the recording, and not by the buffer.** An output is silent if all the input that the
+filters reach, before and after its instant, is silence. So the first silent buffer after a word still
+gives the end of that word, and so does ending the stream soon after one. A pause is dithered for a few
+milliseconds at each end, and throughout if it's too short to have a middle.
+
+| Quality | The reach to each side, in samples of the lower rate | At 8 kHz |
+|-|-|-|
+| low | 23 to 48 | 3 to 6 ms |
+| medium | 39 to 64 | 5 to 8 ms |
+| high | 71 to 96 | 9 to 12 ms |
+
+Equal rates have no filters, so there each silent sample comes out silent.
+
+## Refusals
+
+`convert` and `finish` give the first of these refusals that's true. If a buffer is too small, the
+refusal says how many floats would do, and so does a plan's or a new stream's.
+
+| Refusal | Why |
+|-|-|
+| `never_made` | The stream is all zero bytes. |
+| `already_ended` | `convert` was called after `finish` succeeded. |
+| `workspace_too_small` | It's smaller than `resample_Plan_workspace_size`. |
+| `history_too_small` | It's smaller than `resample_Plan_history_size`. |
+| `wrong_workspace` | No plan was made in it, or the last that wrote there had other rates, another quality or the other kind of table. Making the same plan there again makes it good again. |
+| `wrong_history` | No stream was started in it, or the last that started or ran there had another such plan, other encodings or channels, was of the other kind, or left it at other totals than this stream's. |
+
+**A mixed-up buffer is refused.** The first 16 floats of a workspace or a history are a mark that says
+whose it is, so an exact copy of the plan's part is as good as the original. Equal rates use neither
+buffer, and never refuse one.
+
+**Two mix-ups aren't noticed,** and give wrong sound: a history from another stream with the same plan,
+kind, encodings, channels and totals, and a buffer that you've partly overwritten, if its mark is
+intact. Calls that start together and take equal frames can have the same totals throughout.
+
+**A plan or a stream that's all zero bytes is refused as `never_made`,** so you can end the stream of a
+call that never started one. That goes for starting, converting and ending, and comes before every
+other refusal. Such a stream's totals and such a plan's sizes are 0. Passing any other bytes that the
+library didn't make is your mistake, and can crash or give wrong sound. That includes a record that's
+uninitialized or only partly cleared, and the `ok` of a refusal.
+
 ## How it works
 
 While the input's rate is at least three times the output's, a half-band stage halves it
@@ -154,10 +230,16 @@ format and totals, in full and not as a hash (mark.stet).
 
 Between the stages, plus zero is silence, and sound that comes to zero is minus zero, so it keeps its
 dither (dsp/silence.stet). The filters are skipped in a pause. Pauses are looked for 32 values at a time,
-and a frame's floats are only added up exactly if they nearly cancel.
+and a frame's floats are only added up exactly if they nearly cancel (dsp/cancellation.stet).
 
-A byte stream (byte_stream.stet) finds the frames in its input (dsp/frames.stet), decodes them to floats
-(dsp/decoding.stet, dsp/encoding.stet), runs those through an ordinary stream, and encodes what comes out.
+A stream (stream.stet) runs those stages, and at equal rates just copies its samples. A byte stream
+(byte_stream.stet) finds the frames in its input (dsp/frames.stet), decodes them to floats
+(dsp/decoding.stet), runs those through an ordinary stream, and encodes what comes out
+(dsp/encoding.stet). At equal rates, its floats are only rounded (dsp/unfiltered.stet). Both kinds make
+their refusals in calls.stet.
+
+To check a change, run `stet prove --thorough` and `stet test --thorough --scripts`. The tests of whole
+streams are in tests/, and those in C are in hosts/c. NOTES.md has the rules that must always hold.
 
 ## What's proved
 
@@ -190,7 +272,7 @@ call left it.
   enough" will do for every pair of rates and each quality. A rate of zero or an unknown quality is
   refused.
 - **A refusal gives a true reason, and changes nothing.** If a buffer is too small, it names the
-  smallest that will do. `convert` and `finish` are refused only for the reasons in the table above,
+  smallest that will do. `convert` and `finish` are refused only for the reasons under Refusals,
   and give the first. After `finish` succeeds, `convert` is always refused as `already_ended`. A byte
   stream starts exactly if none of its four refusals is true, and otherwise gives the first.
 - **A plan or a stream that was never made is refused as `never_made`, and no other is.** Its sizes or
@@ -201,8 +283,7 @@ call left it.
 - **Another's buffers are refused, unless they look like the stream's own.** Another plan's workspace is
   accepted only if the rates, quality and kind of table all match. Another stream's history is accepted
   only if those match, and so do the kind of stream, encodings, channels and totals. A stream at equal
-  rates never refuses its buffers, though an overlap still aborts the process. Refusing a buffer that no
-  plan or stream has used is only tested.
+  rates never refuses its buffers. Refusing a buffer that no plan or stream has used is only tested.
 - **A call writes only its own part of each buffer.** It leaves alone the output past what it reports
   as produced, and the workspace and the history past the sizes that the plan uses.
 - **Every valid call ends, stays inside its buffers, and doesn't allocate or panic,** short of a
@@ -223,7 +304,7 @@ The proofs are about the Stet source, and not the machine code or the C in hosts
 
 ## What's only tested
 
-- **The sound:** that tones are removed or kept as each level promises, and that the filters add no
+- **The sound is right.** Tones are removed or kept as each level promises, and the filters add no
   delay of their own. Swept tones are compared with ideal ones, for each quality and both kinds of
   table, at 17 chosen pairs of rates and 72 random ones. After an hour of audio, a tone is still in
   step with the ideal one. The last stage is also tried alone at drawn ratios, where tones just under
@@ -235,19 +316,18 @@ The proofs are about the Stet source, and not the machine code or the C in hosts
   values, and drawn recordings are also compared end to end.
 - **The G.711 codes and levels** are the standard's, for every sample and every code.
 - **The dither** has no bias, the same power at every level, and no short repeat.
-- **Which frames are silence:** each way to write it, the lowest levels of 16-bit, 32-bit and float, and
-  drawn floats of all sizes that do or don't cancel exactly. Faint sound among channels that cancel has
-  its dither, in drawn orders and numbers of channels.
-- **Sound has the samples that it had when silence was dithered too,** by the checksums of a few
-  recordings. The filters' reach is as in the table under Silence, at eleven pairs of rates.
-- A plan's filters don't depend on what its workspace held before, so making it again restores them.
+- **The right frames are silence.** The tests try each way to write it, the lowest levels of 16-bit,
+  32-bit and float, and drawn floats of all sizes that do or don't cancel exactly. Faint sound among
+  channels that cancel has its dither, in drawn orders and numbers of channels.
+- **The exact samples** of a few tones, fades and faint recordings are pinned by checksums.
+- **The filters' reach** is as in the table under Silence, at eleven pairs of rates.
+- **A plan's filters** don't depend on what its workspace held before, so making it again restores them.
 - **Buffers that nothing marked** are refused: one that's filled with any one byte or float, and a
   workspace that's passed as a history. An exact copy of a good buffer gives the same samples.
-- How long each level holds back, as in the table above.
+- **Each quality holds back** as long as the table of qualities says.
 - **Quiet sound is about as fast as loud sound.** Sparse 16-bit sound at nine pairs of rates, and floats
-  down to 1e-40 at equal rates, take at most 1.4 times as long. The filters themselves are slower for the
-  very faintest floats: on an AMD EPYC, noise at 1e-40 takes about twice as long.
-- **The built library,** from C. Four threads share a plan, and each cuts noise and prompts with long
+  down to 1e-40 at equal rates, take at most 1.4 times as long.
+- **The built library works from C.** Four threads share a plan, and each cuts noise and prompts with long
   silences at random. They get the same samples and the same count of clamped ones. No number
   that's passed to `Plan_new` or `ByteStream_new` aborts it. Byte streams of all 168 formats share
   plans on four threads too, with their buffers at any address and against the end of mapped memory.
@@ -255,5 +335,5 @@ The proofs are about the Stet source, and not the machine code or the C in hosts
 ## What's checked as it runs
 
 Each call checks its buffers' sizes, and `convert` and `finish` check their marks. Stet's C interface
-checks that they don't overlap, which the proofs rely on. hosts/c/arguments_test.c tries that, at
-equal rates too, and buffers of size zero that are null or at the same address.
+checks the rule on keeping buffers apart, which the proofs rely on, and hosts/c/arguments_test.c tests
+that it does.

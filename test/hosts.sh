@@ -18,6 +18,12 @@ compile() {
 compile convert
 sh hosts/c/convert_test.sh dist/convert
 
+# The README's program has to compile as it's shown, and give a second of sound at 8 kHz.
+sed -n '/^```c$/,/^```$/p' README.md | grep -v '^```' > dist/example.c
+cc -O2 -Wall -Wextra -Werror -iquote dist/c dist/example.c dist/c/libresample.a -lm -o dist/example
+dist/example > dist/example.raw
+[ "$(cksum < dist/example.raw)" = "3060626467 16000" ] || { echo "the README's program gave other samples"; exit 1; }
+
 compile arguments_test
 dist/arguments_test
 
