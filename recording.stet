@@ -114,6 +114,7 @@ pub proof fn only_pauses_are_silent(recording: Recording, plan: Plan, workspace:
       or (plan.route is none and unfiltered.is_whole_steps(value))
   }
 
+  // The filtered rule and the unfiltered one each say which values go without dither.
   pcm.only_silence_is_undithered(value, n)
   unfiltered.only_silence_and_whole_steps_are_undithered(value, n)
   if plan.route is some(route) {

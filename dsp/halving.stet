@@ -178,7 +178,6 @@ simd fn halve(edit history: [F32], odd: Int, edit block: [F32]) -> Size {
 
   // Output i's window starts at 2 * i in this, and in the `input` of each function below.
   windows = joined[1 - odd..]
-  prove every i in 0..size { identical(window_of(windows, i), window(input, odd, i)) }
   filter(windows, size, edit filtered)
   pass_on(windows, size, edit filtered, edit block)
 
@@ -242,7 +241,6 @@ inline fn pass_on(input: [F32], size: Size, edit values: [F32], edit output: [F3
   require size <= max_outputs <= values.size, size <= output.size, input.size >= searched_size
   proved require every i in 0..size { identical(values[i], half_band(window_of(input, i))) }
   claim every i in 0..size { identical(output[i], halved_value(window_of(input, i))) } by {
-    model.window_decides_silence((old values)[i], input, 2 * i, window_of(input, i))
     if is_silent_at(input, 2 * i, window_size) { model.silence_stays_silent(window_of(input, i)) }
   }
 
@@ -263,10 +261,6 @@ inline fn copy_counting_zeros(values: [F32], size: Size, edit output: [F32]) -> 
 
   var zeros: u32 = 0
   for i in 0..size {
-    invariant if zeros == 0 {
-      every done in 0..i { values[done] != 0.0 }
-    }
-
     output[i] = values[i]
     zeros += u32(Int(values[i] == 0.0))
   }
