@@ -12,12 +12,6 @@ import ./mark { Mark, is_unique }
 import ./plan { Plan, Refusal }
 import ./stream { Stream }
 
-// An input's encodings are the numbers from 0 up to this one.
-export const highest_input_encoding: Encoding = :float_32
-
-// An output's encodings are the numbers from 0 up to this one.
-export const highest_output_encoding: Encoding = :mu_law
-
 // One recording on its way through a plan, as bytes at any address. Pass each call the plan's
 // workspace, and the history as the stream's last call left it, or exact copies of them.
 pub type ByteStream {

@@ -7,7 +7,17 @@ must only panic explicitly
 must terminate
 
 import ./byte_stream
+import ./dsp/encoding { Encoding }
 import ./stream
+
+// This file has to export something itself. Otherwise Stet takes it for a module that others may
+// use in other ways, and adds a caveat to most of the claims in the C header.
+
+// An input's encodings are the numbers from 0 up to this one.
+export const highest_input_encoding: Encoding = :float_32
+
+// An output's encodings are the numbers from 0 up to this one.
+export const highest_output_encoding: Encoding = :mu_law
 
 pub type Stream = stream.Stream
 pub type ByteStream = byte_stream.ByteStream
