@@ -193,8 +193,8 @@ Equal rates have no filters, so there each silent sample comes out silent.
 
 ## Refusals
 
-`convert` and `finish` give the first of these refusals that's true. If a buffer is too small, the
-refusal says how many floats would do, and so does a plan's or a new stream's.
+`convert` and `finish` give the first of these refusals that's true. Whenever any call finds a buffer
+too small, its refusal says how many floats would do.
 
 | Refusal | Why |
 |-|-|
@@ -235,8 +235,8 @@ and a frame's floats are only added up exactly if they nearly cancel (dsp/cancel
 A stream (stream.stet) runs those stages, and at equal rates just copies its samples. A byte stream
 (byte_stream.stet) finds the frames in its input (dsp/frames.stet), decodes them to floats
 (dsp/decoding.stet), runs those through an ordinary stream, and encodes what comes out
-(dsp/encoding.stet). At equal rates, its floats are only rounded (dsp/unfiltered.stet). Both kinds make
-their refusals in calls.stet.
+(dsp/encoding.stet). At equal rates, its floats go straight to samples (dsp/unfiltered.stet). Both kinds
+make their refusals in calls.stet.
 
 To check a change, run `stet prove --thorough` and `stet test --thorough --scripts`. The tests of whole
 streams are in tests/, and those in C are in hosts/c. NOTES.md has the rules that must always hold.
